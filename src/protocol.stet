@@ -1,0 +1,94 @@
+// Reads the laptop's lines.
+import ./rules { Rules, default_late, default_longest_dog, default_shortest_dog }
+import ./units { Count, Hundredths, Points, RunTime, Seconds, Span }
+
+// ## Numbers
+
+// The library would also take a sign or an exponent.
+fn read_decimal<D: Decimal>(word: Str) -> D? {
+  if word.bytes.all(byte => byte.is_digit() or byte == '.') { D.read(word) } else { none }
+}
+
+fn read_run_time(word: Str) -> RunTime? { RunTime.of(try read_decimal<Hundredths>(word)) }
+fn read_points(word: Str) -> Points? { Points.of(try read_decimal<Hundredths>(word)) }
+fn read_span(word: Str) -> Span? { Span.of(try read_decimal<Seconds>(word)) }
+fn read_count(word: Str) -> Count? { Count.of(try word.parse_digits(10)) }
+
+// ## The RULES line
+
+pub type RuleName =
+  | min
+  | standard
+  | max
+  | fault
+  | refusal
+  | refusals
+  | per_second
+  | late
+  | shortest
+  | longest
+
+pub type BadRules =
+  | rules_expected
+  | unknown_rule
+  | repeated_rule(RuleName)
+  | missing_rule(RuleName)
+  | bad_rule(RuleName)
+  | conflicting_rules
+
+pub fn BadRules.reason(self) -> Text {
+  match self {
+    :rules_expected => "rules_expected"
+    :unknown_rule => "unknown_rule"
+    :repeated_rule(rule) => "repeated_rule {rule.name}"
+    :missing_rule(rule) => "missing_rule {rule.name}"
+    :bad_rule(rule) => "bad_rule {rule.name}"
+    :conflicting_rules => "conflicting_rules"
+  }
+}
+
+// The values on a RULES line, as they were written.
+type Given { values: Map<RuleName, Text> = Map() }
+
+fn Given.value<T: Plain>(self, rule: RuleName, read: fn(Str) -> T?, default: T? = none) -> T {
+  word = @values.get(rule) else return default else fail BadRules.missing_rule(rule)
+  read(word) else fail BadRules.bad_rule(rule)
+}
+
+pub fn read_rules(line: [u8]) -> Rules {
+  words = (line.utf8() else fail BadRules.rules_expected).words().list()
+  if words is not ["RULES", ..] { fail BadRules.rules_expected }
+
+  var given = Given {}
+  for word in words[1..] {
+    (name, value) = word.cut('=')
+    rule = RuleName.from_name(name) else fail BadRules.unknown_rule
+    if given.values.has(rule) { fail BadRules.repeated_rule(rule) }
+    given.values[rule] = value else fail BadRules.bad_rule(rule)
+  }
+
+  min_time = given.value(:min, read_run_time)
+  standard_time = given.value(:standard, read_run_time)
+  max_time = given.value(:max, read_run_time)
+  eliminating_refusals = given.value(:refusals, read_count)
+  shortest_dog = given.value(:shortest, read_span, default_shortest_dog)
+  longest_dog = given.value(:longest, read_span, default_longest_dog)
+  if min_time == 0 { fail BadRules.bad_rule(:min) }
+  if eliminating_refusals == 0 { fail BadRules.bad_rule(:refusals) }
+  if not (min_time <= standard_time <= max_time and shortest_dog <= longest_dog) {
+    fail BadRules.conflicting_rules
+  }
+
+  Rules {
+    min_time,
+    standard_time,
+    max_time,
+    fault_points: given.value(:fault, read_points),
+    refusal_points: given.value(:refusal, read_points),
+    eliminating_refusals,
+    points_per_second: given.value(:per_second, read_count),
+    late: given.value(:late, read_span, default_late),
+    shortest_dog,
+    longest_dog,
+  }
+}

@@ -1,0 +1,48 @@
+const times = "min=20 standard=40.5 max=70"
+const penalties = "fault=5 refusal=2.50 refusals=3 per_second=1"
+
+fn why_refused(line: Str) -> Text {
+  _ = read_rules(line) catch e { return e.reason() }
+  "accepted"
+}
+
+test "each rule is read into its own field, in any order" {
+  expect read_rules("RULES longest=0.6 {penalties} late=2 {times} shortest=0.025") == Rules {
+    min_time: 20,
+    standard_time: 40.5,
+    max_time: 70,
+    fault_points: 5,
+    refusal_points: 2.5,
+    eliminating_refusals: 3,
+    points_per_second: 1,
+    late: 2,
+    shortest_dog: 0.025,
+    longest_dog: 0.6,
+  }
+}
+
+test "the rules about pulses and late signals have defaults" {
+  course = read_rules("RULES {times} {penalties}")
+  expect (course.late, course.shortest_dog, course.longest_dog) == (3, 0.04, 0.5)
+}
+
+test why_refused {
+  ""                                         => "rules_expected"
+  "TICK 1"                                   => "rules_expected"
+  "RULES {times}"                            => "missing_rule refusals"
+  "RULES {times} {penalties} height=30"      => "unknown_rule"
+  "RULES {times} {penalties} min=21"         => "repeated_rule min"
+  "RULES {times} {penalties} late"           => "bad_rule late"
+  "RULES {times} {penalties} late="          => "bad_rule late"
+  "RULES {times} {penalties} late=-1"        => "bad_rule late"
+  "RULES {times} {penalties} late=1e1"       => "bad_rule late"
+  "RULES {times} {penalties} late=3600.001"  => "bad_rule late"
+  "RULES {times} {penalties} shortest=0.501" => "conflicting_rules"
+  "RULES min=0 standard=40 max=70 {penalties}" => "bad_rule min"
+  "RULES min=20 standard=40.005 max=70 {penalties}" => "bad_rule standard"
+  "RULES min=41 standard=40 max=70 {penalties}" => "conflicting_rules"
+  "RULES min=20 standard=71 max=70 {penalties}" => "conflicting_rules"
+  "RULES min=40 standard=40 max=40 {penalties}" => "accepted"
+  "RULES {times} fault=5 refusal=5 refusals=0 per_second=1" => "bad_rule refusals"
+  "RULES {times} fault=5 refusal=5 refusals=3 per_second=0.5" => "bad_rule per_second"
+}
