@@ -16,3 +16,8 @@ pub type Points = Hundredths where 0 <= it <= 1000
 
 pub const max_count = 1000
 pub type Count = Int where 0 <= it <= max_count
+
+// A dog's start number.
+pub type Dog = distinct Int where 0 <= it <= 999_999
+
+pub fn in_seconds(time: RunTime) -> Span { Seconds.units(time.units * 10) }

@@ -1,0 +1,102 @@
+// One dog's run, from its call until it's reported: which pulses are its start and its finish.
+must not panic
+
+import ./beams { Pulse }
+import ./rules { Rules }
+import ./units { Dog, Hundredths, RunTime, Seconds, Stamp, in_seconds }
+
+// Why a pulse is neither a start nor a finish.
+pub type Reason = tail | handler | already_started | too_soon | run_over
+
+// Runs are numbered in the order of their calls, since a dog may run more than once.
+pub data RunId { number: Int, dog: Dog }
+
+pub type Run {
+  rules: Rules,
+  pub readonly id: RunId,
+  pub readonly called_at: Stamp,
+  pub readonly start: Pulse? = none,
+  pub readonly finish: Pulse? = none,
+  pub readonly cut_at: Stamp? = none,  // when the ring was given to another dog, or closed
+}
+  // **The minimum time.** If the start was missed, it counts from the call.
+  claim if @finish is some(finish) {
+    finish.at.units - (@start?.at else @called_at).units >= 10 * @rules.min_time.units
+  }
+
+  claim if @start is some(start) and @finish is some(finish) {
+    finish.at.units - start.at.units <= 10 * @rules.max_time.units
+  }
+
+  // **Tails and handlers** neither start nor stop the clock.
+  claim if @start is some(start) { start.gate is :start and start.shape(@rules) is :dog }
+  claim if @finish is some(finish) { finish.gate is :finish and finish.shape(@rules) is :dog }
+
+pub fn Run.new(rules: Rules, id: RunId, called_at: Stamp) -> Run { Run { rules, id, called_at } }
+
+// The finish, or without one, the last moment at which it could come. That's none while the dog
+// waits on the line, which it may do for as long as it likes.
+pub fn Run.end(self) -> Seconds? {
+  if @finish is some(finish) { return finish.at }
+  start = @start else return try @cut_at
+  out_of_time = start.at + in_seconds(@rules.max_time)
+  if @cut_at is some(cut_at) { min(cut_at, out_of_time) } else { out_of_time }
+}
+
+pub fn Run.cut_off(edit self, at: Stamp) {
+  if @cut_at is none { @cut_at = at }
+}
+
+// Takes the pulse as the start or the finish, or else returns why not.
+pub fn Run.offer(edit self, pulse: Pulse) -> Reason? {
+  // An ignored pulse changes nothing, and a start or a finish is never replaced.
+  claim if result is not none { self == old self }
+  claim if old @start is not none { @start == old @start }
+  claim if old @finish is not none { @finish == old @finish }
+
+  // While the dog has the ring, the first possible start and finish are taken.
+  spec is_possible = pulse.shape(old @rules) is :dog and old @cut_at is none and old @finish is none
+  claim if is_possible and pulse.gate is :start and old @start is none { @start == pulse }
+  claim if is_possible and pulse.gate is :finish and old @start is some(start) {
+    spec taken = pulse.at.units - start.at.units
+    (@finish == pulse) == (10 * @rules.min_time.units <= taken <= 10 * @rules.max_time.units)
+  }
+
+  if @reason_to_ignore(pulse) is some(reason) { return reason }
+  match pulse.gate {
+    :start => @start = pulse
+    :finish => @finish = pulse
+  }
+
+  none
+}
+
+fn Run.reason_to_ignore(self, pulse: Pulse) -> Reason? {
+  match pulse.shape(@rules) {
+    :tail => return :tail
+    :handler => return :handler
+    :dog => {}
+  }
+
+  if @finish is not none or (@end() is some(end) and pulse.at > end) { return :run_over }
+  earliest_finish = (@start?.at else @called_at) + in_seconds(@rules.min_time)
+  match pulse.gate {
+    :start if @start is not none => :already_started
+    :finish if pulse.at < earliest_finish => :too_soon
+    :start | :finish => none
+  }
+}
+
+// The time between the beams, without its thousandths.
+pub fn Run.time(self) -> RunTime? {
+  // **No time is made up.**
+  claim (result is not none) == (@start is not none and @finish is not none)
+  claim if result is some(time) and @start is some(start) and @finish is some(finish) {
+    10 * time.units <= finish.at.units - start.at.units < 10 * (time.units + 1)
+  }
+
+  claim if result is some(time) { @rules.min_time <= time <= @rules.max_time }
+
+  taken = (try @finish).at - (try @start).at
+  Hundredths.units(taken.units / 10)
+}
