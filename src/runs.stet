@@ -3,10 +3,11 @@ must not panic
 
 import ./beams { Pulse }
 import ./rules { Rules }
+import ./scoring { Tally }
 import ./units { Dog, Hundredths, RunTime, Seconds, Stamp, in_seconds }
 
 // Why a pulse is neither a start nor a finish.
-pub type Reason = tail | handler | already_started | too_soon | run_over
+pub type Reason = tail | handler | already_started | too_soon | run_over | no_run
 
 // Runs are numbered in the order of their calls, since a dog may run more than once.
 pub data RunId { number: Int, dog: Dog }
@@ -18,6 +19,7 @@ pub type Run {
   pub readonly start: Pulse? = none,
   pub readonly finish: Pulse? = none,
   pub readonly cut_at: Stamp? = none,  // when the ring was given to another dog, or closed
+  pub readonly tally: Tally = Tally {},
 }
   // **The minimum time.** If the start was missed, it counts from the call.
   claim if @finish is some(finish) {
@@ -41,6 +43,11 @@ pub fn Run.end(self) -> Seconds? {
   start = @start else return try @cut_at
   out_of_time = start.at + in_seconds(@rules.max_time)
   if @cut_at is some(cut_at) { min(cut_at, out_of_time) } else { out_of_time }
+}
+
+// Whether it's too late for a signal, and for a pulse that began in time to clear.
+pub fn Run.is_settled(self, now: Stamp) -> Bool {
+  @end() is some(end) and now > end + max(@rules.late, @rules.longest_dog)
 }
 
 pub fn Run.cut_off(edit self, at: Stamp) {

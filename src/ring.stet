@@ -1,0 +1,119 @@
+// One ring: gives each of the laptop's events to the right run, and reports runs once they're over.
+// Its clock is the latest time that the laptop has sent.
+import ./beams { BeamState, Beams, Gate, Pulse }
+import ./notices { Ignored, Notice }
+import ./rules { Rules }
+import ./runs { Run, RunId }
+import ./units { Dog, Stamp }
+
+const max_unscored_runs = 1000
+const max_held_pulses = 1000
+
+pub type Event =
+  | call(at: Stamp, dog: Dog)
+  | beam(at: Stamp, gate: Gate, state: BeamState)
+  | tick(at: Stamp)
+  | end
+
+pub type Rejection = clock_went_back | no_change | already_called | too_many_runs
+
+pub type Ring {
+  rules: Rules,
+  now: Stamp = 0,
+  beams: Beams = Beams(),
+  calls: Int = 0,
+  open: List<Run> = [],      // Not yet reported, oldest first. All but the last are cut off.
+  held: List<Ignored> = [],  // The open runs' ignored pulses.
+}
+
+pub fn Ring.new(rules: Rules) -> Ring { Ring { rules } }
+
+pub fn Ring.handle(edit self, event: Event) -> List<Notice> fails Rejection {
+  var out = List<Notice>()
+  match event {
+    :call(at, dog) => @call(at, dog, edit out)
+    :beam(at, gate, state) => @change_beam(at, gate, state, edit out)
+    :tick(at) => @advance(at, edit out)
+    :end => {
+      @cut_off_last()
+      @report_oldest(@open.size, edit out)
+    }
+  }
+
+  out
+}
+
+// Every other check of an event comes before this, so that a rejected event changes nothing.
+fn Ring.advance(edit self, to: Stamp, edit out: List<Notice>) {
+  if to < @now { fail Rejection.clock_went_back }
+  @now = to
+  settled = @open.find_where(run => not run.is_settled(to)) else @open.size
+  @report_oldest(settled, edit out)
+}
+
+// ## The start order
+
+// The dog that was called last, unless its run is settled by then.
+fn Ring.dog_in_ring(self, at: Stamp) -> Dog? {
+  run = try @open.last()
+  if run.is_settled(at) { none } else { run.id.dog }
+}
+
+fn Ring.call(edit self, at: Stamp, dog: Dog, edit out: List<Notice>) {
+  // A key that's pressed twice mustn't end the dog's run.
+  if @dog_in_ring(at) == dog { fail Rejection.already_called }
+  if @open.count(run => not run.is_settled(at)) >= max_unscored_runs {
+    fail Rejection.too_many_runs
+  }
+
+  @advance(at, edit out)
+
+  @cut_off_last()
+  @calls += 1
+  @open.push(Run(@rules, RunId { number: @calls, dog }, at))
+}
+
+fn Ring.cut_off_last(edit self) {
+  if not @open.is_empty() { @open[@open.size - 1].cut_off(@now) }
+}
+
+// ## Pulses
+
+fn Ring.change_beam(edit self, at: Stamp, gate: Gate, state: BeamState, edit out: List<Notice>) {
+  if @beams.state(gate) == state { fail Rejection.no_change }
+  @advance(at, edit out)
+  if @beams.toggle(gate, at) is some(pulse) { @route(pulse, edit out) }
+}
+
+// A pulse is for the dog that had the ring when it began.
+fn Ring.route(edit self, pulse: Pulse, edit out: List<Notice>) {
+  index = @open.find_last_where(run => run.called_at <= pulse.at)
+    else return out.push(:ignored(Ignored { run: none, pulse, reason: :no_run }))
+  if @open[index].offer(pulse) is some(reason) {
+    @hold(Ignored { run: @open[index].id, pulse, reason }, edit out)
+  }
+}
+
+// Keeps an ignored pulse to go with its run. If a flickering beam makes too many, they go early.
+fn Ring.hold(edit self, ignored: Ignored, edit out: List<Notice>) {
+  @held.push(ignored)
+  if @held.size >= max_held_pulses {
+    for each in replace(edit @held, []) { out.push(:ignored(each)) }
+  }
+}
+
+// ## Reports
+
+fn Ring.report_oldest(edit self, count: Size, edit out: List<Notice>) {
+  require count <= @open.size
+
+  for _ in 0..count {
+    run = @open.remove(0)
+    for ignored in @held {
+      if ignored.run == run.id { out.push(:ignored(ignored)) }
+    }
+
+    @held.retain(ignored => ignored.run != run.id)
+    out.push(notices.conclusion(@rules, run))
+  }
+}

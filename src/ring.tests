@@ -1,0 +1,74 @@
+import ./samples { course }
+import ./units { Span }
+
+// Breaks a beam and clears it again.
+fn Ring.pulse(edit self, gate: Gate, at: Stamp, length: Span = 0.1) -> List<Notice> {
+  @handle(:beam(at, gate, :broken)) + @handle(:beam(at + length, gate, :clear))
+}
+
+// Dog 17 has run, from 15 to 50.
+fn after_a_finish() -> Ring {
+  var ring = Ring(course)
+  expect ring.handle(:call(10, 17)) == []
+  expect ring.pulse(:start, 15) == []
+  expect ring.pulse(:finish, 50) == []
+  ring
+}
+
+test "a run is reported with its ignored pulses once the time for late signals is over" {
+  var ring = after_a_finish()
+  expect ring.pulse(:finish, 50.2, 0.02) == []
+  expect ring.handle(:tick(53)) == []
+  expect ring.handle(:tick(53.001)) is [:ignored(ignored), :result(score)]
+    and ignored.reason is :tail
+    and score.time == 35
+  expect ring.handle(:end) == []
+}
+
+test "a pulse outside any run is reported at once" {
+  var ring = Ring(course)
+  expect ring.pulse(:start, 5) is [:ignored(Ignored { run: none, reason: :no_run, .. })]
+}
+
+test "a missed finish asks for a hand time, and the next dog keeps its own time" {
+  var ring = Ring(course)
+  _ = ring.handle(:call(10, 17))
+  _ = ring.pulse(:start, 15)
+  _ = ring.handle(:call(55, 4))
+  expect ring.pulse(:start, 60) is [:need_hand_time(run)] and run.id.dog == 17
+  _ = ring.pulse(:finish, 84)
+  expect ring.handle(:end) is [:result(score)] and score.run.id.dog == 4 and score.time == 24
+}
+
+test "a call while a dog is in the finish beam doesn't cost it its time" {
+  var ring = Ring(Rules { ..course, late: 0 })
+  _ = ring.handle(:call(10, 17))
+  _ = ring.pulse(:start, 15)
+  _ = ring.handle(:beam(50, :finish, :broken))
+  _ = ring.handle(:call(50.1, 4))
+  _ = ring.handle(:beam(50.5, :finish, :clear))
+  expect ring.handle(:tick(51)) is [:result(score)] and score.time == 35
+}
+
+test "a rejected event changes nothing" {
+  var ring = after_a_finish()
+  expect ring.handle(:tick(50)) fails :clock_went_back
+  expect ring.handle(:call(50, 4)) fails :clock_went_back
+  expect ring.handle(:beam(99, :start, :clear)) fails :no_change
+  expect ring.handle(:call(53, 17)) fails :already_called
+  expect ring == after_a_finish()
+}
+
+test "a flickering beam loses no pulses" {
+  var ring = Ring(course), reported = 0
+  _ = ring.handle(:call(10, 17))
+  for _ in 0..2500 { reported += ring.pulse(:start, 11, 0).size }
+  expect reported == 2000
+  expect ring.handle(:end).count(notice => notice is :ignored(_)) == 500
+}
+
+test "only so many runs can be waiting" {
+  var ring = Ring(course)
+  for number in 0..1000 { _ = ring.handle(:call(10, Dog(number))) }
+  expect ring.handle(:call(10, 1000)) fails :too_many_runs
+}
