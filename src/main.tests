@@ -1,5 +1,6 @@
 // These tests run the real main on a simulated network.
-import server/scenarios { write_bytes }
+import tasks
+import server/scenarios { checkpoint, close, send_sigterm, write_bytes }
 
 const rules_line = "RULES min=20 standard=40 max=70 fault=5 refusal=5 refusals=3 per_second=1\n"
 
@@ -10,6 +11,21 @@ fn with_server(scenario: fn()) {
 // Sends text on the named connection, which stays open, and returns what arrives within a second.
 fn send(connection: Str, text: Str) -> Text {
   write_bytes(connection, text, 1s).bytes().utf8_lossy()
+}
+
+// Plays a dialogue on a new connection. The laptop sends the lines that begin with "> ", and the
+// server has to answer each with the lines below it. A closing OK is left out.
+fn expect_dialogue(dialogue: Str) {
+  with_server(() => {
+    expect send("laptop", rules_line) == "OK\n"
+    for exchange in "\n{dialogue}".split_text("\n> ").list()[1..] {
+      lines = exchange.lines()
+      var expected = ""
+      for line in lines[1..] { expected.add("{line}\n") }
+      if not expected.starts_with("ERROR") { expected.add("OK\n") }
+      expect (lines[0], send("laptop", "{lines[0]}\n")) == (lines[0], expected[..])
+    }
+  })
 }
 
 test "a connection begins with the rules, and is closed if they're bad" with scenarios {
@@ -27,5 +43,93 @@ test "a line that's too long closes the connection" with scenarios {
     reply = write_bytes("a", "{"x".repeat(257)}\n", 1s)
     expect reply.bytes() == "ERROR line_too_long\n"
     expect reply.is_closed()
+  })
+}
+
+test "a run comes back with its time, its penalties and its ignored pulses" with scenarios {
+  expect_dialogue("""
+    > BEAM 5 finish broken
+    > BEAM 5.1 finish clear
+    IGNORED gate=finish at=5.000 length=0.100 reason=no_run
+    > CALL 10 17
+    > BEAM 12 start broken
+    > BEAM 12.9 start clear
+    > BEAM 15 start broken
+    > BEAM 15.12 start clear
+    > BEAM 25 finish broken
+    > BEAM 25.1 finish clear
+    > BEAM 56.239 finish broken
+    > BEAM 56.35 finish clear
+    > TICK 60
+    IGNORED run=1 dog=17 gate=start at=12.000 length=0.900 reason=handler
+    IGNORED run=1 dog=17 gate=finish at=25.000 length=0.100 reason=too_soon
+    RESULT run=1 dog=17 status=scored time=41.23 timing=beams faults=0 refusals=0 course_penalty=0.00 time_penalty=1.23 penalty=1.23 start=15.000 finish=56.239
+    """)
+}
+
+test "the request for a hand time says which beam missed" with scenarios {
+  expect_dialogue("""
+    > CALL 10 1
+    > BEAM 45 finish broken
+    > BEAM 45.1 finish clear
+    > CALL 50 2
+    NEED_HAND_TIME run=1 dog=1 missed=start
+    > BEAM 55 start broken
+    > BEAM 55.1 start clear
+    > TICK 128
+    > TICK 128.001
+    NEED_HAND_TIME run=2 dog=2 missed=finish
+    > CALL 130 3
+    > END
+    NEED_HAND_TIME run=3 dog=3 missed=both
+    """)
+}
+
+test "a bad line is refused, and the class goes on" with scenarios {
+  expect_dialogue("""
+    > CALL 10 17
+    > CALL 10.2 17
+    ERROR already_called
+    > BARK 11
+    ERROR bad_line
+    > TICK 9
+    ERROR clock_went_back
+    > BEAM 11 start clear
+    ERROR no_change
+    > END
+    NEED_HAND_TIME run=1 dog=17 missed=both
+    """)
+}
+
+test "laptops that send at once each have their own ring" with scenarios {
+  with_server(() => {
+    replies = simulate(only: [], () => tasks.map_index(3, i => {
+      send("ring-{i}", "{rules_line}CALL {30 - i} {i}\n") + send("ring-{i}", "END\n")
+    }))
+
+    for i, reply in replies {
+      expect reply == "OK\nOK\nNEED_HAND_TIME run=1 dog={i} missed=both\nOK\n"
+    }
+  })
+}
+
+test "a laptop that reconnects and sends its lines again gets the same answers" with scenarios {
+  with_server(() => {
+    lines = "{rules_line}CALL 10 17\nCALL 60 4\nTICK 70\n"
+    before = send("laptop", lines)
+    expect before.contains("NEED_HAND_TIME run=1 dog=17")
+    close("laptop")
+    expect send("laptop", lines) == before
+  })
+}
+
+test "a shutdown doesn't wait for an idle laptop" with scenarios {
+  with_server(() => {
+    expect send("laptop", rules_line) == "OK\n"
+    since = checkpoint()
+    send_sigterm()
+    expect since.exit_codes() == [0]
+    elapsed_ms = checkpoint().at - since.at
+    expect elapsed_ms < 1000
   })
 }

@@ -1,6 +1,8 @@
 // Reads the laptop's lines.
+import ./beams { BeamState, Gate }
+import ./ring { Event }
 import ./rules { Rules, default_late, default_longest_dog, default_shortest_dog }
-import ./units { Count, Hundredths, Points, RunTime, Seconds, Span }
+import ./units { Count, Dog, Hundredths, Points, RunTime, Seconds, Span, Stamp }
 
 // ## Numbers
 
@@ -12,6 +14,8 @@ fn read_decimal<D: Decimal>(word: Str) -> D? {
 fn read_run_time(word: Str) -> RunTime? { RunTime.of(try read_decimal<Hundredths>(word)) }
 fn read_points(word: Str) -> Points? { Points.of(try read_decimal<Hundredths>(word)) }
 fn read_span(word: Str) -> Span? { Span.of(try read_decimal<Seconds>(word)) }
+fn read_stamp(word: Str) -> Stamp? { Stamp.of(try read_decimal<Seconds>(word)) }
+fn read_dog(word: Str) -> Dog? { Dog.of(try word.parse_digits(10)) }
 fn read_count(word: Str) -> Count? { Count.of(try word.parse_digits(10)) }
 
 // ## The RULES line
@@ -90,5 +94,19 @@ pub fn read_rules(line: [u8]) -> Rules {
     late: given.value(:late, read_span, default_late),
     shortest_dog,
     longest_dog,
+  }
+}
+
+// ## Every later line
+
+pub fn read_event(line: [u8]) -> Event? {
+  match (try line.utf8()).words().list() {
+    ["CALL", at, dog] => :call(try read_stamp(at), try read_dog(dog))
+    ["BEAM", at, gate, state] => {
+      :beam(try read_stamp(at), try Gate.from_name(gate), try BeamState.from_name(state))
+    }
+    ["TICK", at] => :tick(try read_stamp(at))
+    ["END"] => :end
+    else => none
   }
 }

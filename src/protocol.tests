@@ -46,3 +46,22 @@ test why_refused {
   "RULES {times} fault=5 refusal=5 refusals=0 per_second=1" => "bad_rule refusals"
   "RULES {times} fault=5 refusal=5 refusals=3 per_second=0.5" => "bad_rule per_second"
 }
+
+fn event(line: Str) -> Event? { read_event(line) }
+
+test event {
+  "CALL 10 17"                          => :call(10, 17)
+  " BEAM  1799316000.123 finish clear " => :beam(1_799_316_000.123, :finish, :clear)
+  "TICK 100000000000"                   => :tick(100_000_000_000)
+  "END"                                 => :end
+  ""                                    => none
+  "END 5"                               => none
+  "tick 5"                              => none
+  "TICK ."                              => none
+  "TICK -1"                             => none
+  "TICK 1.0005"                         => none
+  "TICK 100000000000.001"               => none
+  "CALL 10 1000000"                     => none
+  "CALL 10 99999999999999999999"        => none
+  "BEAM 1 middle clear"                 => none
+}

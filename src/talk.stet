@@ -3,6 +3,8 @@ import net
 import tasks
 import server/listener
 import ./protocol
+import ./replies
+import ./ring { Ring }
 
 const max_line_size = 256
 const max_memory = 2 << 20
@@ -20,8 +22,25 @@ pub fn handle_connection(edit connection: listener.Connection) {
   first_line = connection.read_line(max_line_size)
 
   // Bad rules close the connection, since nothing after them could be scored.
-  _ = protocol.read_rules(first_line) catch e { return connection.send("ERROR {e.reason()}\n") }
+  rules = protocol.read_rules(first_line) catch e { return connection.send("ERROR {e.reason()}\n") }
   connection.send("OK\n")
+
+  var this_ring = Ring(rules)
+  loop {
+    connection.mark_idle()
+    line = connection.read_line(max_line_size)
+    connection.send(answer(edit this_ring, line))
+  }
+}
+
+// A bad line leaves the connection open, since a dog may be halfway round the course.
+fn answer(edit this_ring: Ring, line: [u8]) -> Text {
+  event = protocol.read_event(line) else return "ERROR bad_line\n"
+  notices = this_ring.handle(event) catch rejection { return "ERROR {rejection.name}\n" }
+
+  var reply = ""
+  for notice in notices { reply.add("{replies.line(notice)}\n") }
+  reply + "OK\n"
 }
 
 pub fn send_goodbye(socket: net.Conn, reason: listener.EndReason) {

@@ -1,0 +1,47 @@
+// Writes each notice as a line for the laptop.
+import ./notices { Ignored, Notice, Score }
+import ./runs { Run, RunId }
+import ./scoring { Tally }
+
+pub fn line(notice: Notice) -> Text {
+  match notice {
+    :ignored(ignored) => ignored_line(ignored)
+    :result(score) => result_line(score)
+    :need_hand_time(run) => "NEED_HAND_TIME {id_fields(run.id)} missed={missed_beams(run)}"
+  }
+}
+
+fn id_fields(id: RunId) -> Text { "run={id.number} dog={id.dog}" }
+
+fn tally_fields(tally: Tally) -> Text { "faults={tally.faults} refusals={tally.refusals}" }
+
+fn missed_beams(run: Run) -> Str {
+  if run.start is not none { "finish" } else if run.finish is not none { "start" } else { "both" }
+}
+
+fn ignored_line(ignored: Ignored) -> Text {
+  pulse = ignored.pulse
+  var text = "IGNORED"
+  if ignored.run is some(id) { text.add(" {id_fields(id)}") }
+  text + " gate={pulse.gate.name} at={pulse.at} length={pulse.length} reason={ignored.reason.name}"
+}
+
+fn result_line(score: Score) -> Text {
+  var text = "RESULT {id_fields(score.run.id)} status="
+  match score.verdict {
+    :scored(_) => text.add("scored")
+    :eliminated(cause) => text.add("eliminated cause={cause.name}")
+    :untimed => text.add("untimed")
+  }
+
+  if score.time is some(time) { text.add(" time={time} timing=beams") }
+  text.add(" {tally_fields(score.run.tally)}")
+  if score.verdict is :scored(penalties) {
+    text.add(" course_penalty={penalties.course} time_penalty={penalties.time}")
+    text.add(" penalty={penalties.total}")
+  }
+
+  if score.run.start is some(start) { text.add(" start={start.at}") }
+  if score.run.finish is some(finish) { text.add(" finish={finish.at}") }
+  text
+}
