@@ -85,6 +85,28 @@ test "the request for a hand time says which beam missed" with scenarios {
     """)
 }
 
+test "the judge's signals are counted, and an eliminated dog needs no hand time" with scenarios {
+  expect_dialogue("""
+    > FAULT 5
+    STRAY kind=fault at=5.000
+    > CALL 10 17
+    > BEAM 15 start broken
+    > BEAM 15.1 start clear
+    > REFUSAL 20
+    SIGNAL run=1 dog=17 kind=refusal at=20.000
+    > BEAM 55.5 finish broken
+    > BEAM 55.6 finish clear
+    > CALL 56 4
+    > FAULT 57
+    SIGNAL run=1 dog=17 kind=fault at=57.000
+    > ELIMINATE 70
+    RESULT run=1 dog=17 status=scored time=40.50 timing=beams faults=1 refusals=1 course_penalty=10.00 time_penalty=0.50 penalty=10.50 start=15.000 finish=55.500
+    SIGNAL run=2 dog=4 kind=elimination at=70.000
+    > END
+    RESULT run=2 dog=4 status=eliminated cause=judge faults=0 refusals=0
+    """)
+}
+
 test "a bad line is refused, and the class goes on" with scenarios {
   expect_dialogue("""
     > CALL 10 17

@@ -4,13 +4,14 @@ must not panic
 import ./beams { Pulse }
 import ./rules { Rules }
 import ./runs { Reason, Run, RunId }
-import ./scoring { Verdict }
-import ./units { RunTime }
+import ./scoring { Signal, Verdict }
+import ./units { RunTime, Stamp }
 
 pub data Ignored { run: RunId?, pulse: Pulse, reason: Reason }
+pub data Signaled { run: RunId?, signal: Signal, at: Stamp }
 pub data Score { run: Run, time: RunTime?, verdict: Verdict }
 
-pub type Notice = ignored(Ignored) | result(Score) | need_hand_time(Run)
+pub type Notice = ignored(Ignored) | signaled(Signaled) | result(Score) | need_hand_time(Run)
 
 // What to say of a run once nothing more can happen to it.
 pub fn conclusion(rules: Rules, run: Run) -> Notice {

@@ -105,6 +105,9 @@ pub fn read_event(line: [u8]) -> Event? {
     ["BEAM", at, gate, state] => {
       :beam(try read_stamp(at), try Gate.from_name(gate), try BeamState.from_name(state))
     }
+    ["FAULT", at] => :signal(try read_stamp(at), :fault)
+    ["REFUSAL", at] => :signal(try read_stamp(at), :refusal)
+    ["ELIMINATE", at] => :signal(try read_stamp(at), :elimination)
     ["TICK", at] => :tick(try read_stamp(at))
     ["END"] => :end
     else => none

@@ -1,11 +1,12 @@
 // Writes each notice as a line for the laptop.
-import ./notices { Ignored, Notice, Score }
+import ./notices { Ignored, Notice, Score, Signaled }
 import ./runs { Run, RunId }
 import ./scoring { Tally }
 
 pub fn line(notice: Notice) -> Text {
   match notice {
     :ignored(ignored) => ignored_line(ignored)
+    :signaled(signaled) => signal_line(signaled)
     :result(score) => result_line(score)
     :need_hand_time(run) => "NEED_HAND_TIME {id_fields(run.id)} missed={missed_beams(run)}"
   }
@@ -24,6 +25,11 @@ fn ignored_line(ignored: Ignored) -> Text {
   var text = "IGNORED"
   if ignored.run is some(id) { text.add(" {id_fields(id)}") }
   text + " gate={pulse.gate.name} at={pulse.at} length={pulse.length} reason={ignored.reason.name}"
+}
+
+fn signal_line(signaled: Signaled) -> Text {
+  fields = "kind={signaled.signal.name} at={signaled.at}"
+  if signaled.run is some(id) { "SIGNAL {id_fields(id)} {fields}" } else { "STRAY {fields}" }
 }
 
 fn result_line(score: Score) -> Text {

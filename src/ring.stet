@@ -1,10 +1,11 @@
 // One ring: gives each of the laptop's events to the right run, and reports runs once they're over.
 // Its clock is the latest time that the laptop has sent.
 import ./beams { BeamState, Beams, Gate, Pulse }
-import ./notices { Ignored, Notice }
+import ./notices { Ignored, Notice, Signaled }
 import ./rules { Rules }
 import ./runs { Run, RunId }
-import ./units { Dog, Stamp }
+import ./scoring { Signal }
+import ./units { Dog, Seconds, Stamp, max_count }
 
 const max_unscored_runs = 1000
 const max_held_pulses = 1000
@@ -12,18 +13,20 @@ const max_held_pulses = 1000
 pub type Event =
   | call(at: Stamp, dog: Dog)
   | beam(at: Stamp, gate: Gate, state: BeamState)
+  | signal(at: Stamp, signal: Signal)
   | tick(at: Stamp)
   | end
 
-pub type Rejection = clock_went_back | no_change | already_called | too_many_runs
+pub type Rejection = clock_went_back | no_change | already_called | too_many_runs | too_many_signals
 
 pub type Ring {
   rules: Rules,
   now: Stamp = 0,
   beams: Beams = Beams(),
   calls: Int = 0,
-  open: List<Run> = [],      // Not yet reported, oldest first. All but the last are cut off.
-  held: List<Ignored> = [],  // The open runs' ignored pulses.
+  open: List<Run> = [],       // Not yet reported, oldest first. All but the last are cut off.
+  held: List<Ignored> = [],   // The open runs' ignored pulses.
+  signals_from: Seconds = 0,  // Any earlier signal may be about a run that's been reported.
 }
 
 pub fn Ring.new(rules: Rules) -> Ring { Ring { rules } }
@@ -33,6 +36,7 @@ pub fn Ring.handle(edit self, event: Event) -> List<Notice> fails Rejection {
   match event {
     :call(at, dog) => @call(at, dog, edit out)
     :beam(at, gate, state) => @change_beam(at, gate, state, edit out)
+    :signal(at, signal) => @attach(at, signal, edit out)
     :tick(at) => @advance(at, edit out)
     :end => {
       @cut_off_last()
@@ -91,6 +95,9 @@ fn Ring.route(edit self, pulse: Pulse, edit out: List<Notice>) {
     else return out.push(:ignored(Ignored { run: none, pulse, reason: :no_run }))
   if @open[index].offer(pulse) is some(reason) {
     @hold(Ignored { run: @open[index].id, pulse, reason }, edit out)
+  } else if pulse.gate is :start {
+    // The judge is now watching this dog, so no more late signals will come for the earlier ones.
+    @report_oldest(index, edit out)
   }
 }
 
@@ -102,6 +109,27 @@ fn Ring.hold(edit self, ignored: Ignored, edit out: List<Notice>) {
   }
 }
 
+// ## Signals
+
+// The position of the open run that a signal is about. If the next dog has been called but hasn't
+// started, both runs may cover it, and it's about the earlier one.
+fn Ring.owner(self, at: Stamp) -> Size? {
+  if at < @signals_from { none } else { @open.find_where(run => run.covers(at)) }
+}
+
+// Unlike other events, a signal may be stamped earlier than the clock, having been slow to arrive.
+fn Ring.attach(edit self, at: Stamp, signal: Signal, edit out: List<Notice>) {
+  var run: RunId? = none
+  if @owner(at) is some(index) {
+    if @open[index].tally.count(signal) >= max_count { fail Rejection.too_many_signals }
+    @open[index].count(signal)
+    run = @open[index].id
+  }
+
+  if at > @now { @advance(at, edit out) }
+  out.push(:signaled(Signaled { run, signal, at }))
+}
+
 // ## Reports
 
 fn Ring.report_oldest(edit self, count: Size, edit out: List<Notice>) {
@@ -109,6 +137,8 @@ fn Ring.report_oldest(edit self, count: Size, edit out: List<Notice>) {
 
   for _ in 0..count {
     run = @open.remove(0)
+    end = run.end() else panic("a run is reported only once it's finished, started or cut off")
+    @signals_from = max(@signals_from, min(end + @rules.late + 0.001, @now))
     for ignored in @held {
       if ignored.run == run.id { out.push(:ignored(ignored)) }
     }

@@ -72,3 +72,47 @@ test "only so many runs can be waiting" {
   for number in 0..1000 { _ = ring.handle(:call(10, Dog(number))) }
   expect ring.handle(:call(10, 1000)) fails :too_many_runs
 }
+
+// Signals a fault, and returns the dog that gets it.
+fn Ring.fault(edit self, at: Stamp) -> Dog? {
+  :signaled(signaled) = @handle(:signal(at, :fault)).last() else panic("no answer to a signal")
+  signaled.run?.dog
+}
+
+test "a late signal goes to the dog that has just finished" {
+  var ring = after_a_finish()
+  expect ring.fault(53) == 17
+  expect ring.fault(53.001) is none
+}
+
+test "a late signal doesn't go to the dog that's waiting on the line" {
+  var ring = after_a_finish()
+  _ = ring.handle(:call(51, 4))
+  expect ring.fault(53) == 17
+  expect ring.fault(53.001) == 4
+}
+
+test "once the next dog has started, signals are about it" {
+  var ring = after_a_finish()
+  _ = ring.handle(:call(50.5, 4))
+  expect ring.pulse(:start, 51) is [:result(score)] and score.run.id.dog == 17
+  expect ring.fault(51.1) == 4
+}
+
+test "a signal that's slow to arrive goes by its own time" {
+  var ring = after_a_finish()
+  _ = ring.handle(:call(52, 4))
+  expect ring.fault(49) == 17
+  expect ring.fault(9.999) is none
+  expect ring.handle(:tick(60)) is [:result(score)] and score.run.tally.faults == 1
+
+  // Dog 17's result has gone, but that doesn't make its fault the next dog's.
+  expect ring.fault(53) is none
+  expect ring.fault(53.001) == 4
+}
+
+test "a run takes only so many signals of a kind" {
+  var ring = after_a_finish()
+  for _ in 0..1000 { expect ring.fault(51) == 17 }
+  expect ring.fault(51) fails :too_many_signals
+}

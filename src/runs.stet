@@ -3,8 +3,8 @@ must not panic
 
 import ./beams { Pulse }
 import ./rules { Rules }
-import ./scoring { Tally }
-import ./units { Dog, Hundredths, RunTime, Seconds, Stamp, in_seconds }
+import ./scoring { Signal, Tally }
+import ./units { Dog, Hundredths, RunTime, Seconds, Stamp, in_seconds, max_count }
 
 // Why a pulse is neither a start nor a finish.
 pub type Reason = tail | handler | already_started | too_soon | run_over | no_run
@@ -92,6 +92,17 @@ fn Run.reason_to_ignore(self, pulse: Pulse) -> Reason? {
     :finish if pulse.at < earliest_finish => :too_soon
     :start | :finish => none
   }
+}
+
+// Whether a signal at that time is early and late enough to be about this run.
+pub fn Run.covers(self, at: Stamp) -> Bool {
+  at >= @called_at and not (@end() is some(end) and at > end + @rules.late)
+}
+
+pub fn Run.count(edit self, signal: Signal) {
+  require @tally.count(signal) < max_count
+
+  @tally.add(signal)
 }
 
 // The time between the beams, without its thousandths.
