@@ -107,6 +107,32 @@ test "the judge's signals are counted, and an eliminated dog needs no hand time"
     """)
 }
 
+test "a hand time is scored with the run's signals, however many dogs later" with scenarios {
+  expect_dialogue("""
+    > CALL 10 17
+    > FAULT 20
+    SIGNAL run=1 dog=17 kind=fault at=20.000
+    > HAND 1 42.5
+    ERROR not_requested
+    > CALL 60 4
+    > CALL 150 9
+    NEED_HAND_TIME run=1 dog=17 missed=both
+    > END
+    NEED_HAND_TIME run=2 dog=4 missed=both
+    NEED_HAND_TIME run=3 dog=9 missed=both
+    > HAND 3 none
+    RESULT run=3 dog=9 status=untimed faults=0 refusals=0
+    > HAND 1 19.99
+    ERROR below_minimum
+    > HAND 1 42.5
+    RESULT run=1 dog=17 status=scored time=42.50 timing=hand faults=1 refusals=0 course_penalty=5.00 time_penalty=2.50 penalty=7.50
+    > HAND 1 41
+    ERROR not_requested
+    > HAND 2 70.01
+    RESULT run=2 dog=4 status=eliminated cause=max_time time=70.01 timing=hand faults=0 refusals=0
+    """)
+}
+
 test "a bad line is refused, and the class goes on" with scenarios {
   expect_dialogue("""
     > CALL 10 17

@@ -108,6 +108,8 @@ pub fn read_event(line: [u8]) -> Event? {
     ["FAULT", at] => :signal(try read_stamp(at), :fault)
     ["REFUSAL", at] => :signal(try read_stamp(at), :refusal)
     ["ELIMINATE", at] => :signal(try read_stamp(at), :elimination)
+    ["HAND", run, "none"] => :hand_time(try run.parse_digits(10), none)
+    ["HAND", run, time] => :hand_time(try run.parse_digits(10), try read_run_time(time))
     ["TICK", at] => :tick(try read_stamp(at))
     ["END"] => :end
     else => none

@@ -53,6 +53,9 @@ test event {
   "CALL 10 17"                          => :call(10, 17)
   " BEAM  1799316000.123 finish clear " => :beam(1_799_316_000.123, :finish, :clear)
   "TICK 100000000000"                   => :tick(100_000_000_000)
+  "HAND 3 41.2"                         => :hand_time(3, 41.2)
+  "HAND 3 none"                         => :hand_time(3, none)
+  "HAND 3 41.205"                       => none
   "END"                                 => :end
   ""                                    => none
   "END 5"                               => none

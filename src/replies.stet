@@ -40,7 +40,10 @@ fn result_line(score: Score) -> Text {
     :untimed => text.add("untimed")
   }
 
-  if score.time is some(time) { text.add(" time={time} timing=beams") }
+  if score.time is some(time) {
+    text.add(" time={time} timing={if score.run.time() is none { "hand" } else { "beams" }}")
+  }
+
   text.add(" {tally_fields(score.run.tally)}")
   if score.verdict is :scored(penalties) {
     text.add(" course_penalty={penalties.course} time_penalty={penalties.time}")

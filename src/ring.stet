@@ -1,11 +1,11 @@
 // One ring: gives each of the laptop's events to the right run, and reports runs once they're over.
 // Its clock is the latest time that the laptop has sent.
 import ./beams { BeamState, Beams, Gate, Pulse }
-import ./notices { Ignored, Notice, Signaled }
+import ./notices { Ignored, Notice, Score, Signaled }
 import ./rules { Rules }
 import ./runs { Run, RunId }
 import ./scoring { Signal }
-import ./units { Dog, Seconds, Stamp, max_count }
+import ./units { Dog, RunTime, Seconds, Stamp, max_count }
 
 const max_unscored_runs = 1000
 const max_held_pulses = 1000
@@ -14,10 +14,18 @@ pub type Event =
   | call(at: Stamp, dog: Dog)
   | beam(at: Stamp, gate: Gate, state: BeamState)
   | signal(at: Stamp, signal: Signal)
+  | hand_time(run_number: Int, time: RunTime?)
   | tick(at: Stamp)
   | end
 
-pub type Rejection = clock_went_back | no_change | already_called | too_many_runs | too_many_signals
+pub type Rejection =
+  | clock_went_back
+  | no_change
+  | already_called
+  | not_requested
+  | below_minimum
+  | too_many_runs
+  | too_many_signals
 
 pub type Ring {
   rules: Rules,
@@ -25,6 +33,7 @@ pub type Ring {
   beams: Beams = Beams(),
   calls: Int = 0,
   open: List<Run> = [],       // Not yet reported, oldest first. All but the last are cut off.
+  untimed: List<Run> = [],    // Waiting for a hand time.
   held: List<Ignored> = [],   // The open runs' ignored pulses.
   signals_from: Seconds = 0,  // Any earlier signal may be about a run that's been reported.
 }
@@ -37,6 +46,7 @@ pub fn Ring.handle(edit self, event: Event) -> List<Notice> fails Rejection {
     :call(at, dog) => @call(at, dog, edit out)
     :beam(at, gate, state) => @change_beam(at, gate, state, edit out)
     :signal(at, signal) => @attach(at, signal, edit out)
+    :hand_time(run_number, time) => out.push(:result(@score_by_hand(run_number, time)))
     :tick(at) => @advance(at, edit out)
     :end => {
       @cut_off_last()
@@ -66,10 +76,7 @@ fn Ring.dog_in_ring(self, at: Stamp) -> Dog? {
 fn Ring.call(edit self, at: Stamp, dog: Dog, edit out: List<Notice>) {
   // A key that's pressed twice mustn't end the dog's run.
   if @dog_in_ring(at) == dog { fail Rejection.already_called }
-  if @open.count(run => not run.is_settled(at)) >= max_unscored_runs {
-    fail Rejection.too_many_runs
-  }
-
+  if @open.size + @untimed.size >= max_unscored_runs { fail Rejection.too_many_runs }
   @advance(at, edit out)
 
   @cut_off_last()
@@ -144,6 +151,16 @@ fn Ring.report_oldest(edit self, count: Size, edit out: List<Notice>) {
     }
 
     @held.retain(ignored => ignored.run != run.id)
-    out.push(notices.conclusion(@rules, run))
+    conclusion = notices.conclusion(@rules, run)
+    if conclusion is :need_hand_time(_) { @untimed.push(run) }
+    out.push(conclusion)
   }
+}
+
+// `time` is none if nobody took one.
+fn Ring.score_by_hand(edit self, run_number: Int, time: RunTime?) -> Score {
+  index = @untimed.find_where(run => run.id.number == run_number) else fail Rejection.not_requested
+  if time is some(taken) and taken < @rules.min_time { fail Rejection.below_minimum }
+  run = @untimed.remove(index)
+  Score { run, time, verdict: scoring.verdict(@rules, run.tally, time) }
 }

@@ -71,6 +71,11 @@ test "only so many runs can be waiting" {
   var ring = Ring(course)
   for number in 0..1000 { _ = ring.handle(:call(10, Dog(number))) }
   expect ring.handle(:call(10, 1000)) fails :too_many_runs
+
+  _ = ring.handle(:end)
+  expect ring.handle(:call(10, 1000)) fails :too_many_runs
+  _ = ring.handle(:hand_time(500, none))
+  expect ring.handle(:call(10, 1000)) succeeds
 }
 
 // Signals a fault, and returns the dog that gets it.
