@@ -133,6 +133,27 @@ test "a hand time is scored with the run's signals, however many dogs later" wit
     """)
 }
 
+test "after a restart, only the new attempt counts" with scenarios {
+  expect_dialogue("""
+    > RESTART 5
+    ERROR nobody_in_ring
+    > CALL 10 17
+    > BEAM 15 start broken
+    > BEAM 15.1 start clear
+    > FAULT 18
+    SIGNAL run=1 dog=17 kind=fault at=18.000
+    > RESTART 30
+    VOID run=1 dog=17 faults=1 refusals=0
+    > BEAM 40 start broken
+    > BEAM 40.1 start clear
+    > BEAM 75 finish broken
+    > BEAM 75.1 finish clear
+    > END
+    IGNORED run=1 dog=17 gate=start at=15.000 length=0.100 reason=restarted
+    RESULT run=1 dog=17 status=scored time=35.00 timing=beams faults=0 refusals=0 course_penalty=0.00 time_penalty=0.00 penalty=0.00 start=40.000 finish=75.000
+    """)
+}
+
 test "a bad line is refused, and the class goes on" with scenarios {
   expect_dialogue("""
     > CALL 10 17

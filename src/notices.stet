@@ -11,7 +11,12 @@ pub data Ignored { run: RunId?, pulse: Pulse, reason: Reason }
 pub data Signaled { run: RunId?, signal: Signal, at: Stamp }
 pub data Score { run: Run, time: RunTime?, verdict: Verdict }
 
-pub type Notice = ignored(Ignored) | signaled(Signaled) | result(Score) | need_hand_time(Run)
+pub type Notice =
+  | ignored(Ignored)
+  | signaled(Signaled)
+  | voided(Run)
+  | result(Score)
+  | need_hand_time(Run)
 
 // What to say of a run once nothing more can happen to it.
 pub fn conclusion(rules: Rules, run: Run) -> Notice {

@@ -102,6 +102,7 @@ pub fn read_rules(line: [u8]) -> Rules {
 pub fn read_event(line: [u8]) -> Event? {
   match (try line.utf8()).words().list() {
     ["CALL", at, dog] => :call(try read_stamp(at), try read_dog(dog))
+    ["RESTART", at] => :restart(try read_stamp(at))
     ["BEAM", at, gate, state] => {
       :beam(try read_stamp(at), try Gate.from_name(gate), try BeamState.from_name(state))
     }

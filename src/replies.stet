@@ -7,6 +7,7 @@ pub fn line(notice: Notice) -> Text {
   match notice {
     :ignored(ignored) => ignored_line(ignored)
     :signaled(signaled) => signal_line(signaled)
+    :voided(run) => "VOID {id_fields(run.id)} {tally_fields(run.tally)}"
     :result(score) => result_line(score)
     :need_hand_time(run) => "NEED_HAND_TIME {id_fields(run.id)} missed={missed_beams(run)}"
   }

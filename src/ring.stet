@@ -12,6 +12,7 @@ const max_held_pulses = 1000
 
 pub type Event =
   | call(at: Stamp, dog: Dog)
+  | restart(at: Stamp)
   | beam(at: Stamp, gate: Gate, state: BeamState)
   | signal(at: Stamp, signal: Signal)
   | hand_time(run_number: Int, time: RunTime?)
@@ -22,6 +23,7 @@ pub type Rejection =
   | clock_went_back
   | no_change
   | already_called
+  | nobody_in_ring
   | not_requested
   | below_minimum
   | too_many_runs
@@ -44,6 +46,7 @@ pub fn Ring.handle(edit self, event: Event) -> List<Notice> fails Rejection {
   var out = List<Notice>()
   match event {
     :call(at, dog) => @call(at, dog, edit out)
+    :restart(at) => @restart(at, edit out)
     :beam(at, gate, state) => @change_beam(at, gate, state, edit out)
     :signal(at, signal) => @attach(at, signal, edit out)
     :hand_time(run_number, time) => out.push(:result(@score_by_hand(run_number, time)))
@@ -82,6 +85,22 @@ fn Ring.call(edit self, at: Stamp, dog: Dog, edit out: List<Notice>) {
   @cut_off_last()
   @calls += 1
   @open.push(Run(@rules, RunId { number: @calls, dog }, at))
+}
+
+// Voids the attempt of the dog in the ring, and gives it the go-ahead again.
+fn Ring.restart(edit self, at: Stamp, edit out: List<Notice>) {
+  if @dog_in_ring(at) is none { fail Rejection.nobody_in_ring }
+  @advance(at, edit out)
+
+  attempt = @open.pop() else panic("the dog in the ring has an open run")
+  @open.push(Run(@rules, attempt.id, at))
+  for used in [attempt.start, attempt.finish] {
+    if used is some(pulse) {
+      @hold(Ignored { run: attempt.id, pulse, reason: :restarted }, edit out)
+    }
+  }
+
+  out.push(:voided(attempt))
 }
 
 fn Ring.cut_off_last(edit self) {

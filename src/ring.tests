@@ -56,6 +56,7 @@ test "a rejected event changes nothing" {
   expect ring.handle(:call(50, 4)) fails :clock_went_back
   expect ring.handle(:beam(99, :start, :clear)) fails :no_change
   expect ring.handle(:call(53, 17)) fails :already_called
+  expect ring.handle(:restart(53.001)) fails :nobody_in_ring
   expect ring == after_a_finish()
 }
 
@@ -120,4 +121,13 @@ test "a run takes only so many signals of a kind" {
   var ring = after_a_finish()
   for _ in 0..1000 { expect ring.fault(51) == 17 }
   expect ring.fault(51) fails :too_many_signals
+}
+
+test "a restart voids even a finish, and a slow signal about the old attempt" {
+  var ring = after_a_finish()
+  expect ring.handle(:restart(52)) is [:voided(attempt)] and attempt.time() == 35
+  expect ring.fault(51) is none
+  expect ring.handle(:tick(500)) == []
+  expect ring.handle(:end) is [:ignored(start), :ignored(finish), :need_hand_time(_)]
+    and (start.pulse.at, finish.pulse.at) == (15, 50)
 }

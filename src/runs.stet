@@ -7,7 +7,7 @@ import ./scoring { Signal, Tally }
 import ./units { Dog, Hundredths, RunTime, Seconds, Stamp, in_seconds, max_count }
 
 // Why a pulse is neither a start nor a finish.
-pub type Reason = tail | handler | already_started | too_soon | run_over | no_run
+pub type Reason = tail | handler | already_started | too_soon | run_over | restarted | no_run
 
 // Runs are numbered in the order of their calls, since a dog may run more than once.
 pub data RunId { number: Int, dog: Dog }
