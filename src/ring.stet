@@ -43,6 +43,8 @@ pub type Ring {
 pub fn Ring.new(rules: Rules) -> Ring { Ring { rules } }
 
 pub fn Ring.handle(edit self, event: Event) -> List<Notice> fails Rejection {
+  claim if fails { identical(self, old self) }
+
   var out = List<Notice>()
   match event {
     :call(at, dog) => @call(at, dog, edit out)
@@ -140,18 +142,55 @@ fn Ring.hold(edit self, ignored: Ignored, edit out: List<Notice>) {
 // The position of the open run that a signal is about. If the next dog has been called but hasn't
 // started, both runs may cover it, and it's about the earlier one.
 fn Ring.owner(self, at: Stamp) -> Size? {
+  // A dog never gets a signal from before its call, or from too long after its finish.
+  claim if result is some(i) {
+    i < @open.size
+      and at >= @open[i].called_at
+      and if @open[i].finish is some(finish) { at <= finish.at + @open[i].rules.late }
+  }
+
+  // A signal between a dog's call and the end of its time for late ones never goes to a later dog.
+  claim every i, run in @open {
+    if run.finish is some(finish)
+        and max(run.called_at, @signals_from) <= at <= finish.at + run.rules.late {
+      result is some(owner) and owner <= i
+    }
+  }
+
   if at < @signals_from { none } else { @open.find_where(run => run.covers(at)) }
+}
+
+// Counts the signal against its run, if it has one.
+fn Ring.count(edit self, at: Stamp, signal: Signal) -> RunId? {
+  // **One dog at most.** The signal is counted once, for the run that's named, and no other
+  // changes.
+  claim @open.size == old @open.size and @untimed == old @untimed
+  claim every i in 0..@open.size {
+    if succeeds and (old self).owner(at) == i {
+      result == @open[i].id
+        and @open[i].tally.count(signal) == (old @open)[i].tally.count(signal) + 1
+    } else {
+      @open[i] == (old @open)[i]
+    }
+  }
+
+  // However it's routed, all the open runs together gain no more than the one signal.
+  claim @open.sum(run => signals_of(run))
+    == (old @open).sum(run => signals_of(run)) + if succeeds and result is not none { 1 } else { 0 }
+
+  index = try @owner(at)
+  if @open[index].tally.count(signal) >= max_count { fail Rejection.too_many_signals }
+  @open[index].count(signal)
+  @open[index].id
+}
+
+spec fn signals_of(run: Run) -> Int {
+  run.tally.faults + run.tally.refusals + run.tally.eliminations
 }
 
 // Unlike other events, a signal may be stamped earlier than the clock, having been slow to arrive.
 fn Ring.attach(edit self, at: Stamp, signal: Signal, edit out: List<Notice>) {
-  var run: RunId? = none
-  if @owner(at) is some(index) {
-    if @open[index].tally.count(signal) >= max_count { fail Rejection.too_many_signals }
-    @open[index].count(signal)
-    run = @open[index].id
-  }
-
+  run = @count(at, signal)
   if at > @now { @advance(at, edit out) }
   out.push(:signaled(Signaled { run, signal, at }))
 }
@@ -170,16 +209,15 @@ fn Ring.report_oldest(edit self, count: Size, edit out: List<Notice>) {
     }
 
     @held.retain(ignored => ignored.run != run.id)
-    conclusion = notices.conclusion(@rules, run)
+    conclusion = notices.conclusion(run)
     if conclusion is :need_hand_time(_) { @untimed.push(run) }
     out.push(conclusion)
   }
 }
 
-// `time` is none if nobody took one.
 fn Ring.score_by_hand(edit self, run_number: Int, time: RunTime?) -> Score {
   index = @untimed.find_where(run => run.id.number == run_number) else fail Rejection.not_requested
-  if time is some(taken) and taken < @rules.min_time { fail Rejection.below_minimum }
-  run = @untimed.remove(index)
-  Score { run, time, verdict: scoring.verdict(@rules, run.tally, time) }
+  score = notices.score_by_hand(@untimed[index], time) else fail Rejection.below_minimum
+  _ = @untimed.remove(index)
+  score
 }

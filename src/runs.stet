@@ -13,7 +13,7 @@ pub type Reason = tail | handler | already_started | too_soon | run_over | resta
 pub data RunId { number: Int, dog: Dog }
 
 pub type Run {
-  rules: Rules,
+  pub readonly rules: Rules,
   pub readonly id: RunId,
   pub readonly called_at: Stamp,
   pub readonly start: Pulse? = none,
@@ -60,6 +60,10 @@ pub fn Run.offer(edit self, pulse: Pulse) -> Reason? {
   claim if result is not none { self == old self }
   claim if old @start is not none { @start == old @start }
   claim if old @finish is not none { @finish == old @finish }
+
+  // A finish that comes too soon is ignored.
+  spec since_start = pulse.at.units - (old @start?.at else old @called_at).units
+  claim if pulse.gate is :finish and since_start < 10 * @rules.min_time.units { result is not none }
 
   // While the dog has the ring, the first possible start and finish are taken.
   spec is_possible = pulse.shape(old @rules) is :dog and old @cut_at is none and old @finish is none
