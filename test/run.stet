@@ -1,0 +1,85 @@
+// Runs the built server at its largest sizes, with real sockets and its real memory limit.
+import exec
+import net
+import settings
+import tasks
+import unix
+import server/listener
+
+const rules = "RULES min=20 standard=40 max=70 fault=5 refusal=5 refusals=3 per_second=1\n"
+
+// Sends lines that all have to be accepted, and returns the notices that they bring.
+fn exchange(edit connection: listener.Connection, lines: Str) -> List<Text> {
+  connection.send(lines)
+  var notices = List<Text>(), unanswered = lines.count("\n")
+  while unanswered > 0 {
+    line = connection.read_line(1000).utf8_lossy()
+    if line.starts_with("ERROR") { panic("the server said {line}") }
+    if line == "OK" { unanswered -= 1 } else { notices.push(line) }
+  }
+
+  notices
+}
+
+fn pulse(gate: Str, second: Int) -> Text {
+  "BEAM {second} {gate} broken\nBEAM {second}.1 {gate} clear\n"
+}
+
+fn check_count(notices: [Text], part: Str, expected: Int) {
+  found = notices.count(notice => notice.contains(part))
+  if found != expected { panic("{found} lines have `{part}`, and not {expected}") }
+}
+
+// A thousand dogs, each a second over the standard time and with a late fault.
+fn long_day(edit connection: listener.Connection) {
+  var notices = exchange(edit connection, rules)
+  for dog in 0..1000 {
+    at = 1_800_000_000 + dog * 60
+    lines = "CALL {at} {dog}\n{pulse("start", at + 5)}{pulse("finish", at + 10)}"
+      + "{pulse("finish", at + 46)}FAULT {at + 48}\nTICK {at + 50}\n"
+    notices += exchange(edit connection, lines)
+  }
+
+  check_count(notices, "reason=too_soon", 1000)
+  check_count(notices, "course_penalty=5.00 time_penalty=1.00 penalty=6.00", 1000)
+}
+
+// Fills every quota, and has all of it reported in one reply.
+fn fullest_ring(edit connection: listener.Connection) {
+  at = 99_999_999_999
+  var lines: Text = rules
+  for dog in 0..1000 { lines.add("CALL {at} {999_000 + dog}\n") }
+  lines.add("BEAM {at} finish broken\nBEAM {at} finish clear\n".repeat(999))
+  lines.add("FAULT {at}\n".repeat(1000))
+  check_count(exchange(edit connection, lines), "SIGNAL run=1 ", 1000)
+
+  notices = exchange(edit connection, "END\n")
+  check_count(notices, "reason=tail", 999)
+  check_count(notices, "NEED_HAND_TIME", 1000)
+
+  var hand_times = ""
+  for run in 1..=1000 { hand_times.add("HAND {run} 70\n") }
+  check_count(exchange(edit connection, hand_times), "time_penalty=30.00", 1000)
+}
+
+fn main() {
+  program = Env.get("PROGRAM") else panic("PROGRAM isn't set")
+  port = settings.port("PORT") else panic("PORT isn't set")
+  command = exec.any_program(program, ["--listen", "127.0.0.1:{port}"])
+  :started(server) = exec.start(command, exec.Start { output: :pipe, error: :inherit })
+    else panic("the server didn't start")
+  if Exec.stream(server, :output)?.next() is none { panic("the server didn't start") }
+
+  _ = tasks.map_index(20, laptop => {
+    socket = net.connect("127.0.0.1", port)
+    var connection = listener.wrap_outgoing(socket.id(), 30s)
+    if laptop % 2 == 0 { long_day(edit connection) } else { fullest_ring(edit connection) }
+    laptop
+  })
+
+  // On Windows, :term is a kill.
+  stopped = exec.stop(server, :term, 10s)
+  if stopped is not :exited(0) and Process.system() is not :windows {
+    panic("the server didn't stop cleanly")
+  }
+}
