@@ -6,8 +6,8 @@
   every later dog its neighbour's time.
 - **What tells a dog from a tail or a handler?** Taken here: how long the beam stays broken, and
   whether a start or a finish is possible just then. The default lengths are guesses, to be set
-  from the club's own gates. A handler who breaks a beam just as a dog would, and before the dog
-  does, is taken for the dog.
+  from the club's own gates. A handler who breaks a beam just as a dog would, while the run still
+  lacks that start or finish, is taken for the dog, and a result can't be corrected once it's sent.
 - **What is a restart?** Taken here: the judge orders it, and it voids the attempt's time and its
   faults. A club that carries faults over has to signal them again. A dog that crosses the start a
   second time without that order keeps its first start.
@@ -23,3 +23,21 @@
 
 ## Other rules that a user would notice
 - Numbers with more decimals than their field has are refused, not rounded.
+- A run's time goes from the moment that one beam is broken to the moment that the other is, and its
+  thousandths are dropped.
+- If the start was missed, the minimum time counts from the call.
+- A run with no finish ends at the next call, at `END`, or the maximum time after its start. The
+  beams can't tell a slow dog from a missed one, so only a hand time eliminates a dog for time.
+- A dog that never comes to the line looks like one that both beams missed. Answer `HAND RUN none`.
+- An eliminated dog's run ends like any other, but needs no hand time.
+- A run is reported once the clock is more than `late` past its end (or `longest`, if that's more),
+  or as soon as a later dog has passed through the start. Until then, it gets a signal ahead of the
+  dog on the line.
+- A signal that arrives after its run has been reported or restarted is a stray.
+- A dog can be restarted until its run is reported or another dog is called. After that, call it
+  again, which makes a new run with its own result.
+- Runs that are still open when the connection closes aren't reported.
+- A connection is closed after a line of over 256 bytes, or ten minutes of silence.
+- At most 1,000 runs can be without a result, and a run takes at most 1,000 signals of each kind. If
+  1,000 ignored pulses are waiting for their runs, they're sent early.
+- Dogs' numbers go up to 999,999, lengths of time to an hour, and points to 1,000.
