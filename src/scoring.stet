@@ -41,6 +41,17 @@ pub fn verdict(rules: Rules, tally: Tally, time: RunTime?) -> Verdict {
       or tally.refusals >= rules.eliminating_refusals
       or (time is some(taken) and taken > rules.max_time))
 
+  // The cause that's given is true. If several are, the judge comes first, and then the refusals.
+  claim if result is :eliminated(cause) {
+    spec is_by_judge = tally.eliminations > 0
+    spec is_refused_out = tally.refusals >= rules.eliminating_refusals
+    match cause {
+      :judge => is_by_judge
+      :refusals => is_refused_out and not is_by_judge
+      :max_time => not is_refused_out and not is_by_judge
+    }
+  }
+
   // Any other dog is scored if it has a time, and only then.
   claim if result is not :eliminated(_) { (result is :scored(_)) == (time is not none) }
 

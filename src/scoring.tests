@@ -13,6 +13,8 @@ test score {
   Tally { faults: 2, refusals: 1 }, 43.21    => scored(12.5, 3.21, 15.71)
   Tally { refusals: 2 }, 70                  => scored(5, 30, 35)
   Tally {}, 70.01                            => :eliminated(:max_time)
+  Tally { faults: 1, refusals: 2 }, 70.01    => :eliminated(:max_time)
+  Tally { faults: 1, refusals: 3 }, 70.01    => :eliminated(:refusals)
   Tally { refusals: 3 }, 30                  => :eliminated(:refusals)
   Tally { refusals: 3, eliminations: 1 }, 80 => :eliminated(:judge)
   Tally { eliminations: 1 }, none            => :eliminated(:judge)
