@@ -7,8 +7,8 @@ fn Ring.pulse(edit self, gate: Gate, at: Stamp, length: Span = 0.1) -> List<Noti
 }
 
 // Dog 17 has run, from 15 to 50.
-fn after_a_finish() -> Ring {
-  var ring = Ring(course)
+fn after_a_finish(club: Rules = course) -> Ring {
+  var ring = Ring(club)
   expect ring.handle(:call(10, 17)) == []
   expect ring.pulse(:start, 15) == []
   expect ring.pulse(:finish, 50) == []
@@ -89,6 +89,14 @@ test "a late signal goes to the dog that has just finished" {
   var ring = after_a_finish()
   expect ring.fault(53) == 17
   expect ring.fault(53.001) is none
+}
+
+test "a run waits for late signals for as long as the club says" {
+  late: Span = each(0.5, 2, 8, 3600)
+  var ring = after_a_finish(Rules { ..course, late })
+  expect ring.handle(:tick(50 + late)) == []
+  expect ring.fault(50 + late) == 17
+  expect ring.handle(:tick(50.001 + late)) is [:result(score)] and score.run.tally.faults == 1
 }
 
 test "a late signal doesn't go to the dog that's waiting on the line" {

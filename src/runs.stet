@@ -39,6 +39,17 @@ pub fn Run.new(rules: Rules, id: RunId, called_at: Stamp) -> Run { Run { rules, 
 // The finish, or without one, the last moment at which it could come. That's none while the dog
 // waits on the line, which it may do for as long as it likes.
 pub fn Run.end(self) -> Seconds? {
+  claim (result is none) == (@start is none and @finish is none and @cut_at is none)
+  claim if @finish is some(finish) { result == finish.at }
+
+  // Without a finish, it ends when it's cut off or runs out of time, whichever comes first.
+  claim if @finish is none and result is some(end) {
+    spec deadline = @start.map(start => start.at.units + 10 * @rules.max_time.units)
+    (end.units == @cut_at?.units or end.units == deadline)
+      and end.units <= (@cut_at?.units else end.units)
+      and end.units <= (deadline else end.units)
+  }
+
   if @finish is some(finish) { return finish.at }
   start = @start else return try @cut_at
   out_of_time = start.at + in_seconds(@rules.max_time)
@@ -47,6 +58,22 @@ pub fn Run.end(self) -> Seconds? {
 
 // Whether it's too late for a signal, and for a pulse that began in time to clear.
 pub fn Run.is_settled(self, now: Stamp) -> Bool {
+  claim result
+    == (@end() is some(end) and now > end + @rules.late and now > end + @rules.longest_dog)
+
+  // Whatever the club's rules, nothing that's still to come could have counted for a settled run.
+  claim if result {
+    every at: Stamp {
+      if at >= now { not @covers(at) }
+    }
+  }
+
+  claim if result {
+    every pulse: Pulse {
+      if pulse.at.units + pulse.length.units >= now.units { @reason_to_ignore(pulse) is not none }
+    }
+  }
+
   @end() is some(end) and now > end + max(@rules.late, @rules.longest_dog)
 }
 
