@@ -1,11 +1,12 @@
-// Whole classes, generated. The first test knows what really happened in the ring, and the second
+// Whole classes, generated. The first tests know what really happened in the ring, and the last
 // checks what has to hold of any stream of events, however senseless.
 import ./beams { BeamState, Gate, Pulse }
 import ./notices { Notice, Score }
 import ./ring { Event, Ring }
+import ./rules { Rules }
 import ./samples { course }
 import ./scoring { Signal }
-import ./units { Dog, Hundredths, Seconds }
+import ./units { Count, Dog, Hundredths, Points, Seconds }
 
 fn ms(count: Int) -> Seconds { Seconds.units(count) }
 
@@ -20,22 +21,61 @@ fn ignored_in(all: [Notice]) -> List<Pulse> {
 // ## A class as it really happened
 
 type Few = Int where 0 <= it <= 2
-type RunMs = Int where 20_000 <= it <= 70_000
-type DogMs = Int where 40 <= it <= 500
-type DelayMs = Int where 0 <= it <= 3000
+type TenToFifty = Int where 1000 <= it <= 5000  // seconds, in hundredths
+type UpToThirty = Int where 0 <= it <= 3000
+type ShortestMs = Int where 1 <= it <= 200
+type SpreadMs = Int where 0 <= it <= 600
+type LateMs = Int where 0 <= it <= 20_000
+
+// The rules that a real club might have.
+type Club {
+  min_time: TenToFifty,
+  to_standard: UpToThirty,
+  to_max: UpToThirty,
+  fault_points: Points,
+  refusal_points: Points,
+  points_per_second: Count,
+  late_ms: LateMs,
+  shortest_ms: ShortestMs,
+  to_longest_ms: SpreadMs,
+}
+
+fn Club.rules(self) -> Rules {
+  Rules {
+    min_time: Hundredths.units(@min_time),
+    standard_time: Hundredths.units(@min_time + @to_standard),
+    max_time: Hundredths.units(@min_time + @to_standard + @to_max),
+    fault_points: @fault_points,
+    refusal_points: @refusal_points,
+    eliminating_refusals: 3,
+    points_per_second: @points_per_second,
+    late: ms(@late_ms),
+    shortest_dog: ms(@shortest_ms),
+    longest_dog: ms(@shortest_ms + @to_longest_ms),
+  }
+}
+
+// A place between two of the rules' limits, fine enough to reach every millisecond.
+type Share = Int where 0 <= it <= 100_000
+
+fn between(low: Int, high: Int, share: Share) -> Int { low + (high - low) * share / 100_000 }
 
 type Turn {
-  run_ms: RunMs,
-  pulse_ms: DogMs,
+  pace: Share,
+  size: Share,
   faults: Few,
   refusals: Few,
-  last_bar: DelayMs?,  // How long after the finish the judge signals that it fell.
+  last_bar: Share?,  // How long after the finish the judge signals that it fell.
   misses: Gate?,
   is_restarted: Bool,
   has_lead_out: Bool,
   handler_follows: Bool,
   has_tails: Bool,
-  next_call: DelayMs,  // How long after the finish the next dog is called.
+  next_call: Share,  // How long after the finish the next dog is called.
+}
+
+fn Turn.run_ms(self, rules: Rules) -> Int {
+  between(10 * rules.min_time.units, 10 * rules.max_time.units, @pace)
 }
 
 // What the laptop sends, with times in milliseconds.
@@ -54,46 +94,60 @@ fn Tape.decoy(edit self, gate: Gate, at: Int, length: Int) {
 fn Tape.signal(edit self, at: Int, signal: Signal) { @events.push((at, :signal(ms(at), signal))) }
 
 // Returns when the next dog is called.
-fn Tape.record(edit self, turn: Turn, dog: Dog, called_at: Int) -> Int {
+fn Tape.record(edit self, rules: Rules, turn: Turn, dog: Dog, called_at: Int) -> Int {
+  late = rules.late.units
+  tail = rules.shortest_dog.units - 1
+  handler = rules.longest_dog.units + 1
+  body = between(tail + 1, handler - 1, turn.size)
+
   @events.push((called_at, :call(ms(called_at), dog)))
   var ready = called_at
   if turn.is_restarted {
-    @decoy(:start, ready + 4000, turn.pulse_ms)
-    @signal(ready + 6000, :fault)
-    ready += 9000
+    @decoy(:start, ready + late + 1000, body)
+    @signal(ready + late + 3000, :fault)
+    ready += late + 6000
     @events.push((ready, :restart(ms(ready))))
   }
 
-  start = ready + 5000
-  finish = start + turn.run_ms
-  if turn.has_lead_out { @decoy(:start, ready + 2000, 501) }
-  if turn.has_tails { @decoy(:start, start - 100, 39) }
-  if turn.misses != :start { @pulse(:start, start, turn.pulse_ms) }
+  // The judge has finished with the dog before by the time that this one starts.
+  start = ready + late + 2000
+  finish = start + turn.run_ms(rules)
+  if turn.has_lead_out { @decoy(:start, start - 1500, handler) }
+  if turn.has_tails { @decoy(:start, start - tail - 61, tail) }
+  if turn.misses != :start { @pulse(:start, start, body) }
   if turn.handler_follows and turn.misses != :start {
-    @decoy(:start, start + 1000, turn.pulse_ms)
-    @decoy(:finish, start + 19_000, turn.pulse_ms)
+    @decoy(:start, start + 1000, body)
+    @decoy(:finish, start + 10 * rules.min_time.units - 1000, body)
   }
 
   for i in 0..turn.faults { @signal(start + 2000 + i, :fault) }
   for i in 0..turn.refusals { @signal(start + 9000 + i, :refusal) }
-  if turn.misses != :finish { @pulse(:finish, finish, turn.pulse_ms) }
-  if turn.has_tails { @decoy(:finish, finish + 600, 39) }
-  if turn.last_bar is some(delay) { @signal(finish + delay, :fault) }
-  finish + 1 + turn.next_call
+  if turn.misses != :finish { @pulse(:finish, finish, body) }
+  if turn.has_tails { @decoy(:finish, finish + handler + 99, tail) }
+  if turn.last_bar is some(delay) { @signal(finish + between(0, late, delay), :fault) }
+  finish + 1 + between(0, max(late, 3000), turn.next_call)
 }
 
 test "each dog gets the time and the penalties that it really ran for" (turns: List<Turn>) {
+  expect_true_results(course, turns)
+}
+
+test "each dog gets its true result under any club's rules" (club: Club, turns: List<Turn>) {
+  expect_true_results(club.rules(), turns)
+}
+
+fn expect_true_results(rules: Rules, turns: [Turn]) {
   var tape = Tape {}, called_at = 0
-  for i, turn in turns { called_at = tape.record(turn, Dog(i), called_at) }
+  for i, turn in turns { called_at = tape.record(rules, turn, Dog(i), called_at) }
   tape.events.sort_by(((at, _)) => at)
   tape.events.push((called_at, :end))
 
-  var this_ring = Ring(course), all = List<Notice>()
+  var this_ring = Ring(rules), all = List<Notice>()
   for (_, event) in tape.events { all += this_ring.handle(event) }
   expect ignored_in(all).size == tape.decoys
 
   for i, turn in turns {
-    time = turn.run_ms / 10
+    time = turn.run_ms(rules) / 10
     is_asked = all.any(notice => notice is :need_hand_time(run) and run.id.dog == Dog(i))
     expect is_asked == (turn.misses is not none)
     if is_asked {
@@ -101,10 +155,13 @@ test "each dog gets the time and the penalties that it really ran for" (turns: L
     }
 
     faults = turn.faults + if turn.last_bar is none { 0 } else { 1 }
+    penalty = rules.fault_points.units * faults
+      + rules.refusal_points.units * turn.refusals
+      + rules.points_per_second * max(time - rules.standard_time.units, 0)
     expect scores_in(all).filter(score => score.run.id.dog == Dog(i)) is [score]
       and score.time?.units == time
       and score.verdict is :scored(penalties)
-      and penalties.total.units == 500 * faults + 250 * turn.refusals + max(time - 4000, 0)
+      and penalties.total.units == penalty
   }
 }
 
