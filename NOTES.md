@@ -34,6 +34,9 @@
   or as soon as a later dog has passed through the start. Until then, it gets a signal ahead of the
   dog on the line.
 - A signal that arrives after its run has been reported or restarted is a stray.
+- A pulse is for the dog that had the ring when it began, and one that begins at the very moment of
+  a call or a restart is for the new attempt. If that run is reported or restarted before the beam
+  clears, the pulse is ignored as `no_run`.
 - A dog can be restarted until its run is reported or another dog is called. After that, call it
   again, which makes a new run with its own result.
 - Runs that are still open when the connection closes aren't reported.

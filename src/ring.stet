@@ -117,9 +117,10 @@ fn Ring.change_beam(edit self, at: Stamp, gate: Gate, state: BeamState, edit out
   if @beams.toggle(gate, at) is some(pulse) { @route(pulse, edit out) }
 }
 
-// A pulse is for the dog that had the ring when it began.
+// A pulse is for the dog that had the ring when it began. If that attempt has since been reported
+// or voided, it's for nobody.
 fn Ring.route(edit self, pulse: Pulse, edit out: List<Notice>) {
-  index = @open.find_last_where(run => run.called_at <= pulse.at)
+  index = @open.find_last_where(run => run.has_ring_at(pulse.at))
     else return out.push(:ignored(Ignored { run: none, pulse, reason: :no_run }))
   if @open[index].offer(pulse) is some(reason) {
     @hold(Ignored { run: @open[index].id, pulse, reason }, edit out)

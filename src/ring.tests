@@ -50,6 +50,38 @@ test "a call while a dog is in the finish beam doesn't cost it its time" {
   expect ring.handle(:tick(51)) is [:result(score)] and score.time == 35
 }
 
+test "a pulse that begins at the very moment of a call is the new dog's" {
+  var ring = Ring(course)
+  _ = ring.handle(:call(10, 17))
+  expect ring.pulse(:start, 10) == []
+  _ = ring.handle(:call(50, 4))
+  expect ring.pulse(:start, 50) is [:need_hand_time(first)] and first.start?.at == 10
+  expect ring.handle(:end) is [:need_hand_time(second)] and second.start?.at == 50
+}
+
+test "a pulse that begins at the very moment of a restart is in the new attempt" {
+  var ring = after_a_finish()
+  _ = ring.handle(:restart(52))
+  expect ring.pulse(:start, 52) == []
+  _ = ring.pulse(:finish, 80)
+  expect ring.handle(:end).last() is some(:result(score)) and score.time == 28
+}
+
+test "a pulse that a restart interrupts doesn't go to the dog before" {
+  var ring = Ring(course)
+  gate = each(Gate.all)
+  at: Stamp = each(50, 50.01)
+  _ = ring.handle(:call(10, 17))
+  _ = ring.pulse(:start, 15)
+  _ = ring.handle(:call(50, 4))
+  _ = ring.handle(:beam(at, gate, :broken))
+  _ = ring.handle(:restart(50.05))
+  expect ring.handle(:beam(50.1, gate, :clear)) is [:ignored(ignored)]
+    and ignored.run is none
+    and ignored.reason is :no_run
+  expect ring.handle(:end) is [:need_hand_time(_), :need_hand_time(_)]
+}
+
 test "a rejected event changes nothing" {
   var ring = after_a_finish()
   expect ring.handle(:tick(50)) fails :clock_went_back

@@ -81,6 +81,11 @@ pub fn Run.cut_off(edit self, at: Stamp) {
   if @cut_at is none { @cut_at = at }
 }
 
+// From its call, and up to the next. The very moment of a call belongs to the dog that's called.
+pub fn Run.has_ring_at(self, at: Stamp) -> Bool {
+  @called_at <= at and not (@cut_at is some(cut_at) and cut_at <= at)
+}
+
 // Takes the pulse as the start or the finish, or else returns why not.
 pub fn Run.offer(edit self, pulse: Pulse) -> Reason? {
   // An ignored pulse changes nothing, and a start or a finish is never replaced.
