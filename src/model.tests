@@ -1,0 +1,216 @@
+// A plain ring, written from README.md and NOTES.md, for the real one to be compared with. It
+// shares no code with the server, forgets nothing, and leaves out the quotas. Times are in
+// milliseconds, and points in hundredths.
+
+pub data Club {
+  min: Int,
+  standard: Int,
+  max: Int,
+  fault: Int,
+  refusal: Int,
+  refusals: Int,
+  per_second: Int,
+  late: Int,
+  shortest: Int,
+  longest: Int,
+}
+
+type Break { at: Int, length: Int }
+type Stage = open | asked | done
+
+type Entry {
+  number: Int,
+  dog: Int,
+  called: Int,
+  next_call: Int? = none,
+  start: Break? = none,
+  finish: Break? = none,
+  signals: List<Text> = [],
+  ignored: List<Text> = [],
+  stage: Stage = :open,
+  reported_at: Int? = none,
+}
+
+// Each of its public methods takes one line, and either adds notices to `said` or fails.
+pub type Model {
+  club: Club,
+  now: Int = 0,
+  broken: Map<Text, Int> = Map(),
+  entries: List<Entry> = [],
+  pub said: List<Text> = [],
+}
+
+pub data Refused { reason: Text }
+
+pub fn Model.new(club: Club) -> Model { Model { club } }
+
+pub fn thousandths(count: Int) -> Text { "{count / 1000}.{(count % 1000).zero_pad(3)}" }
+pub fn hundredths(count: Int) -> Text { "{count / 100}.{(count % 100).zero_pad(2)}" }
+
+// ## One run
+
+fn Entry.name(self) -> Text { "run={@number} dog={@dog}" }
+fn Entry.count(self, kind: Str) -> Int { @signals.count(signal => signal == kind) }
+fn Entry.tally(self) -> Text { "faults={@count("fault")} refusals={@count("refusal")}" }
+
+const never_ends = 1 << 60
+
+fn Entry.end(self, club: Club) -> Int {
+  if @finish is some(finish) { return finish.at }
+  min(@next_call else never_ends, (@start?.at else never_ends) + club.max)
+}
+
+fn Entry.is_over(self, club: Club, at: Int) -> Bool {
+  at - @end(club) > club.late and at - @end(club) > club.longest
+}
+
+fn Entry.elimination(self, club: Club) -> Text? {
+  if @count("elimination") > 0 { return "judge" }
+  if @count("refusal") >= club.refusals { "refusals" } else { none }
+}
+
+fn Entry.ignore(edit self, gate: Str, pulse: Break, reason: Str) {
+  @ignored.push("IGNORED {@name()} {pulse.fields(gate)} reason={reason}")
+}
+
+fn Break.fields(self, gate: Str) -> Text {
+  "gate={gate} at={thousandths(@at)} length={thousandths(@length)}"
+}
+
+// `time` is in hundredths.
+fn Entry.result_line(self, club: Club, time: Int?, timing: Str) -> Text {
+  timed = if time is some(taken) { " time={hundredths(taken)} timing={timing}" } else { "" }
+  is_too_slow = time is some(taken) and 10 * taken > club.max
+  var line = "RESULT {@name()} status="
+  if @elimination(club) is some(cause) {
+    line += "eliminated cause={cause}{timed} {@tally()}"
+  } else if is_too_slow {
+    line += "eliminated cause=max_time{timed} {@tally()}"
+  } else if time is some(taken) {
+    course = @count("fault") * club.fault + @count("refusal") * club.refusal
+    over = max(taken - club.standard / 10, 0) * club.per_second
+    line += "scored{timed} {@tally()} course_penalty={hundredths(course)}"
+    line += " time_penalty={hundredths(over)} penalty={hundredths(course + over)}"
+  } else {
+    line += "untimed {@tally()}"
+  }
+
+  if @start is some(start) { line += " start={thousandths(start.at)}" }
+  if @finish is some(finish) { line += " finish={thousandths(finish.at)}" }
+  line
+}
+
+// ## The ring
+
+fn Model.report(edit self, i: Int) {
+  entry = @entries[i]
+  if entry.stage is not :open { return }
+  @said += entry.ignored
+  @entries[i].reported_at = @now
+  @entries[i].stage = :done
+  if entry.start is some(start) and entry.finish is some(finish) {
+    @said.push(entry.result_line(@club, (finish.at - start.at) / 10, "beams"))
+  } else if entry.elimination(@club) is not none {
+    @said.push(entry.result_line(@club, none, ""))
+  } else {
+    missed = match (entry.start, entry.finish) {
+      (none, none) => "both"
+      (none, _) => "start"
+      else => "finish"
+    }
+
+    @said.push("NEED_HAND_TIME {entry.name()} missed={missed}")
+    @entries[i].stage = :asked
+  }
+}
+
+fn Model.dog_in_ring(self, at: Int) -> Int? {
+  last = try @entries.last()
+  if last.stage is :open and not last.is_over(@club, at) { last.dog } else { none }
+}
+
+fn Model.clear_ring(edit self) {
+  for edit entry in @entries { entry.next_call = entry.next_call else @now }
+}
+
+pub fn Model.tick(edit self, at: Int) {
+  if at < @now { fail Refused { reason: "clock_went_back" } }
+  @now = at
+  for i in 0..@entries.size {
+    if @entries[i].is_over(@club, at) { @report(i) }
+  }
+}
+
+pub fn Model.end(edit self) {
+  @clear_ring()
+  for i in 0..@entries.size { @report(i) }
+}
+
+pub fn Model.call(edit self, at: Int, dog: Int) {
+  if @dog_in_ring(at) == dog { fail Refused { reason: "already_called" } }
+  @tick(at)
+  @clear_ring()
+  @entries.push(Entry { number: @entries.size + 1, dog, called: at })
+}
+
+pub fn Model.restart(edit self, at: Int) {
+  if @dog_in_ring(at) is none { fail Refused { reason: "nobody_in_ring" } }
+  @tick(at)
+  var was = @entries.pop() else panic("a dog is in the ring")
+  @said.push("VOID {was.name()} {was.tally()}")
+  if was.start is some(start) { was.ignore("start", start, "restarted") }
+  if was.finish is some(finish) { was.ignore("finish", finish, "restarted") }
+  @entries.push(Entry { number: was.number, dog: was.dog, called: at, ignored: was.ignored })
+}
+
+pub fn Model.beam(edit self, at: Int, gate: Str, is_broken: Bool) {
+  if @broken.has(gate) == is_broken { fail Refused { reason: "no_change" } }
+  @tick(at)
+  since = @broken.swap_remove(gate) else return @broken.put(gate, at)
+  pulse = Break { at: since, length: at - since }
+  i = @entries.find_where(entry => {
+    entry.stage is :open and entry.called <= since < (entry.next_call else never_ends)
+  }) else return @said.push("IGNORED {pulse.fields(gate)} reason=no_run")
+
+  edit entry = @entries[i]
+  if pulse.length < @club.shortest {
+    entry.ignore(gate, pulse, "tail")
+  } else if pulse.length > @club.longest {
+    entry.ignore(gate, pulse, "handler")
+  } else if entry.finish is not none or since > entry.end(@club) {
+    entry.ignore(gate, pulse, "run_over")
+  } else if gate == "finish" and since - (entry.start?.at else entry.called) < @club.min {
+    entry.ignore(gate, pulse, "too_soon")
+  } else if gate == "finish" {
+    entry.finish = pulse
+  } else if entry.start is not none {
+    entry.ignore(gate, pulse, "already_started")
+  } else {
+    entry.start = pulse
+    for earlier in 0..i { @report(earlier) }
+  }
+}
+
+// A signal is about the first run that could have earned it, even if that's been reported since.
+pub fn Model.signal(edit self, at: Int, kind: Str) {
+  if at > @now { @tick(at) }
+  fields = "kind={kind} at={thousandths(at)}"
+  earner = @entries.find_where(entry => {
+    entry.called <= at <= entry.end(@club) + @club.late and at < (entry.reported_at else never_ends)
+  })
+
+  if earner is some(i) and @entries[i].stage is :open {
+    @entries[i].signals.push(kind)
+    @said.push("SIGNAL {@entries[i].name()} {fields}")
+  } else {
+    @said.push("STRAY {fields}")
+  }
+}
+
+// `time` is in hundredths.
+pub fn Model.hand(edit self, number: Int, time: Int?) {
+  if @entries.get(number - 1)?.stage != :asked { fail Refused { reason: "not_requested" } }
+  if time is some(taken) and 10 * taken < @club.min { fail Refused { reason: "below_minimum" } }
+  @entries[number - 1].stage = :done
+  @said.push(@entries[number - 1].result_line(@club, time, "hand"))
+}
