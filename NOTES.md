@@ -22,7 +22,8 @@
 6. Every dog that's called gets one result, and nothing from before a restart counts in it.
 
 ## Other rules that a user would notice
-- Numbers with more decimals than their field has are refused, not rounded.
+- Numbers with more decimals than their field has are refused, not rounded, unless the extra ones
+  are all zeros.
 - A run's time goes from the moment that one beam is broken to the moment that the other is, and its
   thousandths are dropped.
 - If the start was missed, the minimum time counts from the call.

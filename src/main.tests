@@ -46,6 +46,30 @@ test "a line that's too long closes the connection" with scenarios {
   })
 }
 
+test "a line may have 256 bytes, and may end with CR LF" with scenarios {
+  with_server(() => {
+    expect send("laptop", "{rules_line.trim().pad_end(256)}\r\n") == "OK\n"
+    expect send("laptop", "{"TICK 1".pad_end(256)}\r\n") == "OK\n"
+    expect send("laptop", "{"TICK 2".pad_end(257)}\n") == "ERROR line_too_long\n"
+  })
+}
+
+test "a line that arrives in pieces is read whole" with scenarios {
+  with_server(() => {
+    expect send("laptop", "{rules_line}CALL 10 17\nFAULT 1") == "OK\nOK\n"
+    expect send("laptop", "8\n") == "SIGNAL run=1 dog=17 kind=fault at=18.000\nOK\n"
+  })
+}
+
+test "a connection is closed after ten minutes of silence, and no sooner" with scenarios {
+  with_server(() => {
+    expect send("laptop", rules_line) == "OK\n"
+    expect not write_bytes("laptop", "", 595s).is_closed()
+    expect send("laptop", "TICK 1\n") == "OK\n"
+    expect write_bytes("laptop", "", 605s).is_closed()
+  })
+}
+
 test "a run comes back with its time, its penalties and its ignored pulses" with scenarios {
   expect_dialogue("""
     > BEAM 5 finish broken
@@ -142,8 +166,12 @@ test "after a restart, only the new attempt counts" with scenarios {
     > BEAM 15.1 start clear
     > FAULT 18
     SIGNAL run=1 dog=17 kind=fault at=18.000
+    > REFUSAL 22
+    SIGNAL run=1 dog=17 kind=refusal at=22.000
+    > REFUSAL 25
+    SIGNAL run=1 dog=17 kind=refusal at=25.000
     > RESTART 30
-    VOID run=1 dog=17 faults=1 refusals=0
+    VOID run=1 dog=17 faults=1 refusals=2
     > BEAM 40 start broken
     > BEAM 40.1 start clear
     > BEAM 75 finish broken

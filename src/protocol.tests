@@ -38,6 +38,7 @@ test why_refused {
   "RULES {times} {penalties} late=1e1"       => "bad_rule late"
   "RULES {times} {penalties} late=3600.001"  => "bad_rule late"
   "RULES {times} {penalties} shortest=0.501" => "conflicting_rules"
+  "RULES {times} fault=1000 refusal=1000.01 refusals=3 per_second=1" => "bad_rule refusal"
   "RULES min=0 standard=40 max=70 {penalties}" => "bad_rule min"
   "RULES min=20 standard=40.005 max=70 {penalties}" => "bad_rule standard"
   "RULES min=41 standard=40 max=70 {penalties}" => "conflicting_rules"
@@ -62,9 +63,18 @@ test event {
   "tick 5"                              => none
   "TICK ."                              => none
   "TICK -1"                             => none
+  "TICK 1.0010"                         => :tick(1.001)
+  "CALL 10 999999"                      => :call(10, 999_999)
+  "HAND 3 3600"                         => :hand_time(3, 3600)
+  "HAND 3 3600.01"                      => none
   "TICK 1.0005"                         => none
   "TICK 100000000000.001"               => none
   "CALL 10 1000000"                     => none
   "CALL 10 99999999999999999999"        => none
   "BEAM 1 middle clear"                 => none
+}
+
+test "a line that isn't UTF-8 is refused" {
+  expect read_rules(concat(["RULES {times} {penalties} ", [0xff]])) fails :rules_expected
+  expect read_event(concat(["END ", [0xff]])) is none
 }
