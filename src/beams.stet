@@ -30,6 +30,10 @@ pub type Beams { start: Stamp? = none, finish: Stamp? = none }
 
 pub fn Beams.new() -> Beams { Beams {} }
 
+pub spec fn Beams.is_all_before(self, now: Stamp) -> Bool {
+  (@start else now) <= now and (@finish else now) <= now
+}
+
 pub fn Beams.state(self, gate: Gate) -> BeamState {
   broken_at = if gate is :start { @start } else { @finish }
   if broken_at is none { :clear } else { :broken }

@@ -39,11 +39,35 @@ pub type Ring {
   held: List<Ignored> = [],   // The open runs' ignored pulses.
   signals_from: Seconds = 0,  // Any earlier signal may be about a run that's been reported.
 }
+  // The open runs are the latest calls, in order. Each was over by the time that the next began.
+  claim @open.size <= @calls
+  claim @beams.is_all_before(@now)
+  claim every i, run in @open {
+    run.id.number == @reported() + 1 + i and run.rules == @rules and run.is_all_before(@now)
+  }
+
+  claim every i, run in @open {
+    every j in i + 1..@open.size { run.cut_at is some(cut_at) and cut_at <= @open[j].called_at }
+  }
+
+  // A run that waits for a hand time has been reported, lacks the beams' time, and is listed once.
+  claim every i, run in @untimed {
+    1 <= run.id.number <= @reported()
+      and run.time() is none
+      and every j in i + 1..@untimed.size { run.id.number < @untimed[j].id.number }
+  }
+
+  // The quotas hold, whatever the laptop sends.
+  claim @open.size + @untimed.size <= 1000 and @held.size < 1000
+
+// How many runs have been reported, with a result or a request.
+spec fn Ring.reported(self) -> Int { @calls - @open.size }
 
 pub fn Ring.new(rules: Rules) -> Ring { Ring { rules } }
 
 pub fn Ring.handle(edit self, event: Event) -> List<Notice> fails Rejection {
   claim if fails { identical(self, old self) }
+  claim never panics except [out_of_run_numbers]
 
   var out = List<Notice>()
   match event {
@@ -85,9 +109,11 @@ fn Ring.call(edit self, at: Stamp, dog: Dog, edit out: List<Notice>) {
   @advance(at, edit out)
 
   @cut_off_last()
-  @calls += 1
+  @calls = @calls.checked_add(1) else out_of_run_numbers()
   @open.push(Run(@rules, RunId { number: @calls, dog }, at))
 }
+
+fn out_of_run_numbers() -> never { panic("a class has had 2^63 calls") }
 
 // Voids the attempt of the dog in the ring, and gives it the go-ahead again.
 fn Ring.restart(edit self, at: Stamp, edit out: List<Notice>) {
@@ -120,6 +146,8 @@ fn Ring.change_beam(edit self, at: Stamp, gate: Gate, state: BeamState, edit out
 // A pulse is for the dog that had the ring when it began. If that attempt has since been reported
 // or voided, it's for nobody.
 fn Ring.route(edit self, pulse: Pulse, edit out: List<Notice>) {
+  proved require pulse.length >= 0 and pulse.at + pulse.length == @now
+
   index = @open.find_last_where(run => run.has_ring_at(pulse.at))
     else return out.push(:ignored(Ignored { run: none, pulse, reason: :no_run }))
   if @open[index].offer(pulse) is some(reason) {
@@ -200,8 +228,12 @@ fn Ring.attach(edit self, at: Stamp, signal: Signal, edit out: List<Notice>) {
 
 fn Ring.report_oldest(edit self, count: Size, edit out: List<Notice>) {
   require count <= @open.size
+  proved require every run in @open[..count] { run.end() is not none }
+  claim @open == (old @open)[count..]
 
-  for _ in 0..count {
+  for done in 0..count {
+    invariant @open == (old @open)[done..]
+
     run = @open.remove(0)
     end = run.end() else panic("a run is reported only once it's finished, started or cut off")
     @signals_from = max(@signals_from, min(end + @rules.late + 0.001, @now))

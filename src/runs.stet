@@ -30,9 +30,19 @@ pub type Run {
     finish.at.units - start.at.units <= 10 * @rules.max_time.units
   }
 
+  // **Nothing from before the call,** or the restart, counts.
+  claim if @start is some(start) { start.at >= @called_at }
+  claim if @finish is some(finish) { finish.at >= @called_at }
+
   // **Tails and handlers** neither start nor stop the clock.
   claim if @start is some(start) { start.gate is :start and start.shape(@rules) is :dog }
   claim if @finish is some(finish) { finish.gate is :finish and finish.shape(@rules) is :dog }
+
+// Nothing that has happened in the run is later than `now`.
+pub spec fn Run.is_all_before(self, now: Stamp) -> Bool {
+  last = @cut_at else now
+  @called_at <= last <= now and (@start?.at else last) <= last and (@finish?.at else last) <= last
+}
 
 pub fn Run.new(rules: Rules, id: RunId, called_at: Stamp) -> Run { Run { rules, id, called_at } }
 
@@ -88,6 +98,8 @@ pub fn Run.has_ring_at(self, at: Stamp) -> Bool {
 
 // Takes the pulse as the start or the finish, or else returns why not.
 pub fn Run.offer(edit self, pulse: Pulse) -> Reason? {
+  proved require pulse.at >= @called_at
+
   // An ignored pulse changes nothing, and a start or a finish is never replaced.
   claim if result is not none { self == old self }
   claim if old @start is not none { @start == old @start }
