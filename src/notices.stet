@@ -24,12 +24,15 @@ pub type Notice =
   | result(Score)
   | need_hand_time(Run)
 
+// The results, and the requests for hand times.
+pub spec fn reports_in(all: [Notice]) -> [Notice] {
+  all.filter(notice => notice is :result(_) | :need_hand_time(_))
+}
+
 // What to say of a run once nothing more can happen to it.
 pub fn conclusion(run: Run) -> Notice {
   // **A missed beam** brings a request for a hand time, unless the dog is eliminated anyway.
-  spec is_eliminated =
-    run.tally.eliminations > 0 or run.tally.refusals >= run.rules.eliminating_refusals
-  claim if (run.start is none or run.finish is none) and not is_eliminated {
+  claim if run.needs_hand_time() {
     result == :need_hand_time(run)
   } else {
     result is :result(score) and score.run == run and score.time == run.time()

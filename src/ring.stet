@@ -1,7 +1,7 @@
 // One ring: gives each of the laptop's events to the right run, and reports runs once they're over.
 // Its clock is the latest time that the laptop has sent.
 import ./beams { BeamState, Beams, Gate, Pulse }
-import ./notices { Ignored, Notice, Score, Signaled }
+import ./notices { Ignored, Notice, Score, Signaled, reports_in }
 import ./rules { Rules }
 import ./runs { Run, RunId }
 import ./scoring { Signal }
@@ -53,7 +53,8 @@ pub type Ring {
   // A run that waits for a hand time has been reported, lacks the beams' time, and is listed once.
   claim every i, run in @untimed {
     1 <= run.id.number <= @reported()
-      and run.time() is none
+      and run.rules == @rules
+      and run.needs_hand_time()
       and every j in i + 1..@untimed.size { run.id.number < @untimed[j].id.number }
   }
 
@@ -63,11 +64,50 @@ pub type Ring {
 // How many runs have been reported, with a result or a request.
 spec fn Ring.reported(self) -> Int { @calls - @open.size }
 
+// Since `before`, the oldest open runs have been reported as they stood, each once and in order,
+// and nothing else has. Those that asked for a hand time are kept.
+spec fn Ring.has_reported_since(self, before: Ring, earlier: [Notice], out: [Notice]) -> Bool {
+  count = @reported() - before.reported()
+  0 <= count <= before.open.size
+    and reports_in(out)
+      == reports_in(earlier) + before.open[..count].map(run => notices.conclusion(run))
+    and @untimed == before.untimed + before.open[..count].filter(run => run.needs_hand_time())
+}
+
+// The ring as END finds it, once the last run is cut off.
+spec fn Ring.closed(self) -> Ring {
+  var ring = self
+  ring.cut_off_last()
+  ring
+}
+
 pub fn Ring.new(rules: Rules) -> Ring { Ring { rules } }
 
 pub fn Ring.handle(edit self, event: Event) -> List<Notice> fails Rejection {
   claim if fails { identical(self, old self) }
   claim never panics except [out_of_run_numbers]
+
+  // **No run is dropped, and no time is made up.** A run only leaves the open ones with its result
+  // or its request, and only the answer to that request ends the wait.
+  claim if succeeds {
+    match event {
+      :hand_time(number, time) => @open == old @open
+        and result is [:result(score)]
+        and score.run.id.number == number
+        and score.time == time
+        and (old @untimed).has(score.run)
+        and @untimed == (old @untimed).filter(run => run.id.number != number)
+      :end => @open.is_empty() and @has_reported_since((old self).closed(), [], result)
+      else => @has_reported_since(old self, [], result)
+    }
+  }
+
+  // A hand time is accepted if it's been asked for and is plausible.
+  claim if event is :hand_time(number, time) {
+    succeeds
+      == ((old @untimed).any(run => run.id.number == number)
+        and (time else @rules.min_time) >= @rules.min_time)
+  }
 
   var out = List<Notice>()
   match event {
@@ -88,6 +128,8 @@ pub fn Ring.handle(edit self, event: Event) -> List<Notice> fails Rejection {
 
 // Every other check of an event comes before this, so that a rejected event changes nothing.
 fn Ring.advance(edit self, to: Stamp, edit out: List<Notice>) {
+  claim @has_reported_since(old self, old out, out)
+
   if to < @now { fail Rejection.clock_went_back }
   @now = to
   settled = @open.find_where(run => not run.is_settled(to)) else @open.size
@@ -103,6 +145,8 @@ fn Ring.dog_in_ring(self, at: Stamp) -> Dog? {
 }
 
 fn Ring.call(edit self, at: Stamp, dog: Dog, edit out: List<Notice>) {
+  claim @has_reported_since(old self, old out, out)
+
   // A key that's pressed twice mustn't end the dog's run.
   if @dog_in_ring(at) == dog { fail Rejection.already_called }
   if @open.size + @untimed.size >= max_unscored_runs { fail Rejection.too_many_runs }
@@ -117,27 +161,34 @@ fn out_of_run_numbers() -> never { panic("a class has had 2^63 calls") }
 
 // Voids the attempt of the dog in the ring, and gives it the go-ahead again.
 fn Ring.restart(edit self, at: Stamp, edit out: List<Notice>) {
+  claim @has_reported_since(old self, old out, out)
+
   if @dog_in_ring(at) is none { fail Rejection.nobody_in_ring }
   @advance(at, edit out)
 
   attempt = @open.pop() else panic("the dog in the ring has an open run")
   @open.push(Run(@rules, attempt.id, at))
-  for used in [attempt.start, attempt.finish] {
-    if used is some(pulse) {
-      @hold(Ignored { run: attempt.id, pulse, reason: :restarted }, edit out)
-    }
-  }
-
+  @void_pulse(attempt.id, attempt.start, edit out)
+  @void_pulse(attempt.id, attempt.finish, edit out)
   out.push(:voided(attempt))
 }
 
+fn Ring.void_pulse(edit self, run: RunId, used: Pulse?, edit out: List<Notice>) {
+  if used is some(pulse) { @hold(Ignored { run, pulse, reason: :restarted }, edit out) }
+}
+
 fn Ring.cut_off_last(edit self) {
+  claim identical(self, Ring { ..old self, open: @open }) and @open.size == old @open.size
+  claim every i, run in old @open { @open[i].is_cut_off_from(run, @now) }
+
   if not @open.is_empty() { @open[@open.size - 1].cut_off(@now) }
 }
 
 // ## Pulses
 
 fn Ring.change_beam(edit self, at: Stamp, gate: Gate, state: BeamState, edit out: List<Notice>) {
+  claim @has_reported_since(old self, old out, out)
+
   if @beams.state(gate) == state { fail Rejection.no_change }
   @advance(at, edit out)
   if @beams.toggle(gate, at) is some(pulse) { @route(pulse, edit out) }
@@ -147,6 +198,7 @@ fn Ring.change_beam(edit self, at: Stamp, gate: Gate, state: BeamState, edit out
 // or voided, it's for nobody.
 fn Ring.route(edit self, pulse: Pulse, edit out: List<Notice>) {
   proved require pulse.length >= 0 and pulse.at + pulse.length == @now
+  claim @has_reported_since(old self, old out, out)
 
   index = @open.find_last_where(run => run.has_ring_at(pulse.at))
     else return out.push(:ignored(Ignored { run: none, pulse, reason: :no_run }))
@@ -160,6 +212,8 @@ fn Ring.route(edit self, pulse: Pulse, edit out: List<Notice>) {
 
 // Keeps an ignored pulse to go with its run. If a flickering beam makes too many, they go early.
 fn Ring.hold(edit self, ignored: Ignored, edit out: List<Notice>) {
+  claim reports_in(out) == reports_in(old out)
+
   @held.push(ignored)
   if @held.size >= max_held_pulses {
     for each in replace(edit @held, []) { out.push(:ignored(each)) }
@@ -219,6 +273,8 @@ spec fn signals_of(run: Run) -> Int {
 
 // Unlike other events, a signal may be stamped earlier than the clock, having been slow to arrive.
 fn Ring.attach(edit self, at: Stamp, signal: Signal, edit out: List<Notice>) {
+  claim @has_reported_since(old self, old out, out)
+
   run = @count(at, signal)
   if at > @now { @advance(at, edit out) }
   out.push(:signaled(Signaled { run, signal, at }))
@@ -230,9 +286,11 @@ fn Ring.report_oldest(edit self, count: Size, edit out: List<Notice>) {
   require count <= @open.size
   proved require every run in @open[..count] { run.end() is not none }
   claim @open == (old @open)[count..]
+  claim @has_reported_since(old self, old out, out)
 
   for done in 0..count {
     invariant @open == (old @open)[done..]
+    invariant @has_reported_since(old self, old out, out)
 
     run = @open.remove(0)
     end = run.end() else panic("a run is reported only once it's finished, started or cut off")

@@ -87,6 +87,11 @@ pub fn Run.is_settled(self, now: Stamp) -> Bool {
   @end() is some(end) and now > end + max(@rules.late, @rules.longest_dog)
 }
 
+// It's the same run, but cut off at that time if it wasn't already.
+pub spec fn Run.is_cut_off_from(self, before: Run, at: Stamp) -> Bool {
+  self == Run { ..before, cut_at: before.cut_at else at }
+}
+
 pub fn Run.cut_off(edit self, at: Stamp) {
   if @cut_at is none { @cut_at = at }
 }
@@ -151,6 +156,13 @@ pub fn Run.count(edit self, signal: Signal) {
   require @tally.count(signal) < max_count
 
   @tally.add(signal)
+}
+
+// It lacks a start or a finish, and the judge's signals haven't eliminated the dog.
+pub spec fn Run.needs_hand_time(self) -> Bool {
+  (@start is none or @finish is none)
+    and @tally.eliminations == 0
+    and @tally.refusals < @rules.eliminating_refusals
 }
 
 // The time between the beams, without its thousandths.
