@@ -1,5 +1,7 @@
 // One ring: gives each of the laptop's events to the right run, and reports runs once they're over.
 // Its clock is the latest time that the laptop has sent.
+part whole_class
+
 import ./beams { BeamState, Beams, Gate, Pulse }
 import ./notices { Ignored, Notice, Score, Signaled, reports_in }
 import ./rules { Rules }

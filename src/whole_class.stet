@@ -1,0 +1,111 @@
+// What holds of a whole class, whatever events the laptop sends. Nothing calls this code: it's here
+// to be proved.
+part of ring
+
+data Class { ring: Ring, told: List<Notice> }
+
+spec fn results(all: [Notice], number: Int) -> Int {
+  all.count(notice => notice is :result(score) and score.run.id.number == number)
+}
+
+// Those for a run that lacked a beam and wasn't eliminated.
+spec fn hand_results(all: [Notice], number: Int) -> Int {
+  all.count(
+    notice => notice is :result(score)
+      and score.run.id.number == number
+      and score.run.needs_hand_time()
+  )
+}
+
+spec fn requests(all: [Notice], number: Int) -> Int {
+  all.count(notice => notice is :need_hand_time(run) and run.id.number == number)
+}
+
+spec fn numbered(runs: [Run], number: Int) -> Int { runs.count(run => run.id.number == number) }
+
+// **One result.** A run that's been called has had just one, unless it's still open or waiting
+// for a hand time, and then it's had none. No other run has any.
+spec fn has_one_result(ring: Ring, told: [Notice], number: Int) -> Bool {
+  results(reports_in(told), number) + numbered(ring.untimed, number)
+    == Int(1 <= number <= ring.reported())
+}
+
+// **One request.** A run that's waiting for a hand time, or has been scored by hand, was asked
+// about just once. No other run was.
+spec fn has_one_request(ring: Ring, told: [Notice], number: Int) -> Bool {
+  requests(reports_in(told), number)
+    == numbered(ring.untimed, number) + hand_results(reports_in(told), number)
+}
+
+// Handles the events as a connection does, and keeps all that the laptop is told.
+fn play(club: Rules, events: [Event]) -> Class {
+  claim every number: Int { has_one_result(result.ring, result.told, number) }
+  claim every number: Int { has_one_request(result.ring, result.told, number) }
+
+  var ring = Ring(club), told = List<Notice>()
+  for event in events {
+    invariant every number: Int { has_one_result(ring, told, number) }
+    invariant every number: Int { has_one_request(ring, told, number) }
+
+    spec before = ring
+    out = ring.handle(event) catch _ { continue }
+    proof {
+      if event is :hand_time(answered, _) {
+        answer_adds_up(before, ring, told, out, answered)
+      } else {
+        start = if event is :end { before.closed() } else { before }
+        prove every number: Int { stays_right(start, told, ring, told + out, number) } by {
+          reports_add_up(start, ring, told, out, number)
+        }
+      }
+    }
+
+    told += out
+  }
+
+  Class { ring, told }
+}
+
+// ## The proof: no event upsets either count
+
+spec fn stays_right(
+  before: Ring,
+  earlier: [Notice],
+  after: Ring,
+  told: [Notice],
+  number: Int,
+) -> Bool {
+  (has_one_result(after, told, number) or not has_one_result(before, earlier, number))
+    and (has_one_request(after, told, number) or not has_one_request(before, earlier, number))
+}
+
+proof fn answer_adds_up(before: Ring, after: Ring, told: [Notice], out: [Notice], answered: Int) {
+  require after.reported() == before.reported()
+  require out is [:result(score)]
+    and score.run.id.number == answered
+    and before.untimed.has(score.run)
+  require after.untimed == before.untimed.filter(run => run.id.number != answered)
+  claim every number: Int { stays_right(before, told, after, told + out, number) }
+}
+
+proof fn reports_add_up(before: Ring, after: Ring, told: [Notice], out: [Notice], number: Int) {
+  require after.has_reported_since(before, [], out)
+  claim stays_right(before, told, after, told + out, number)
+
+  runs = before.open[..after.reported() - before.reported()]
+  each_is_result_or_request(runs, number)
+  numbered_in_order(runs, before.reported(), number)
+  prove reports_in(told + out) == reports_in(told) + runs.map(run => notices.conclusion(run))
+}
+
+proof fn each_is_result_or_request(runs: [Run], number: Int) {
+  spec reports = runs.map(run => notices.conclusion(run))
+  spec asked = numbered(runs.filter(run => run.needs_hand_time()), number)
+  claim results(reports, number) == numbered(runs, number) - asked
+  claim requests(reports, number) == asked and hand_results(reports, number) == 0
+}
+
+proof fn numbered_in_order(runs: [Run], after: Int, number: Int) {
+  require every i, run in runs { run.id.number == after + 1 + i }
+  claim numbered(runs, number) == Int(after < number <= after + runs.size)
+}
