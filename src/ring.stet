@@ -1,6 +1,6 @@
 // One ring: gives each of the laptop's events to the right run, and reports runs once they're over.
 // Its clock is the latest time that the laptop has sent.
-part whole_class
+part promises, whole_class
 
 import ./beams { BeamState, Beams, Gate, Pulse }
 import ./notices { Ignored, Notice, Score, Signaled, reports_in }
@@ -63,29 +63,14 @@ pub type Ring {
   // The quotas hold, whatever the laptop sends.
   claim @open.size + @untimed.size <= 1000 and @held.size < 1000
 
-// How many runs have been reported, with a result or a request.
-spec fn Ring.reported(self) -> Int { @calls - @open.size }
+pub fn Ring.new(rules: Rules) -> Ring {
+  claim result.is_at_rest()
 
-// Since `before`, the oldest open runs have been reported as they stood, each once and in order,
-// and nothing else has. Those that asked for a hand time are kept.
-spec fn Ring.has_reported_since(self, before: Ring, earlier: [Notice], out: [Notice]) -> Bool {
-  count = @reported() - before.reported()
-  0 <= count <= before.open.size
-    and reports_in(out)
-      == reports_in(earlier) + before.open[..count].map(run => notices.conclusion(run))
-    and @untimed == before.untimed + before.open[..count].filter(run => run.needs_hand_time())
+  Ring { rules }
 }
-
-// The ring as END finds it, once the last run is cut off.
-spec fn Ring.closed(self) -> Ring {
-  var ring = self
-  ring.cut_off_last()
-  ring
-}
-
-pub fn Ring.new(rules: Rules) -> Ring { Ring { rules } }
 
 pub fn Ring.handle(edit self, event: Event) -> List<Notice> fails Rejection {
+  proved require @is_at_rest()
   claim if fails { identical(self, old self) }
   claim never panics except [out_of_run_numbers]
 
@@ -103,6 +88,10 @@ pub fn Ring.handle(edit self, event: Event) -> List<Notice> fails Rejection {
       else => @has_reported_since(old self, [], result)
     }
   }
+
+  // A run is reported as soon as it's due, and only END has it reported sooner.
+  claim @is_at_rest()
+  claim if event is not :end { @has_waited(old self) }
 
   // A hand time is accepted if it's been asked for and is plausible.
   claim if event is :hand_time(number, time) {
@@ -131,6 +120,13 @@ pub fn Ring.handle(edit self, event: Event) -> List<Notice> fails Rejection {
 // Every other check of an event comes before this, so that a rejected event changes nothing.
 fn Ring.advance(edit self, to: Stamp, edit out: List<Notice>) {
   claim @has_reported_since(old self, old out, out)
+  claim if succeeds {
+    @now == to and @open == (old @open)[@reported() - (old self).reported()..]
+  }
+
+  claim if succeeds {
+    every run in old @open { (run.id.number <= @reported()) == run.is_settled(to) }
+  }
 
   if to < @now { fail Rejection.clock_went_back }
   @now = to

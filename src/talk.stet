@@ -27,6 +27,8 @@ pub fn handle_connection(edit connection: listener.Connection) {
 
   var this_ring = Ring(rules)
   loop {
+    invariant this_ring.is_at_rest()
+
     connection.mark_idle()
     line = connection.read_line(max_line_size)
     connection.send(answer(edit this_ring, line))
@@ -35,6 +37,9 @@ pub fn handle_connection(edit connection: listener.Connection) {
 
 // A bad line leaves the connection open, since a dog may be halfway round the course.
 fn answer(edit this_ring: Ring, line: [u8]) -> Text {
+  proved require this_ring.is_at_rest()
+  claim this_ring.is_at_rest()
+
   event = protocol.read_event(line) else return "ERROR bad_line\n"
   notices = this_ring.handle(event) catch rejection { return "ERROR {rejection.name}\n" }
 

@@ -44,6 +44,7 @@ fn play(club: Rules, events: [Event]) -> Class {
 
   var ring = Ring(club), told = List<Notice>()
   for event in events {
+    invariant ring.is_at_rest()
     invariant every number: Int { has_one_result(ring, told, number) }
     invariant every number: Int { has_one_request(ring, told, number) }
 
