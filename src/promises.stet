@@ -2,6 +2,10 @@
 // event.
 part of ring
 
+spec fn Ring.open_run(self, number: Int) -> Run? { @open.get(number - @reported() - 1) }
+
+spec fn cleared_at(pulse: Pulse) -> Int { pulse.at.units + pulse.length.units }
+
 // ## Reports
 
 // How many runs have been reported, with a result or a request.
@@ -15,6 +19,14 @@ spec fn Ring.has_reported_since(self, before: Ring, earlier: [Notice], out: [Not
     and reports_in(out)
       == reports_in(earlier) + before.open[..count].map(run => notices.conclusion(run))
     and @untimed == before.untimed + before.open[..count].filter(run => run.needs_hand_time())
+    and @has_moved_signals_from(before, before.open[..count].last())
+}
+
+// Signals are turned away for just as long as the last run to be reported could have had them.
+spec fn Ring.has_moved_signals_from(self, before: Ring, last: Run?) -> Bool {
+  run = last else return @signals_from == before.signals_from
+  run.end() is some(end)
+    and @signals_from.units == min(end.units + @rules.late.units + 1, @now.units)
 }
 
 // The ring as END finds it, once the last run is cut off.
@@ -24,9 +36,11 @@ spec fn Ring.closed(self) -> Ring {
   ring
 }
 
-// What holds between events: the dog that was called last has the ring, and no report is overdue.
+// What holds between events: the dog that was called last has the ring, no report is overdue, and a
+// dog that has started is the oldest one, with none of its signals turned away.
 pub spec fn Ring.is_at_rest(self) -> Bool {
   (@open.last()?.cut_at is none)
+    and not (@open.first()?.start is some(start) and @signals_from.units > cleared_at(start))
     and every i, run in @open { not run.is_settled(@now) and (i == 0 or run.start is none) }
 }
 
@@ -35,4 +49,34 @@ spec fn Ring.has_waited(self, before: Ring) -> Bool {
   every run in before.open {
     run.id.number > @reported() or run.is_settled(@now) or @open.first()?.start is not none
   }
+}
+
+// ## Signals
+
+// From the dog's call until `late` after its run's end.
+spec fn is_in_time_for(run: Run, at: Stamp) -> Bool {
+  at >= run.called_at
+    and (run.end() is none
+      or (run.end() is some(end) and at.units - end.units <= run.rules.late.units))
+}
+
+// No other dog can have earned a signal at that time: this one had passed through the start, or had
+// been called more than `late` before.
+spec fn is_surely_about(run: Run, at: Stamp) -> Bool {
+  is_in_time_for(run, at)
+    and ((run.start is some(start) and at.units >= cleared_at(start))
+      or at.units - run.called_at.units > run.rules.late.units)
+}
+
+spec fn Ring.has_attached(self, before: Ring, at: Stamp, signal: Signal, out: [Notice]) -> Bool {
+  :signaled(told) = out.last() else return false
+  told.signal == signal
+    and told.at == at
+    and told.run == before.owner(at).map(i => before.open[i].id)
+    and @calls == before.calls
+    and (told.run is none or @open.any(run => told.run == run.id))
+    and every run in @open {
+      before.open_run(run.id.number) is some(was)
+        and if told.run == run.id { run.has_counted(was, signal) } else { run == was }
+    }
 }

@@ -52,6 +52,10 @@ pub type Ring {
     every j in i + 1..@open.size { run.cut_at is some(cut_at) and cut_at <= @open[j].called_at }
   }
 
+  // No signal is turned away once the dog before can no longer have earned it.
+  claim @signals_from <= @now
+  claim every run in @open { @signals_from <= run.called_at + @rules.late + 0.001 }
+
   // A run that waits for a hand time has been reported, lacks the beams' time, and is listed once.
   claim every i, run in @untimed {
     1 <= run.id.number <= @reported()
@@ -92,6 +96,21 @@ pub fn Ring.handle(edit self, event: Event) -> List<Notice> fails Rejection {
   // A run is reported as soon as it's due, and only END has it reported sooner.
   claim @is_at_rest()
   claim if event is not :end { @has_waited(old self) }
+
+  // **A signal during a dog's run reaches that dog,** and so does one that's slightly late. Only
+  // the dog's thousand-and-first of a kind is refused.
+  claim if event is :signal(at, signal) {
+    every run in old @open {
+      if is_surely_about(run, at) and run.tally.count(signal) < 1000 {
+        succeeds
+          and @open_run(run.id.number) is some(after)
+          and after.tally.count(signal) == run.tally.count(signal) + 1
+      }
+    }
+  }
+
+  // Any signal counts for the run that the laptop is told, and for no other.
+  claim if succeeds and event is :signal(at, signal) { @has_attached(old self, at, signal, result) }
 
   // A hand time is accepted if it's been asked for and is plausible.
   claim if event is :hand_time(number, time) {
@@ -223,19 +242,16 @@ fn Ring.hold(edit self, ignored: Ignored, edit out: List<Notice>) {
 // The position of the open run that a signal is about. If the next dog has been called but hasn't
 // started, both runs may cover it, and it's about the earlier one.
 fn Ring.owner(self, at: Stamp) -> Size? {
-  // A dog never gets a signal from before its call, or from too long after its finish.
+  // A dog never gets a signal from before its call, or from too long after its run's end, or one
+  // that may be about a run that's been reported.
   claim if result is some(i) {
-    i < @open.size
-      and at >= @open[i].called_at
-      and if @open[i].finish is some(finish) { at <= finish.at + @open[i].rules.late }
+    i < @open.size and is_in_time_for(@open[i], at) and at >= @signals_from
   }
 
   // A signal between a dog's call and the end of its time for late ones never goes to a later dog.
+  // That holds too if its finish was missed, or is still to come.
   claim every i, run in @open {
-    if run.finish is some(finish)
-        and max(run.called_at, @signals_from) <= at <= finish.at + run.rules.late {
-      result is some(owner) and owner <= i
-    }
+    if at >= @signals_from and is_in_time_for(run, at) { result is some(owner) and owner <= i }
   }
 
   if at < @signals_from { none } else { @open.find_where(run => run.covers(at)) }
@@ -272,6 +288,7 @@ spec fn signals_of(run: Run) -> Int {
 // Unlike other events, a signal may be stamped earlier than the clock, having been slow to arrive.
 fn Ring.attach(edit self, at: Stamp, signal: Signal, edit out: List<Notice>) {
   claim @has_reported_since(old self, old out, out)
+  claim if succeeds { @has_attached(old self, at, signal, out) }
 
   run = @count(at, signal)
   if at > @now { @advance(at, edit out) }

@@ -152,6 +152,14 @@ pub fn Run.covers(self, at: Stamp) -> Bool {
   at >= @called_at and not (@end() is some(end) and at > end + @rules.late)
 }
 
+// It's the same run, with one more signal of that kind.
+pub spec fn Run.has_counted(self, before: Run, signal: Signal) -> Bool {
+  self == Run { ..before, tally: @tally }
+    and @tally.faults == before.tally.faults + Int(signal is :fault)
+    and @tally.refusals == before.tally.refusals + Int(signal is :refusal)
+    and @tally.eliminations == before.tally.eliminations + Int(signal is :elimination)
+}
+
 pub fn Run.count(edit self, signal: Signal) {
   require @tally.count(signal) < max_count
 
