@@ -6,6 +6,33 @@ spec fn Ring.open_run(self, number: Int) -> Run? { @open.get(number - @reported(
 
 spec fn cleared_at(pulse: Pulse) -> Int { pulse.at.units + pulse.length.units }
 
+spec fn Ring.has_left_alone(self, before: Ring) -> Bool {
+  @calls == before.calls and every run in @open { before.open_run(run.id.number) == run }
+}
+
+spec fn Ring.time_after(self, event: Event) -> Stamp {
+  match event {
+    :call(at, _) | :restart(at) | :beam(at, _, _) | :tick(at) => at
+    :signal(at, _) => if at > @now { at } else { @now }
+    :hand_time(_, _) | :end => @now
+  }
+}
+
+spec fn Ring.is_ready_for(self, event: Event) -> Bool {
+  match event {
+    :call(at, dog) => at >= @now
+      and @open.size + @untimed.size < 1000
+      and not (@open.last() is some(run) and run.id.dog == dog and not run.is_settled(at))
+    :restart(at) => at >= @now and @open.last() is some(run) and not run.is_settled(at)
+    :beam(at, gate, state) => at >= @now and @beams.state(gate) != state
+    :signal(at, signal) => not (@owner(at) is some(i) and @open[i].tally.count(signal) == 1000)
+    :hand_time(number, time) => @untimed.any(run => run.id.number == number)
+      and (time else @rules.min_time) >= @rules.min_time
+    :tick(at) => at >= @now
+    :end => true
+  }
+}
+
 // ## Reports
 
 // How many runs have been reported, with a result or a request.
@@ -49,6 +76,31 @@ spec fn Ring.has_waited(self, before: Ring) -> Bool {
   every run in before.open {
     run.id.number > @reported() or run.is_settled(@now) or @open.first()?.start is not none
   }
+}
+
+// ## The start order
+
+// The dog has a fresh run with the next number, and the others have lost the ring.
+spec fn Ring.has_called(self, before: Ring, at: Stamp, dog: Dog) -> Bool {
+  @calls == before.calls + 1
+    and @open.last() is some(last)
+    and last.is_fresh(at)
+    and last.id.dog == dog
+    and every run in @open[..@open.size - 1] {
+      before.open_run(run.id.number) is some(was) and run.is_cut_off_from(was, at)
+    }
+}
+
+// **Nothing from before a restart counts.** The dog keeps its run's number and nothing else, and
+// the laptop is told what was wiped out.
+spec fn Ring.has_restarted(self, before: Ring, at: Stamp, out: [Notice]) -> Bool {
+  @calls == before.calls
+    and before.open.last() is some(attempt)
+    and out.last() == :voided(attempt)
+    and @open.last() is some(last)
+    and last.is_fresh(at)
+    and last.id == attempt.id
+    and every run in @open[..@open.size - 1] { before.open_run(run.id.number) == run }
 }
 
 // ## Signals

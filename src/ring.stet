@@ -109,14 +109,22 @@ pub fn Ring.handle(edit self, event: Event) -> List<Notice> fails Rejection {
     }
   }
 
-  // Any signal counts for the run that the laptop is told, and for no other.
-  claim if succeeds and event is :signal(at, signal) { @has_attached(old self, at, signal, result) }
+  // An event is refused only for the reasons that README.md gives.
+  claim succeeds == (old self).is_ready_for(event)
 
-  // A hand time is accepted if it's been asked for and is plausible.
-  claim if event is :hand_time(number, time) {
-    succeeds
-      == ((old @untimed).any(run => run.id.number == number)
-        and (time else @rules.min_time) >= @rules.min_time)
+  // The clock, and the runs that stay open, change only as the event says.
+  claim if succeeds {
+    @now == (old self).time_after(event) and @rules == old @rules
+  }
+
+  claim if succeeds {
+    match event {
+      :call(at, dog) => @has_called(old self, at, dog)
+      :restart(at) => @has_restarted(old self, at, result)
+      :signal(at, signal) => @has_attached(old self, at, signal, result)
+      :beam(_, _, _) => @calls == old @calls
+      :hand_time(_, _) | :tick(_) | :end => @has_left_alone(old self)
+    }
   }
 
   var out = List<Notice>()
@@ -163,6 +171,7 @@ fn Ring.dog_in_ring(self, at: Stamp) -> Dog? {
 
 fn Ring.call(edit self, at: Stamp, dog: Dog, edit out: List<Notice>) {
   claim @has_reported_since(old self, old out, out)
+  claim if succeeds { @has_called(old self, at, dog) }
 
   // A key that's pressed twice mustn't end the dog's run.
   if @dog_in_ring(at) == dog { fail Rejection.already_called }
@@ -179,6 +188,7 @@ fn out_of_run_numbers() -> never { panic("a class has had 2^63 calls") }
 // Voids the attempt of the dog in the ring, and gives it the go-ahead again.
 fn Ring.restart(edit self, at: Stamp, edit out: List<Notice>) {
   claim @has_reported_since(old self, old out, out)
+  claim if succeeds { @has_restarted(old self, at, out) }
 
   if @dog_in_ring(at) is none { fail Rejection.nobody_in_ring }
   @advance(at, edit out)

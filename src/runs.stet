@@ -38,6 +38,12 @@ pub type Run {
   claim if @start is some(start) { start.gate is :start and start.shape(@rules) is :dog }
   claim if @finish is some(finish) { finish.gate is :finish and finish.shape(@rules) is :dog }
 
+pub spec fn Run.is_fresh(self, called_at: Stamp) -> Bool {
+  @called_at == called_at
+    and (@start is none and @finish is none and @cut_at is none)
+    and @tally.faults + @tally.refusals + @tally.eliminations == 0
+}
+
 // Nothing that has happened in the run is later than `now`.
 pub spec fn Run.is_all_before(self, now: Stamp) -> Bool {
   last = @cut_at else now
