@@ -34,7 +34,36 @@ pub spec fn Beams.is_all_before(self, now: Stamp) -> Bool {
   (@start else now) <= now and (@finish else now) <= now
 }
 
+spec fn Beams.since(self, gate: Gate) -> Stamp? {
+  match gate {
+    :start => @start
+    :finish => @finish
+  }
+}
+
+// The pulse that the beam makes if it clears at that time.
+pub spec fn Beams.pulse_until(self, gate: Gate, at: Stamp) -> Pulse? {
+  since = try @since(gate)
+  Pulse { gate, at: since, length: at - since }
+}
+
+// That beam has changed at that time, and the other hasn't.
+pub spec fn Beams.has_toggled(self, before: Beams, gate: Gate, at: Stamp) -> Bool {
+  every each: Gate {
+    @since(each)
+      == if each != gate {
+        before.since(each)
+      } else if before.since(gate) is none {
+        at
+      } else {
+        none
+      }
+  }
+}
+
 pub fn Beams.state(self, gate: Gate) -> BeamState {
+  claim (result is :clear) == (@since(gate) is none)
+
   broken_at = if gate is :start { @start } else { @finish }
   if broken_at is none { :clear } else { :broken }
 }

@@ -103,6 +103,34 @@ spec fn Ring.has_restarted(self, before: Ring, at: Stamp, out: [Notice]) -> Bool
     and every run in @open[..@open.size - 1] { before.open_run(run.id.number) == run }
 }
 
+// ## Pulses
+
+spec fn Ring.has_changed_beam(self, before: Ring, at: Stamp, gate: Gate) -> Bool {
+  @beams.has_toggled(before.beams, gate, at)
+    and if before.beams.pulse_until(gate, at) is some(pulse) {
+      @has_offered(before, pulse)
+    } else {
+      @has_left_alone(before)
+    }
+}
+
+// From the very moment of its call or restart, until just before the next call.
+spec fn had_ring(run: Run, at: Stamp) -> Bool {
+  run.called_at <= at and (run.cut_at is none or at < (run.cut_at else at))
+}
+
+// The pulse has been offered to the run that had the ring when it began, unless that's settled, and
+// no other run has changed.
+spec fn Ring.has_offered(self, before: Ring, pulse: Pulse) -> Bool {
+  @calls == before.calls and every was in before.open {
+    if @open_run(was.id.number) is some(run) {
+      run == if had_ring(was, pulse.at) { was.offered(pulse) } else { was }
+    } else {
+      was.is_settled(@now) or not had_ring(was, pulse.at)
+    }
+  }
+}
+
 // ## Signals
 
 // From the dog's call until `late` after its run's end.

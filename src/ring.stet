@@ -112,17 +112,19 @@ pub fn Ring.handle(edit self, event: Event) -> List<Notice> fails Rejection {
   // An event is refused only for the reasons that README.md gives.
   claim succeeds == (old self).is_ready_for(event)
 
-  // The clock, and the runs that stay open, change only as the event says.
+  // The clock, the beams and the runs that stay open change only as the event says.
   claim if succeeds {
     @now == (old self).time_after(event) and @rules == old @rules
   }
+
+  claim if event is not :beam(_, _, _) { @beams == old @beams }
 
   claim if succeeds {
     match event {
       :call(at, dog) => @has_called(old self, at, dog)
       :restart(at) => @has_restarted(old self, at, result)
       :signal(at, signal) => @has_attached(old self, at, signal, result)
-      :beam(_, _, _) => @calls == old @calls
+      :beam(at, gate, _) => @has_changed_beam(old self, at, gate)
       :hand_time(_, _) | :tick(_) | :end => @has_left_alone(old self)
     }
   }
@@ -147,6 +149,7 @@ pub fn Ring.handle(edit self, event: Event) -> List<Notice> fails Rejection {
 // Every other check of an event comes before this, so that a rejected event changes nothing.
 fn Ring.advance(edit self, to: Stamp, edit out: List<Notice>) {
   claim @has_reported_since(old self, old out, out)
+  claim if (old self).is_at_rest() { @is_at_rest() }
   claim if succeeds {
     @now == to and @open == (old @open)[@reported() - (old self).reported()..]
   }
@@ -171,6 +174,7 @@ fn Ring.dog_in_ring(self, at: Stamp) -> Dog? {
 
 fn Ring.call(edit self, at: Stamp, dog: Dog, edit out: List<Notice>) {
   claim @has_reported_since(old self, old out, out)
+  claim if (old self).is_at_rest() { @is_at_rest() }
   claim if succeeds { @has_called(old self, at, dog) }
 
   // A key that's pressed twice mustn't end the dog's run.
@@ -188,6 +192,7 @@ fn out_of_run_numbers() -> never { panic("a class has had 2^63 calls") }
 // Voids the attempt of the dog in the ring, and gives it the go-ahead again.
 fn Ring.restart(edit self, at: Stamp, edit out: List<Notice>) {
   claim @has_reported_since(old self, old out, out)
+  claim if (old self).is_at_rest() { @is_at_rest() }
   claim if succeeds { @has_restarted(old self, at, out) }
 
   if @dog_in_ring(at) is none { fail Rejection.nobody_in_ring }
@@ -215,6 +220,8 @@ fn Ring.cut_off_last(edit self) {
 
 fn Ring.change_beam(edit self, at: Stamp, gate: Gate, state: BeamState, edit out: List<Notice>) {
   claim @has_reported_since(old self, old out, out)
+  claim if (old self).is_at_rest() { @is_at_rest() }
+  claim if succeeds { @has_changed_beam(old self, at, gate) }
 
   if @beams.state(gate) == state { fail Rejection.no_change }
   @advance(at, edit out)
@@ -226,6 +233,8 @@ fn Ring.change_beam(edit self, at: Stamp, gate: Gate, state: BeamState, edit out
 fn Ring.route(edit self, pulse: Pulse, edit out: List<Notice>) {
   proved require pulse.length >= 0 and pulse.at + pulse.length == @now
   claim @has_reported_since(old self, old out, out)
+  claim if (old self).is_at_rest() { @is_at_rest() }
+  claim @has_offered(old self, pulse)
 
   index = @open.find_last_where(run => run.has_ring_at(pulse.at))
     else return out.push(:ignored(Ignored { run: none, pulse, reason: :no_run }))
@@ -298,6 +307,7 @@ spec fn signals_of(run: Run) -> Int {
 // Unlike other events, a signal may be stamped earlier than the clock, having been slow to arrive.
 fn Ring.attach(edit self, at: Stamp, signal: Signal, edit out: List<Notice>) {
   claim @has_reported_since(old self, old out, out)
+  claim if (old self).is_at_rest() { @is_at_rest() }
   claim if succeeds { @has_attached(old self, at, signal, out) }
 
   run = @count(at, signal)

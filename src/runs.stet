@@ -116,17 +116,29 @@ pub fn Run.offer(edit self, pulse: Pulse) -> Reason? {
   claim if old @start is not none { @start == old @start }
   claim if old @finish is not none { @finish == old @finish }
 
+  // One that's taken becomes that beam's time, and nothing else changes.
+  claim if result is none {
+    match pulse.gate {
+      :start => old @start is none and self == Run { ..old self, start: pulse }
+      :finish => old @finish is none and self == Run { ..old self, finish: pulse }
+    }
+  }
+
   // A finish that comes too soon is ignored.
   spec since_start = pulse.at.units - (old @start?.at else old @called_at).units
   claim if pulse.gate is :finish and since_start < 10 * @rules.min_time.units { result is not none }
 
-  // While the dog has the ring, the first possible start and finish are taken.
-  spec is_possible = pulse.shape(old @rules) is :dog and old @cut_at is none and old @finish is none
-  claim if is_possible and pulse.gate is :start and old @start is none { @start == pulse }
-  claim if is_possible and pulse.gate is :finish and old @start is some(start) {
-    spec taken = pulse.at.units - start.at.units
-    (@finish == pulse) == (10 * @rules.min_time.units <= taken <= 10 * @rules.max_time.units)
-  }
+  // The first possible start and finish are taken, if they began while the dog had the ring. With
+  // no start, a finish has no maximum time.
+  spec is_possible = pulse.shape(old @rules) is :dog
+    and old @finish is none
+    and pulse.at <= (old @cut_at else pulse.at)
+  claim (result is none)
+    == (is_possible and match pulse.gate {
+      :start => old @start is none
+      :finish => since_start >= 10 * @rules.min_time.units
+        and (old @start is none or since_start <= 10 * @rules.max_time.units)
+    })
 
   if @reason_to_ignore(pulse) is some(reason) { return reason }
   match pulse.gate {
@@ -135,6 +147,14 @@ pub fn Run.offer(edit self, pulse: Pulse) -> Reason? {
   }
 
   none
+}
+
+pub spec fn Run.offered(self, pulse: Pulse) -> Run {
+  require pulse.at >= @called_at
+
+  var run = self
+  _ = run.offer(pulse)
+  run
 }
 
 fn Run.reason_to_ignore(self, pulse: Pulse) -> Reason? {
