@@ -131,6 +131,35 @@ spec fn Ring.has_offered(self, before: Ring, pulse: Pulse) -> Bool {
   }
 }
 
+// How many times the pulse is in `out`, held, or an open run's start or finish.
+spec fn Ring.accounts_for(self, out: [Notice], pulse: Pulse) -> Int {
+  times_told(out, pulse) + times_held(@held, pulse) + @open.sum(run => times_used(run, pulse))
+}
+
+spec fn Ring.has_same_pulses(self, before: Ring, earlier: [Notice], out: [Notice]) -> Bool {
+  every pulse: Pulse {
+    @accounts_for(out, pulse) == before.accounts_for(earlier, pulse)
+  }
+}
+
+spec fn times_used(run: Run, pulse: Pulse) -> Int {
+  Int(run.start == pulse) + Int(run.finish == pulse)
+}
+
+spec fn times_held(held: [Ignored], pulse: Pulse) -> Int {
+  held.count(ignored => ignored.pulse == pulse)
+}
+
+// A run that asks for a hand time counts in its request, and not again in its result.
+spec fn times_told(out: [Notice], pulse: Pulse) -> Int {
+  out.sum(notice => match notice {
+    :ignored(ignored) => Int(ignored.pulse == pulse)
+    :need_hand_time(run) => times_used(run, pulse)
+    :result(score) => if score.run.needs_hand_time() { 0 } else { times_used(score.run, pulse) }
+    :signaled(_) | :voided(_) => 0
+  })
+}
+
 // ## Signals
 
 // From the dog's call until `late` after its run's end.

@@ -41,9 +41,10 @@ pub type Ring {
   held: List<Ignored> = [],   // The open runs' ignored pulses.
   signals_from: Seconds = 0,  // Any earlier signal may be about a run that's been reported.
 }
+  claim @beams.is_all_before(@now)
+
   // The open runs are the latest calls, in order. Each was over by the time that the next began.
   claim @open.size <= @calls
-  claim @beams.is_all_before(@now)
   claim every i, run in @open {
     run.id.number == @reported() + 1 + i and run.rules == @rules and run.is_all_before(@now)
   }
@@ -64,6 +65,9 @@ pub type Ring {
       and every j in i + 1..@untimed.size { run.id.number < @untimed[j].id.number }
   }
 
+  // A pulse is only held for a run that's still to be reported.
+  claim every ignored in @held { ignored.run is some(id) and @open_run(id.number)?.id == id }
+
   // The quotas hold, whatever the laptop sends.
   claim @open.size + @untimed.size <= 1000 and @held.size < 1000
 
@@ -73,6 +77,8 @@ pub fn Ring.new(rules: Rules) -> Ring {
   Ring { rules }
 }
 
+// Its claims are the ring's rules, in the terms that promises.stet defines. Each helper below
+// claims its share of them, which keeps the proofs quick.
 pub fn Ring.handle(edit self, event: Event) -> List<Notice> fails Rejection {
   proved require @is_at_rest()
   claim if fails { identical(self, old self) }
@@ -106,6 +112,15 @@ pub fn Ring.handle(edit self, event: Event) -> List<Notice> fails Rejection {
           and @open_run(run.id.number) is some(after)
           and after.tally.count(signal) == run.tally.count(signal) + 1
       }
+    }
+  }
+
+  // **No pulse is lost,** or used twice. Only a beam that clears adds one.
+  claim if succeeds {
+    every pulse: Pulse {
+      @accounts_for(result, pulse)
+        == (old self).accounts_for([], pulse)
+          + Int(event is :beam(at, gate, _) and (old @beams).pulse_until(gate, at) == pulse)
     }
   }
 
@@ -158,6 +173,8 @@ fn Ring.advance(edit self, to: Stamp, edit out: List<Notice>) {
     every run in old @open { (run.id.number <= @reported()) == run.is_settled(to) }
   }
 
+  claim @has_same_pulses(old self, old out, out)
+
   if to < @now { fail Rejection.clock_went_back }
   @now = to
   settled = @open.find_where(run => not run.is_settled(to)) else @open.size
@@ -176,6 +193,7 @@ fn Ring.call(edit self, at: Stamp, dog: Dog, edit out: List<Notice>) {
   claim @has_reported_since(old self, old out, out)
   claim if (old self).is_at_rest() { @is_at_rest() }
   claim if succeeds { @has_called(old self, at, dog) }
+  claim @has_same_pulses(old self, old out, out)
 
   // A key that's pressed twice mustn't end the dog's run.
   if @dog_in_ring(at) == dog { fail Rejection.already_called }
@@ -194,6 +212,7 @@ fn Ring.restart(edit self, at: Stamp, edit out: List<Notice>) {
   claim @has_reported_since(old self, old out, out)
   claim if (old self).is_at_rest() { @is_at_rest() }
   claim if succeeds { @has_restarted(old self, at, out) }
+  claim @has_same_pulses(old self, old out, out)
 
   if @dog_in_ring(at) is none { fail Rejection.nobody_in_ring }
   @advance(at, edit out)
@@ -206,6 +225,8 @@ fn Ring.restart(edit self, at: Stamp, edit out: List<Notice>) {
 }
 
 fn Ring.void_pulse(edit self, run: RunId, used: Pulse?, edit out: List<Notice>) {
+  proved require @open_run(run.number)?.id == run
+
   if used is some(pulse) { @hold(Ignored { run, pulse, reason: :restarted }, edit out) }
 }
 
@@ -235,6 +256,9 @@ fn Ring.route(edit self, pulse: Pulse, edit out: List<Notice>) {
   claim @has_reported_since(old self, old out, out)
   claim if (old self).is_at_rest() { @is_at_rest() }
   claim @has_offered(old self, pulse)
+  claim every each: Pulse {
+    @accounts_for(out, each) == (old self).accounts_for(old out, each) + Int(each == pulse)
+  }
 
   index = @open.find_last_where(run => run.has_ring_at(pulse.at))
     else return out.push(:ignored(Ignored { run: none, pulse, reason: :no_run }))
@@ -248,7 +272,12 @@ fn Ring.route(edit self, pulse: Pulse, edit out: List<Notice>) {
 
 // Keeps an ignored pulse to go with its run. If a flickering beam makes too many, they go early.
 fn Ring.hold(edit self, ignored: Ignored, edit out: List<Notice>) {
+  proved require ignored.run is some(id) and @open_run(id.number)?.id == id
   claim reports_in(out) == reports_in(old out)
+  claim every pulse: Pulse {
+    @accounts_for(out, pulse)
+      == (old self).accounts_for(old out, pulse) + Int(pulse == ignored.pulse)
+  }
 
   @held.push(ignored)
   if @held.size >= max_held_pulses {
@@ -294,6 +323,8 @@ fn Ring.count(edit self, at: Stamp, signal: Signal) -> RunId? {
   claim @open.sum(run => signals_of(run))
     == (old @open).sum(run => signals_of(run)) + if succeeds and result is not none { 1 } else { 0 }
 
+  claim @has_same_pulses(old self, [], [])
+
   index = try @owner(at)
   if @open[index].tally.count(signal) >= max_count { fail Rejection.too_many_signals }
   @open[index].count(signal)
@@ -309,6 +340,7 @@ fn Ring.attach(edit self, at: Stamp, signal: Signal, edit out: List<Notice>) {
   claim @has_reported_since(old self, old out, out)
   claim if (old self).is_at_rest() { @is_at_rest() }
   claim if succeeds { @has_attached(old self, at, signal, out) }
+  claim @has_same_pulses(old self, old out, out)
 
   run = @count(at, signal)
   if at > @now { @advance(at, edit out) }
@@ -321,24 +353,43 @@ fn Ring.report_oldest(edit self, count: Size, edit out: List<Notice>) {
   require count <= @open.size
   proved require every run in @open[..count] { run.end() is not none }
   claim @open == (old @open)[count..]
+  claim @has_same_pulses(old self, old out, out)
   claim @has_reported_since(old self, old out, out)
 
   for done in 0..count {
     invariant @open == (old @open)[done..]
+    invariant @has_same_pulses(old self, old out, out)
     invariant @has_reported_since(old self, old out, out)
 
     run = @open.remove(0)
     end = run.end() else panic("a run is reported only once it's finished, started or cut off")
     @signals_from = max(@signals_from, min(end + @rules.late + 0.001, @now))
-    for ignored in @held {
-      if ignored.run == run.id { out.push(:ignored(ignored)) }
-    }
-
-    @held.retain(ignored => ignored.run != run.id)
+    release_held(edit @held, run.id, edit out)
     conclusion = notices.conclusion(run)
     if conclusion is :need_hand_time(_) { @untimed.push(run) }
     out.push(conclusion)
   }
+}
+
+// Sends the run's ignored pulses, and keeps the others.
+fn release_held(edit held: List<Ignored>, run: RunId, edit out: List<Notice>) {
+  claim held == (old held).filter(ignored => ignored.run != run)
+  claim reports_in(out) == reports_in(old out)
+  claim every pulse: Pulse {
+    times_told(out, pulse) + times_held(held, pulse)
+      == times_told(old out, pulse) + times_held(old held, pulse)
+  }
+
+  for done, ignored in held {
+    invariant every pulse: Pulse {
+      times_told(out, pulse) + times_held(held[..done].filter(each => each.run != run), pulse)
+        == times_told(old out, pulse) + times_held(held[..done], pulse)
+    }
+
+    if ignored.run == run { out.push(:ignored(ignored)) }
+  }
+
+  held.retain(ignored => ignored.run != run)
 }
 
 fn Ring.score_by_hand(edit self, run_number: Int, time: RunTime?) -> Score {

@@ -2,7 +2,8 @@
 // to be proved.
 part of ring
 
-data Class { ring: Ring, told: List<Notice> }
+// `pulses` has all that the beams made, whatever became of them.
+data Class { ring: Ring, told: List<Notice>, pulses: List<Pulse> }
 
 spec fn results(all: [Notice], number: Int) -> Int {
   all.count(notice => notice is :result(score) and score.run.id.number == number)
@@ -42,13 +43,23 @@ fn play(club: Rules, events: [Event]) -> Class {
   claim every number: Int { has_one_result(result.ring, result.told, number) }
   claim every number: Int { has_one_request(result.ring, result.told, number) }
 
-  var ring = Ring(club), told = List<Notice>()
+  // **Every pulse is reported once,** as ignored or as a start or a finish, by the time that no run
+  // is open.
+  claim if result.ring.open.is_empty() {
+    every pulse: Pulse {
+      times_told(result.told, pulse) == result.pulses.count_of(pulse)
+    }
+  }
+
+  var ring = Ring(club), told = List<Notice>(), pulses = List<Pulse>()
   for event in events {
     invariant ring.is_at_rest()
     invariant every number: Int { has_one_result(ring, told, number) }
     invariant every number: Int { has_one_request(ring, told, number) }
+    invariant every pulse: Pulse { ring.accounts_for(told, pulse) == pulses.count_of(pulse) }
 
     spec before = ring
+    var beams = copy ring.beams
     out = ring.handle(event) catch _ { continue }
     proof {
       if event is :hand_time(answered, _) {
@@ -62,9 +73,10 @@ fn play(club: Rules, events: [Event]) -> Class {
     }
 
     told += out
+    if event is :beam(at, gate, _) and beams.toggle(gate, at) is some(pulse) { pulses.push(pulse) }
   }
 
-  Class { ring, told }
+  Class { ring, told, pulses }
 }
 
 // ## The proof: no event upsets either count
