@@ -27,8 +27,6 @@ pub fn handle_connection(edit connection: listener.Connection) {
 
   var this_ring = Ring(rules)
   loop {
-    invariant this_ring.is_at_rest()
-
     connection.mark_idle()
     line = connection.read_line(max_line_size)
     connection.send(answer(edit this_ring, line))

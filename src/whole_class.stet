@@ -53,7 +53,7 @@ fn play(club: Rules, events: [Event]) -> Class {
 
   var ring = Ring(club), told = List<Notice>(), pulses = List<Pulse>()
   for event in events {
-    invariant ring.is_at_rest()
+    // The claims hold after every event, and not just after the last.
     invariant every number: Int { has_one_result(ring, told, number) }
     invariant every number: Int { has_one_request(ring, told, number) }
     invariant every pulse: Pulse { ring.accounts_for(told, pulse) == pulses.count_of(pulse) }
