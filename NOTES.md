@@ -34,7 +34,8 @@
 - A run is reported once the clock is more than `late` past its end (or `longest`, if that's more),
   or as soon as a later dog has passed through the start. Until then, it gets a signal ahead of the
   dog on the line.
-- A signal that arrives after its run has been reported or restarted is a stray.
+- A signal that arrives after its run has been reported or restarted is a stray. One that's stamped
+  at the very moment of a restart, and arrives after it, counts in the new attempt.
 - A pulse is for the dog that had the ring when it began, and one that begins at the very moment of
   a call or a restart is for the new attempt. If that run is reported or restarted before the beam
   clears, the pulse is ignored as `no_run`.

@@ -81,18 +81,45 @@ After these errors the class goes on, as if the line hadn't been sent: `bad_line
 the finer rules.
 
 ## What's proved
-- A finish sooner than the minimum time is ignored, and no result has a time below the minimum.
-- A pulse with a tail's or a handler's length is never a start or a finish. Until the next call, a
-  run takes the first possible start and finish that it's offered.
-- A beam time is the finish less the start, cut to hundredths. A run that lacks either is reported
-  as a request for a hand time, unless signals have eliminated the dog.
-- Penalties and eliminations follow the club's rules exactly. A clean run within the standard time
-  costs nothing, and a faster, cleaner run never costs more.
-- Attaching a signal counts it once, against one run at most. That's never a run that was called
-  after it, or that's known to have finished more than `late` before it.
-- A line that the ring refuses leaves the ring as it was.
+These hold under any club's rules, for any events in any order. Most are claims on `Ring.handle` in
+src/ring.stet, and those about a whole class are in src/whole_class.stet.
 
-The rest is only tested, by examples and by generated classes. That includes reading and writing
-lines, pairing beam changes into pulses and offering them to the right run, that a late signal
-reaches the dog that earned it, restarts, when a run is reported, and that every call gets one
-result and every pulse is accounted for.
+- **Times.** A finish sooner than the minimum time is ignored, and no result has a time below the
+  minimum. A beam time is the finish less the start, cut to hundredths.
+- **Pulses.** A pulse is offered to the run that had the ring when it began, if that's still open,
+  and to no other. A run takes the first possible start and finish to clear, and never one with a
+  tail's or a handler's length. By the time that no run is open, every pulse has been reported once:
+  as ignored, or as the start or the finish of a run that's had its result or its request.
+- **Signals.** A signal counts once, against the run that the laptop is told, or else against none.
+  That's never a run that was called after it, or that's known to have ended more than `late` before
+  it. While a run is open, it gets every signal from when its dog has passed through the start until
+  `late` after its end, even if its finish was missed. With or without a start, it gets those from
+  more than `late` after its call. An earlier signal goes to the first dog that could have earned
+  it, or is a stray if that dog has been reported.
+- **Penalties** and eliminations follow the club's rules exactly, and an elimination's cause is
+  true. A clean run within the standard time costs nothing, and a faster, cleaner run never costs
+  more.
+- **Missed beams.** A run that lacks a start or a finish brings one request for a hand time, unless
+  signals have eliminated the dog. It's kept unchanged until that's answered, and its result has the
+  time in the answer.
+- **One result.** Each call makes one run. That has had exactly one result, unless it's still open
+  or waiting for a hand time. It's reported at the first event after `late` and `longest` are both
+  over, or when a later dog has passed through the start, or at `END`, and no sooner.
+- **Restarts.** A restart leaves the dog no start, finish or signal, and nothing that's stamped
+  earlier counts for it afterward.
+- **Refused events.** The ring refuses an event only in the cases that this page and NOTES.md give,
+  and is then left as it was. It keeps within its quotas, and can't panic in fewer than 2^63 calls.
+
+The proofs begin with an event that's been read and end with the notices for it. They can't say that
+a pulse of a dog's length was really the dog, or that a signal came in time.
+
+## What's only tested
+- Reading and writing lines, and so that what's printed is what was proved.
+- Which run and which reason an `IGNORED` line names, and when it's sent. Which `ERROR` is given.
+- The connection: its limits on a line's length and on silence, that laptops share nothing, and that
+  the fullest ring fits in its memory.
+
+Besides examples, generated classes are checked against what really happened in them, and every
+reply to generated lines is compared with a plain ring's (src/model.tests). Both generate the club's
+rules too. The ranges of numbers, and that the rules don't conflict, are checked at run time as each
+line is read. `ERROR server_full`, and failing to listen, are neither proved nor tested.
