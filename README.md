@@ -95,7 +95,8 @@ src/ring.stet, and those about a whole class are in src/whole_class.stet.
   it. While a run is open, it gets every signal from when its dog has passed through the start until
   `late` after its end, even if its finish was missed. With or without a start, it gets those from
   more than `late` after its call. An earlier signal goes to the first dog that could have earned
-  it, or is a stray if that dog has been reported.
+  it, or is a stray if that dog was reported while the signal was on its way. All this is within the
+  quota of 1,000 signals of a kind.
 - **Penalties** and eliminations follow the club's rules exactly, and an elimination's cause is
   true. A clean run within the standard time costs nothing, and a faster, cleaner run never costs
   more.
@@ -103,8 +104,8 @@ src/ring.stet, and those about a whole class are in src/whole_class.stet.
   signals have eliminated the dog. It's kept unchanged until that's answered, and its result has the
   time in the answer.
 - **One result.** Each call makes one run. That has had exactly one result, unless it's still open
-  or waiting for a hand time. It's reported at the first event after `late` and `longest` are both
-  over, or when a later dog has passed through the start, or at `END`, and no sooner.
+  or waiting for a hand time. It's reported once the clock is more than `late` and `longest` past
+  its end, or when a later dog has passed through the start, or at `END`, and no sooner.
 - **Restarts.** A restart leaves the dog no start, finish or signal, and nothing that's stamped
   earlier counts for it afterward.
 - **Refused events.** The ring refuses an event only in the cases that this page and NOTES.md give,
