@@ -171,3 +171,17 @@ test "a restart voids even a finish, and a slow signal about the old attempt" {
   expect ring.handle(:end) is [:ignored(start), :ignored(finish), :need_hand_time(_)]
     and (start.pulse.at, finish.pulse.at) == (15, 50)
 }
+
+test "a finish before the dog has started doesn't end its run" {
+  var ring = Ring(course)
+  start: Stamp = each(32, 45)
+  _ = ring.handle(:call(10, 17))
+  expect ring.pulse(:finish, 31) == []
+  expect ring.pulse(:start, start) == []
+  expect ring.fault(50) == 17
+  expect ring.pulse(:finish, start + 35) == []
+  expect ring.handle(:end) is [:ignored(ignored), :result(score)]
+    and (ignored.pulse.at, ignored.reason) == (31, :too_soon)
+    and score.time == 35
+    and score.run.tally.faults == 1
+}
