@@ -69,6 +69,8 @@ type Turn {
   misses: Gate?,
   is_restarted: Bool,
   has_lead_out: Bool,
+  wait: Share,        // How long the dog stays on the line.
+  passer_by: Share?,  // How long before the start somebody passes the finish, just like a dog.
   handler_follows: Bool,
   has_tails: Bool,
   next_call: Share,  // How long after the finish the next dog is called.
@@ -110,8 +112,14 @@ fn Tape.record(edit self, rules: Rules, turn: Turn, dog: Dog, called_at: Int) ->
   }
 
   // The judge has finished with the dog before by the time that this one starts.
-  start = ready + late + 2000
+  longest_run = 10 * rules.max_time.units
+  wait = between(0, 2 * longest_run, turn.wait)
+  start = ready + late + 2000 + wait
   finish = start + turn.run_ms(rules)
+  if turn.passer_by is some(lead) and turn.misses != :start {
+    @decoy(:finish, start - between(0, min(wait, longest_run), lead), body)
+  }
+
   if turn.has_lead_out { @decoy(:start, start - 1500, handler) }
   if turn.has_tails { @decoy(:start, start - tail - 61, tail) }
   if turn.misses != :start { @pulse(:start, start, body) }

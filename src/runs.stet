@@ -128,6 +128,14 @@ pub fn Run.offer(edit self, pulse: Pulse) -> Reason? {
   spec since_start = pulse.at.units - (old @start?.at else old @called_at).units
   claim if pulse.gate is :finish and since_start < 10 * @rules.min_time.units { result is not none }
 
+  // **The dog's start is never lost** to whatever passed the finish while it was on the line.
+  claim if pulse.gate is :start and pulse.shape(old @rules) is :dog and old @start is none {
+    spec since_finish = pulse.at.units - (old @finish?.at else pulse.at).units
+    if (old self).has_ring_at(pulse.at) and since_finish <= 10 * @rules.max_time.units {
+      @start == pulse and @finish is none
+    }
+  }
+
   // The first possible start and finish are taken, if they began while the dog had the ring. With
   // no start, a finish has no maximum time.
   spec is_possible = pulse.shape(old @rules) is :dog
