@@ -27,8 +27,12 @@
 - A run's time goes from the moment that one beam is broken to the moment that the other is, and its
   thousandths are dropped.
 - If the start was missed, the minimum time counts from the call.
-- A run with no finish ends at the next call, at `END`, or the maximum time after its start. The
-  beams can't tell a slow dog from a missed one, so only a hand time eliminates a dog for time.
+- A run that lacks a start or a finish ends at the next call, at `END`, or the maximum time after
+  the one that it has. The beams can't tell a slow dog from a missed one, so only a hand time
+  eliminates a dog for time.
+- A finish with no start doesn't end the run, since the dog may still be on the line. If a start
+  follows, that finish is ignored as `too_soon`. If the next call comes first, the finish stands,
+  and `late` counts from it.
 - A dog that never comes to the line looks like one that both beams missed. Answer `HAND RUN none`.
 - An eliminated dog's run ends like any other, but needs no hand time.
 - A run is reported once the clock is more than `late` past its end (or `longest`, if that's more),

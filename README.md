@@ -88,7 +88,8 @@ src/ring.stet, and those about a whole class are in src/whole_class.stet.
   minimum. A beam time is the finish less the start, cut to hundredths.
 - **Pulses.** A pulse is offered to the run that had the ring when it began, if that's still open,
   and to no other. A run takes the first possible start and finish to clear, and never one with a
-  tail's or a handler's length. By the time that no run is open, every pulse has been reported once:
+  tail's or a handler's length. A finish that came before the start is dropped, if the start follows
+  it within the maximum time. By the time that no run is open, every pulse has been reported once:
   as ignored, or as the start or the finish of a run that's had its result or its request.
 - **Signals.** A signal counts once, against the run that the laptop is told, or else against none.
   That's never a run that was called after it, or that's known to have ended more than `late` before

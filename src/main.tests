@@ -97,6 +97,7 @@ test "the request for a hand time says which beam missed" with scenarios {
     > BEAM 45 finish broken
     > BEAM 45.1 finish clear
     > CALL 50 2
+    > TICK 54
     NEED_HAND_TIME run=1 dog=1 missed=start
     > BEAM 55 start broken
     > BEAM 55.1 start clear

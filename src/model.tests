@@ -50,14 +50,20 @@ pub fn hundredths(count: Int) -> Text { "{count / 100}.{(count % 100).zero_pad(2
 // ## One run
 
 fn Entry.name(self) -> Text { "run={@number} dog={@dog}" }
+fn Entry.is_timed(self) -> Bool { @start is not none and @finish is not none }
 fn Entry.count(self, kind: Str) -> Int { @signals.count(signal => signal == kind) }
 fn Entry.tally(self) -> Text { "faults={@count("fault")} refusals={@count("refusal")}" }
 
 const never_ends = 1 << 60
 
 fn Entry.end(self, club: Club) -> Int {
-  if @finish is some(finish) { return finish.at }
-  min(@next_call else never_ends, (@start?.at else never_ends) + club.max)
+  if @is_timed() and @finish is some(finish) { return finish.at }
+  min(@next_call else never_ends, (@start?.at else @finish?.at else never_ends) + club.max)
+}
+
+fn Entry.could_earn(self, club: Club, at: Int) -> Bool {
+  has_left = at >= (@next_call else never_ends) and at > (@finish?.at else never_ends) + club.late
+  @called <= at <= @end(club) + club.late and not has_left
 }
 
 fn Entry.is_over(self, club: Club, at: Int) -> Bool {
@@ -177,7 +183,9 @@ pub fn Model.beam(edit self, at: Int, gate: Str, is_broken: Bool) {
     entry.ignore(gate, pulse, "tail")
   } else if pulse.length > @club.longest {
     entry.ignore(gate, pulse, "handler")
-  } else if entry.finish is not none or since > entry.end(@club) {
+  } else if entry.is_timed() or since > entry.end(@club) {
+    entry.ignore(gate, pulse, "run_over")
+  } else if gate == "finish" and entry.finish is not none {
     entry.ignore(gate, pulse, "run_over")
   } else if gate == "finish" and since - (entry.start?.at else entry.called) < @club.min {
     entry.ignore(gate, pulse, "too_soon")
@@ -187,6 +195,7 @@ pub fn Model.beam(edit self, at: Int, gate: Str, is_broken: Bool) {
     entry.ignore(gate, pulse, "already_started")
   } else {
     entry.start = pulse
+    if entry.finish.take() is some(early) { entry.ignore("finish", early, "too_soon") }
     for earlier in 0..i { @report(earlier) }
   }
 }
@@ -196,7 +205,7 @@ pub fn Model.signal(edit self, at: Int, kind: Str) {
   if at > @now { @tick(at) }
   fields = "kind={kind} at={thousandths(at)}"
   earner = @entries.find_where(entry => {
-    entry.called <= at <= entry.end(@club) + @club.late and at < (entry.reported_at else never_ends)
+    entry.could_earn(@club, at) and at < (entry.reported_at else never_ends)
   })
 
   if earner is some(i) and @entries[i].stage is :open {

@@ -52,8 +52,7 @@ spec fn Ring.has_reported_since(self, before: Ring, earlier: [Notice], out: [Not
 // Signals are turned away for just as long as the last run to be reported could have had them.
 spec fn Ring.has_moved_signals_from(self, before: Ring, last: Run?) -> Bool {
   run = last else return @signals_from == before.signals_from
-  run.end() is some(end)
-    and @signals_from.units == min(end.units + @rules.late.units + 1, @now.units)
+  run.signals_until() is some(until) and @signals_from.units == min(until.units, @now.units)
 }
 
 // The ring as END finds it, once the last run is cut off.
@@ -162,11 +161,13 @@ spec fn times_told(out: [Notice], pulse: Pulse) -> Int {
 
 // ## Signals
 
-// From the dog's call until `late` after its run's end.
+// From the dog's call until `late` after its run's end. Once it has lost the ring, that's `late`
+// after its finish, even if its start was missed.
 spec fn is_in_time_for(run: Run, at: Stamp) -> Bool {
+  late = run.rules.late.units
   at >= run.called_at
-    and (run.end() is none
-      or (run.end() is some(end) and at.units - end.units <= run.rules.late.units))
+    and not (run.end() is some(end) and at.units - end.units > late)
+    and (had_ring(run, at) or at.units - (run.finish?.at else at).units <= late)
 }
 
 // No other dog can have earned a signal at that time: this one had passed through the start, or had

@@ -5,7 +5,7 @@ part promises, whole_class
 import ./beams { BeamState, Beams, Gate, Pulse }
 import ./notices { Ignored, Notice, Score, Signaled, reports_in }
 import ./rules { Rules }
-import ./runs { Run, RunId }
+import ./runs { Reason, Run, RunId }
 import ./scoring { Signal }
 import ./units { Dog, RunTime, Seconds, Stamp, max_count }
 
@@ -219,15 +219,9 @@ fn Ring.restart(edit self, at: Stamp, edit out: List<Notice>) {
 
   attempt = @open.pop() else panic("the dog in the ring has an open run")
   @open.push(Run(@rules, attempt.id, at))
-  @void_pulse(attempt.id, attempt.start, edit out)
-  @void_pulse(attempt.id, attempt.finish, edit out)
+  @take_back(attempt.id, attempt.start, :restarted, edit out)
+  @take_back(attempt.id, attempt.finish, :restarted, edit out)
   out.push(:voided(attempt))
-}
-
-fn Ring.void_pulse(edit self, run: RunId, used: Pulse?, edit out: List<Notice>) {
-  proved require @open_run(run.number)?.id == run
-
-  if used is some(pulse) { @hold(Ignored { run, pulse, reason: :restarted }, edit out) }
 }
 
 fn Ring.cut_off_last(edit self) {
@@ -262,12 +256,22 @@ fn Ring.route(edit self, pulse: Pulse, edit out: List<Notice>) {
 
   index = @open.find_last_where(run => run.has_ring_at(pulse.at))
     else return out.push(:ignored(Ignored { run: none, pulse, reason: :no_run }))
+  earlier_finish = @open[index].finish
   if @open[index].offer(pulse) is some(reason) {
     @hold(Ignored { run: @open[index].id, pulse, reason }, edit out)
   } else if pulse.gate is :start {
+    @take_back(@open[index].id, earlier_finish, :too_soon, edit out)
+
     // The judge is now watching this dog, so no more late signals will come for the earlier ones.
     @report_oldest(index, edit out)
   }
+}
+
+// Ignores a pulse that had been the run's start or finish.
+fn Ring.take_back(edit self, run: RunId, used: Pulse?, reason: Reason, edit out: List<Notice>) {
+  proved require @open_run(run.number)?.id == run
+
+  if used is some(pulse) { @hold(Ignored { run, pulse, reason }, edit out) }
 }
 
 // Keeps an ignored pulse to go with its run. If a flickering beam makes too many, they go early.
@@ -362,8 +366,8 @@ fn Ring.report_oldest(edit self, count: Size, edit out: List<Notice>) {
     invariant @has_reported_since(old self, old out, out)
 
     run = @open.remove(0)
-    end = run.end() else panic("a run is reported only once it's finished, started or cut off")
-    @signals_from = max(@signals_from, min(end + @rules.late + 0.001, @now))
+    until = run.signals_until() else panic("a run is reported only once it has an end")
+    @signals_from = max(@signals_from, min(until, @now))
     release_held(edit @held, run.id, edit out)
     conclusion = notices.conclusion(run)
     if conclusion is :need_hand_time(_) { @untimed.push(run) }

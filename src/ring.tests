@@ -185,3 +185,22 @@ test "a finish before the dog has started doesn't end its run" {
     and score.time == 35
     and score.run.tally.faults == 1
 }
+
+test "a dog whose start was missed gets no signal from long after its finish and the next call" {
+  var ring = Ring(course)
+  _ = ring.handle(:call(10, 17))
+  _ = ring.pulse(:finish, 50)
+  _ = ring.handle(:call(52, 4))
+  expect ring.fault(53) == 17
+  expect ring.fault(53.001) == 4
+  expect ring.handle(:tick(55.001)) is [:need_hand_time(run)] and run.tally.faults == 1
+  expect ring.fault(53.001) == 4
+}
+
+test "a dog whose start was missed still needs a hand time if its handler leaves by the start" {
+  var ring = Ring(course)
+  _ = ring.handle(:call(10, 17))
+  _ = ring.pulse(:finish, 50)
+  _ = ring.pulse(:start, 55)
+  expect ring.handle(:end) is [:ignored(_), :need_hand_time(_)]
+}

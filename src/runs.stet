@@ -52,24 +52,38 @@ pub spec fn Run.is_all_before(self, now: Stamp) -> Bool {
 
 pub fn Run.new(rules: Rules, id: RunId, called_at: Stamp) -> Run { Run { rules, id, called_at } }
 
-// The finish, or without one, the last moment at which it could come. That's none while the dog
-// waits on the line, which it may do for as long as it likes.
+// The finish of a run that has started. Otherwise, the last moment at which the beam that it lacks
+// could see the dog. That's none while the dog waits on the line, which it may do for as long as it
+// likes.
 pub fn Run.end(self) -> Seconds? {
   claim (result is none) == (@start is none and @finish is none and @cut_at is none)
-  claim if @finish is some(finish) { result == finish.at }
+  claim if @start is not none and @finish is some(finish) { result == finish.at }
 
-  // Without a finish, it ends when it's cut off or runs out of time, whichever comes first.
-  claim if @finish is none and result is some(end) {
-    spec deadline = @start.map(start => start.at.units + 10 * @rules.max_time.units)
+  // If it lacks a beam, it ends when it's cut off or runs out of time, whichever comes first.
+  claim if (@start is none or @finish is none) and result is some(end) {
+    spec deadline = (@start else @finish).map(seen => seen.at.units + 10 * @rules.max_time.units)
     (end.units == @cut_at?.units or end.units == deadline)
       and end.units <= (@cut_at?.units else end.units)
       and end.units <= (deadline else end.units)
   }
 
-  if @finish is some(finish) { return finish.at }
-  start = @start else return try @cut_at
-  out_of_time = start.at + in_seconds(@rules.max_time)
+  if @start is not none and @finish is some(finish) { return finish.at }
+  seen = (@start else @finish) else return try @cut_at
+  out_of_time = seen.at + in_seconds(@rules.max_time)
   if @cut_at is some(cut_at) { min(cut_at, out_of_time) } else { out_of_time }
+}
+
+// The first moment at which a signal is too late for the run.
+pub fn Run.signals_until(self) -> Seconds? {
+  grace = @rules.late + 0.001
+  until = (try @end()) + grace
+
+  // If the ring is given up with no start seen, the finish was the dog's after all.
+  if @finish is some(finish) and @cut_at is some(cut_at) {
+    return min(until, max(finish.at + grace, cut_at))
+  }
+
+  until
 }
 
 // Whether it's too late for a signal, and for a pulse that began in time to clear.
@@ -107,19 +121,20 @@ pub fn Run.has_ring_at(self, at: Stamp) -> Bool {
   @called_at <= at and not (@cut_at is some(cut_at) and cut_at <= at)
 }
 
-// Takes the pulse as the start or the finish, or else returns why not.
+// Takes the pulse as the start or the finish, or else returns why not. A start drops any finish
+// that came before it, which can't have been the dog's.
 pub fn Run.offer(edit self, pulse: Pulse) -> Reason? {
   proved require pulse.at >= @called_at
 
-  // An ignored pulse changes nothing, and a start or a finish is never replaced.
+  // An ignored pulse changes nothing, and a start is never replaced, nor a finish that follows one.
   claim if result is not none { self == old self }
   claim if old @start is not none { @start == old @start }
-  claim if old @finish is not none { @finish == old @finish }
+  claim if old @start is not none and old @finish is not none { @finish == old @finish }
 
-  // One that's taken becomes that beam's time, and nothing else changes.
+  // One that's taken becomes that beam's time, and nothing else changes but a dropped finish.
   claim if result is none {
     match pulse.gate {
-      :start => old @start is none and self == Run { ..old self, start: pulse }
+      :start => old @start is none and self == Run { ..old self, start: pulse, finish: none }
       :finish => old @finish is none and self == Run { ..old self, finish: pulse }
     }
   }
@@ -128,9 +143,9 @@ pub fn Run.offer(edit self, pulse: Pulse) -> Reason? {
   spec since_start = pulse.at.units - (old @start?.at else old @called_at).units
   claim if pulse.gate is :finish and since_start < 10 * @rules.min_time.units { result is not none }
 
-  // **The dog's start is never lost** to whatever passed the finish while it was on the line.
+  // **The dog's start isn't lost** to whatever passed the finish while it was on the line.
+  spec since_finish = pulse.at.units - (old @finish?.at else pulse.at).units
   claim if pulse.gate is :start and pulse.shape(old @rules) is :dog and old @start is none {
-    spec since_finish = pulse.at.units - (old @finish?.at else pulse.at).units
     if (old self).has_ring_at(pulse.at) and since_finish <= 10 * @rules.max_time.units {
       @start == pulse and @finish is none
     }
@@ -138,19 +153,21 @@ pub fn Run.offer(edit self, pulse: Pulse) -> Reason? {
 
   // The first possible start and finish are taken, if they began while the dog had the ring. With
   // no start, a finish has no maximum time.
-  spec is_possible = pulse.shape(old @rules) is :dog
-    and old @finish is none
-    and pulse.at <= (old @cut_at else pulse.at)
+  spec is_possible = pulse.shape(old @rules) is :dog and pulse.at <= (old @cut_at else pulse.at)
   claim (result is none)
     == (is_possible and match pulse.gate {
-      :start => old @start is none
-      :finish => since_start >= 10 * @rules.min_time.units
+      :start => old @start is none and since_finish <= 10 * @rules.max_time.units
+      :finish => old @finish is none
+        and since_start >= 10 * @rules.min_time.units
         and (old @start is none or since_start <= 10 * @rules.max_time.units)
     })
 
   if @reason_to_ignore(pulse) is some(reason) { return reason }
   match pulse.gate {
-    :start => @start = pulse
+    :start => {
+      @start = pulse
+      @finish = none
+    }
     :finish => @finish = pulse
   }
 
@@ -172,7 +189,8 @@ fn Run.reason_to_ignore(self, pulse: Pulse) -> Reason? {
     :dog => {}
   }
 
-  if @finish is not none or (@end() is some(end) and pulse.at > end) { return :run_over }
+  if @end() is some(end) and pulse.at > end { return :run_over }
+  if @finish is not none and (@start is not none or pulse.gate is :finish) { return :run_over }
   earliest_finish = (@start?.at else @called_at) + in_seconds(@rules.min_time)
   match pulse.gate {
     :start if @start is not none => :already_started
@@ -183,7 +201,7 @@ fn Run.reason_to_ignore(self, pulse: Pulse) -> Reason? {
 
 // Whether a signal at that time is early and late enough to be about this run.
 pub fn Run.covers(self, at: Stamp) -> Bool {
-  at >= @called_at and not (@end() is some(end) and at > end + @rules.late)
+  at >= @called_at and not (@signals_until() is some(until) and at >= until)
 }
 
 // It's the same run, with one more signal of that kind.

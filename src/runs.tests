@@ -41,9 +41,17 @@ test "if the start was missed, the minimum time counts from the call" {
   var run = called_at_10()
   expect run.offer(dog(:finish, 29.999)) == :too_soon
   expect run.offer(dog(:finish, 30)) is none
-  expect run.offer(dog(:start, 31)) == :run_over
+  expect run.offer(dog(:finish, 31)) == :run_over
   expect run.time() is none
-  expect run.end() == 30
+}
+
+test "after a finish with no start, the dog has the maximum time to start" {
+  var run = called_at_10()
+  expect run.offer(dog(:finish, 30)) is none
+  expect run.end() == 100
+  expect run.offer(dog(:start, 100.001)) == :run_over
+  expect run.offer(dog(:start, 100)) is none
+  expect run.finish is none
 }
 
 test "a run that's cut off still takes a finish that had begun" {
