@@ -204,3 +204,14 @@ test "a dog whose start was missed still needs a hand time if its handler leaves
   _ = ring.pulse(:start, 55)
   expect ring.handle(:end) is [:ignored(_), :need_hand_time(_)]
 }
+
+test "a signal that's slow to arrive reaches its dog even if the next has started" {
+  var ring = after_a_finish()
+  _ = ring.handle(:call(50.5, 4))
+  _ = ring.pulse(:start, 51)
+  expect ring.fault(49.9) == 17
+  expect ring.fault(51.1) == 4
+  expect ring.handle(:tick(53.001)) is [:result(score)] and score.run.tally.faults == 1
+  expect ring.fault(51.099) is none
+  expect ring.fault(51.1) == 4
+}
