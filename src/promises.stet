@@ -70,11 +70,9 @@ pub spec fn Ring.is_at_rest(self) -> Bool {
     and every i, run in @open { not run.is_settled(@now) and (i == 0 or run.start is none) }
 }
 
-// No run has been reported while a signal could still come for it, unless a later dog has started.
+// No run has been reported while a signal could still come for it.
 spec fn Ring.has_waited(self, before: Ring) -> Bool {
-  every run in before.open {
-    run.id.number > @reported() or run.is_settled(@now) or @open.first()?.start is not none
-  }
+  every run in before.open { run.id.number > @reported() or run.is_settled(@now) }
 }
 
 // ## The start order
