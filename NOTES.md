@@ -35,9 +35,9 @@
   and `late` counts from it.
 - A dog that never comes to the line looks like one that both beams missed. Answer `HAND RUN none`.
 - An eliminated dog's run ends like any other, but needs no hand time.
-- A run is reported once the clock is more than `late` past its end (or `longest`, if that's more),
-  or as soon as a later dog has passed through the start. Until then, it gets a signal ahead of the
-  dog on the line.
+- A run is reported once the clock is more than `late` past its end (or `longest`, if that's more).
+- A late signal goes to the dog that earned it ahead of the dog on the line, but not if it's stamped
+  after a later dog has passed through the start.
 - A signal that arrives after its run has been reported or restarted is a stray. One that's stamped
   at the very moment of a restart, and arrives after it, counts in the new attempt.
 - A pulse is for the dog that had the ring when it began, and one that begins at the very moment of

@@ -94,10 +94,11 @@ src/ring.stet, and those about a whole class are in src/whole_class.stet.
 - **Signals.** A signal counts once, against the run that the laptop is told, or else against none.
   That's never a run that was called after it, or that's known to have ended more than `late` before
   it. While a run is open, it gets every signal from when its dog has passed through the start until
-  `late` after its end, even if its finish was missed. With or without a start, it gets those from
-  more than `late` after its call. An earlier signal goes to the first dog that could have earned
-  it, or is a stray if that dog was reported while the signal was on its way. All this is within the
-  quota of 1,000 signals of a kind.
+  `late` after its end, even if its finish was missed, but none that's stamped after a later dog has
+  passed through the start. With or without a start, it gets those from more than `late` after its
+  call. An earlier signal goes to the first dog that could have earned it, or is a stray if that dog
+  was reported while the signal was on its way. All this is within the quota of 1,000 signals of a
+  kind.
 - **Penalties** and eliminations follow the club's rules exactly, and an elimination's cause is
   true. A clean run within the standard time costs nothing, and a faster, cleaner run never costs
   more.
@@ -106,7 +107,7 @@ src/ring.stet, and those about a whole class are in src/whole_class.stet.
   time in the answer.
 - **One result.** Each call makes one run. That has had exactly one result, unless it's still open
   or waiting for a hand time. It's reported once the clock is more than `late` and `longest` past
-  its end, or when a later dog has passed through the start, or at `END`, and no sooner.
+  its end, or at `END`, and no sooner.
 - **Restarts.** A restart leaves the dog no start, finish or signal, and nothing that's stamped
   earlier counts for it afterward.
 - **Refused events.** The ring refuses an event only in the cases that this page and NOTES.md give,

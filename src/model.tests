@@ -29,6 +29,7 @@ type Entry {
   ignored: List<Text> = [],
   stage: Stage = :open,
   reported_at: Int? = none,
+  overtaken_at: Int = never_ends,  // when a later dog first got past the start
 }
 
 // Each of its public methods takes one line, and either adds notices to `said` or fails.
@@ -63,7 +64,7 @@ fn Entry.end(self, club: Club) -> Int {
 
 fn Entry.could_earn(self, club: Club, at: Int) -> Bool {
   has_left = at >= (@next_call else never_ends) and at > (@finish?.at else never_ends) + club.late
-  @called <= at <= @end(club) + club.late and not has_left
+  @called <= at <= @end(club) + club.late and not has_left and at < @overtaken_at
 }
 
 fn Entry.is_over(self, club: Club, at: Int) -> Bool {
@@ -196,7 +197,9 @@ pub fn Model.beam(edit self, at: Int, gate: Str, is_broken: Bool) {
   } else {
     entry.start = pulse
     if entry.finish.take() is some(early) { entry.ignore("finish", early, "too_soon") }
-    for earlier in 0..i { @report(earlier) }
+    for earlier in 0..i {
+      @entries[earlier].overtaken_at = min(@entries[earlier].overtaken_at, at)
+    }
   }
 }
 

@@ -62,12 +62,9 @@ spec fn Ring.closed(self) -> Ring {
   ring
 }
 
-// What holds between events: the dog that was called last has the ring, no report is overdue, and a
-// dog that has started is the oldest one, with none of its signals turned away.
+// What holds between events: the dog that was called last has the ring, and no report is overdue.
 pub spec fn Ring.is_at_rest(self) -> Bool {
-  (@open.last()?.cut_at is none)
-    and not (@open.first()?.start is some(start) and @signals_from.units > cleared_at(start))
-    and every i, run in @open { not run.is_settled(@now) and (i == 0 or run.start is none) }
+  (@open.last()?.cut_at is none) and every run in @open { not run.is_settled(@now) }
 }
 
 // No run has been reported while a signal could still come for it.
@@ -82,14 +79,15 @@ spec fn Ring.has_called(self, before: Ring, at: Stamp, dog: Dog) -> Bool {
   @calls == before.calls + 1
     and @open.last() is some(last)
     and last.is_fresh(at)
+    and last.first_set_off is none
     and last.id.dog == dog
     and every run in @open[..@open.size - 1] {
       before.open_run(run.id.number) is some(was) and run.is_cut_off_from(was, at)
     }
 }
 
-// **Nothing from before a restart counts.** The dog keeps its run's number and nothing else, and
-// the laptop is told what was wiped out.
+// **Nothing from before a restart counts.** The dog keeps just its run's number, and when it first
+// set off. The laptop is told what was wiped out.
 spec fn Ring.has_restarted(self, before: Ring, at: Stamp, out: [Notice]) -> Bool {
   @calls == before.calls
     and before.open.last() is some(attempt)
@@ -97,6 +95,8 @@ spec fn Ring.has_restarted(self, before: Ring, at: Stamp, out: [Notice]) -> Bool
     and @open.last() is some(last)
     and last.is_fresh(at)
     and last.id == attempt.id
+    and last.first_set_off?.units
+      == (attempt.first_set_off?.units else attempt.start.map(cleared_at))
     and every run in @open[..@open.size - 1] { before.open_run(run.id.number) == run }
 }
 
@@ -168,8 +168,22 @@ spec fn is_in_time_for(run: Run, at: Stamp) -> Bool {
     and (had_ring(run, at) or at.units - (run.finish?.at else at).units <= late)
 }
 
-// No other dog can have earned a signal at that time: this one had passed through the start, or had
-// been called more than `late` before.
+// The dog had passed through the start by then, in this attempt or a voided one.
+spec fn had_set_off(run: Run, at: Stamp) -> Bool {
+  (run.first_set_off?.units else run.start.map(cleared_at)) is some(since) and since <= at.units
+}
+
+spec fn Ring.had_moved_on_from(self, run: Run, at: Stamp) -> Bool {
+  @open.any(later => later.id.number > run.id.number and had_set_off(later, at))
+}
+
+// No run that's been reported can have earned a signal at that time.
+spec fn Ring.is_past_reported_runs(self, at: Stamp) -> Bool {
+  at >= @signals_from or @open.any(run => had_set_off(run, at))
+}
+
+// No earlier dog can have earned a signal at that time: this one had passed through the start, or
+// had been called more than `late` before.
 spec fn is_surely_about(run: Run, at: Stamp) -> Bool {
   is_in_time_for(run, at)
     and ((run.start is some(start) and at.units >= cleared_at(start))

@@ -50,7 +50,11 @@ pub type Ring {
   }
 
   claim every i, run in @open {
-    every j in i + 1..@open.size { run.cut_at is some(cut_at) and cut_at <= @open[j].called_at }
+    every j in i + 1..@open.size {
+      run.cut_at is some(cut_at)
+        and cut_at <= @open[j].called_at
+        and cut_at <= (@open[j].first_set_off else cut_at)
+    }
   }
 
   // No signal is turned away once the dog before can no longer have earned it.
@@ -103,11 +107,13 @@ pub fn Ring.handle(edit self, event: Event) -> List<Notice> fails Rejection {
   claim @is_at_rest()
   claim if event is not :end { @has_waited(old self) }
 
-  // **A signal during a dog's run reaches that dog,** and so does one that's slightly late. Only
-  // the dog's thousand-and-first of a kind is refused.
+  // **A signal during a dog's run reaches that dog,** and so does one that's slightly late, unless
+  // a later dog had set off by then. Only the dog's thousand-and-first of a kind is refused.
   claim if event is :signal(at, signal) {
     every run in old @open {
-      if is_surely_about(run, at) and run.tally.count(signal) < 1000 {
+      if is_surely_about(run, at)
+          and (had_ring(run, at) or not (old self).had_moved_on_from(run, at))
+          and run.tally.count(signal) < 1000 {
         succeeds
           and @open_run(run.id.number) is some(after)
           and after.tally.count(signal) == run.tally.count(signal) + 1
@@ -218,7 +224,7 @@ fn Ring.restart(edit self, at: Stamp, edit out: List<Notice>) {
   @advance(at, edit out)
 
   attempt = @open.pop() else panic("the dog in the ring has an open run")
-  @open.push(Run(@rules, attempt.id, at))
+  @open.push(attempt.restarted(at))
   @take_back(attempt.id, attempt.start, :restarted, edit out)
   @take_back(attempt.id, attempt.finish, :restarted, edit out)
   out.push(:voided(attempt))
@@ -261,9 +267,6 @@ fn Ring.route(edit self, pulse: Pulse, edit out: List<Notice>) {
     @hold(Ignored { run: @open[index].id, pulse, reason }, edit out)
   } else if pulse.gate is :start {
     @take_back(@open[index].id, earlier_finish, :too_soon, edit out)
-
-    // The judge is now watching this dog, so no more late signals will come for the earlier ones.
-    @report_oldest(index, edit out)
   }
 }
 
@@ -291,22 +294,31 @@ fn Ring.hold(edit self, ignored: Ignored, edit out: List<Notice>) {
 
 // ## Signals
 
-// The position of the open run that a signal is about. If the next dog has been called but hasn't
-// started, both runs may cover it, and it's about the earlier one.
+// The position of the open run that a signal is about. If the next dog had been called but hadn't
+// set off, both runs may cover it, and it's about the earlier one.
 fn Ring.owner(self, at: Stamp) -> Size? {
-  // A dog never gets a signal from before its call, or from too long after its run's end, or one
-  // that may be about a run that's been reported.
+  // A dog never gets a signal from before its call, or from too long after its run's end, or from
+  // after a later dog had set off, or one that may be about a run that's been reported.
   claim if result is some(i) {
-    i < @open.size and is_in_time_for(@open[i], at) and at >= @signals_from
+    i < @open.size
+      and is_in_time_for(@open[i], at)
+      and not @had_moved_on_from(@open[i], at)
+      and @is_past_reported_runs(at)
   }
 
-  // A signal between a dog's call and the end of its time for late ones never goes to a later dog.
-  // That holds too if its finish was missed, or is still to come.
+  // Any other signal between a dog's call and the end of its time for late ones never goes to a
+  // later dog. That holds too if its finish was missed, or is still to come.
   claim every i, run in @open {
-    if at >= @signals_from and is_in_time_for(run, at) { result is some(owner) and owner <= i }
+    if @is_past_reported_runs(at) and is_in_time_for(run, at) and not @had_moved_on_from(run, at) {
+      result is some(owner) and owner <= i
+    }
   }
 
-  if at < @signals_from { none } else { @open.find_where(run => run.covers(at)) }
+  // Once a dog has set off, the judge is watching it, and has finished with those before.
+  watched = @open.find_last_where(run => run.set_off_at() is some(since) and since <= at)
+  if watched is none and at < @signals_from { return none }
+  first = watched else 0
+  first + try @open[first..].find_where(run => run.covers(at))
 }
 
 // Counts the signal against its run, if it has one.

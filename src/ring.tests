@@ -55,8 +55,9 @@ test "a pulse that begins at the very moment of a call is the new dog's" {
   _ = ring.handle(:call(10, 17))
   expect ring.pulse(:start, 10) == []
   _ = ring.handle(:call(50, 4))
-  expect ring.pulse(:start, 50) is [:need_hand_time(first)] and first.start?.at == 10
-  expect ring.handle(:end) is [:need_hand_time(second)] and second.start?.at == 50
+  expect ring.pulse(:start, 50) == []
+  expect ring.handle(:end) is [:need_hand_time(first), :need_hand_time(second)]
+    and (first.start?.at, second.start?.at) == (10, 50)
 }
 
 test "a pulse that begins at the very moment of a restart is in the new attempt" {
@@ -141,8 +142,13 @@ test "a late signal doesn't go to the dog that's waiting on the line" {
 test "once the next dog has started, signals are about it" {
   var ring = after_a_finish()
   _ = ring.handle(:call(50.5, 4))
-  expect ring.pulse(:start, 51) is [:result(score)] and score.run.id.dog == 17
+  expect ring.pulse(:start, 51) == []
   expect ring.fault(51.1) == 4
+
+  // Its restart doesn't pass them back to the dog before.
+  _ = ring.handle(:restart(52))
+  expect ring.fault(51.5) is none
+  expect ring.handle(:tick(53.001)) is [:result(score)] and score.run.tally.faults == 0
 }
 
 test "a signal that's slow to arrive goes by its own time" {

@@ -20,6 +20,7 @@ pub type Run {
   pub readonly finish: Pulse? = none,
   pub readonly cut_at: Stamp? = none,  // when the ring was given to another dog, or closed
   pub readonly tally: Tally = Tally {},
+  pub readonly first_set_off: Seconds? = none,  // when a voided attempt first got past the start
 }
   // **The minimum time.** If the start was missed, it counts from the call.
   claim if @finish is some(finish) {
@@ -29,6 +30,8 @@ pub type Run {
   claim if @start is some(start) and @finish is some(finish) {
     finish.at.units - start.at.units <= 10 * @rules.max_time.units
   }
+
+  claim if @first_set_off is some(since) { since <= @called_at }
 
   // **Nothing from before the call,** or the restart, counts.
   claim if @start is some(start) { start.at >= @called_at }
@@ -47,10 +50,25 @@ pub spec fn Run.is_fresh(self, called_at: Stamp) -> Bool {
 // Nothing that has happened in the run is later than `now`.
 pub spec fn Run.is_all_before(self, now: Stamp) -> Bool {
   last = @cut_at else now
-  @called_at <= last <= now and (@start?.at else last) <= last and (@finish?.at else last) <= last
+  @called_at <= last <= now
+    and (@set_off_at() else now) <= now
+    and (@start?.at else last) <= last
+    and (@finish?.at else last) <= last
 }
 
 pub fn Run.new(rules: Rules, id: RunId, called_at: Stamp) -> Run { Run { rules, id, called_at } }
+
+// A fresh attempt, with the go-ahead at that time.
+pub fn Run.restarted(self, at: Stamp) -> Run {
+  proved require (@set_off_at() else at) <= at
+
+  Run { rules: @rules, id: @id, called_at: at, first_set_off: @set_off_at() }
+}
+
+// When the dog first got past the start beam, in any attempt.
+pub fn Run.set_off_at(self) -> Seconds? {
+  @first_set_off else @start.map(start => start.at + start.length)
+}
 
 // The finish of a run that has started. Otherwise, the last moment at which the beam that it lacks
 // could see the dog. That's none while the dog waits on the line, which it may do for as long as it

@@ -62,6 +62,23 @@ fn fullest_ring(edit connection: listener.Connection) {
   check_count(exchange(edit connection, hand_times), "time_penalty=30.00", 1000)
 }
 
+// A thousand results wait for late signals, and go out with the ignored pulses in one reply.
+fn longest_reply(edit connection: listener.Connection) {
+  var lines =
+    "RULES min=1 standard=1 max=9 fault=5 refusal=5 refusals=3 per_second=1000 late=3600\n"
+  for dog in 0..1000 {
+    at = 99_999_990_000 + dog * 3
+    lines.add("CALL {at} {999_000 + dog}\n{pulse("start", at)}")
+    if dog > 0 { lines.add(pulse("start", at + 1)) }
+    lines.add(pulse("finish", at + 2))
+  }
+
+  check_count(exchange(edit connection, lines), "run=", 0)
+  notices = exchange(edit connection, "END\n")
+  check_count(notices, "reason=already_started", 999)
+  check_count(notices, "time_penalty=1000.00", 1000)
+}
+
 fn main() {
   program = Env.get("PROGRAM") else panic("PROGRAM isn't set")
   port = settings.port("PORT") else panic("PORT isn't set")
@@ -70,10 +87,15 @@ fn main() {
     else panic("the server didn't start")
   if Exec.stream(server, :output)?.next() is none { panic("the server didn't start") }
 
-  _ = tasks.map_index(20, laptop => {
+  _ = tasks.map_index(30, laptop => {
     socket = net.connect("127.0.0.1", port)
     var connection = listener.wrap_outgoing(socket.id(), 30s)
-    if laptop % 2 == 0 { long_day(edit connection) } else { fullest_ring(edit connection) }
+    match laptop % 3 {
+      0 => long_day(edit connection)
+      1 => fullest_ring(edit connection)
+      else => longest_reply(edit connection)
+    }
+
     laptop
   })
 
