@@ -221,3 +221,28 @@ test "a signal that's slow to arrive reaches its dog even if the next has starte
   expect ring.fault(51.099) is none
   expect ring.fault(51.1) == 4
 }
+
+test "a late signal about a voided attempt doesn't count in the new one" {
+  var ring = Ring(course)
+  _ = ring.handle(:call(10, 17))
+  _ = ring.pulse(:start, 15)
+  _ = ring.handle(:restart(30))
+  expect ring.fault(each(30, 30.5, 33)) is none
+  expect ring.fault(33.001) == 17
+}
+
+test "a late signal about a run that END has reported doesn't go to the next dog" {
+  var ring = after_a_finish()
+  _ = ring.handle(:end)
+  _ = ring.handle(:call(51, 4))
+  expect ring.fault(each(51, 53)) is none
+  expect ring.fault(53.001) == 4
+}
+
+test "a dog that starts straight after a restart or END gets its own signals" {
+  var ring = after_a_finish()
+  events: List<Event> = each([:restart(51)], [:end, :call(51, 17)])
+  for event in events { _ = ring.handle(event) }
+  _ = ring.pulse(:start, 51.5)
+  expect ring.fault(51.6) == 17
+}
