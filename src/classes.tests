@@ -68,16 +68,24 @@ type Turn {
   last_bar: Share?,  // How long after the finish the judge signals that it fell.
   misses: Gate?,
   is_restarted: Bool,
+  voided_bar: Share?,  // How long after a restart the judge signals a bar that fell before it.
   has_lead_out: Bool,
   wait: Share,        // How long the dog stays on the line.
   passer_by: Share?,  // How long before the start somebody passes the finish, just like a dog.
   handler_follows: Bool,
   has_tails: Bool,
-  next_call: Share,  // How long after the finish the next dog is called.
+  next_call: Share,          // How long after the finish the next dog is called.
+  is_followed_by_end: Bool,  // END is sent as soon as the dog is out of the finish beam.
 }
 
 fn Turn.run_ms(self, rules: Rules) -> Int {
   between(10 * rules.min_time.units, 10 * rules.max_time.units, @pace)
+}
+
+// A signal that comes after END is too late to count for anybody.
+fn Turn.counts_last_bar(self, rules: Rules) -> Bool {
+  @last_bar is some(delay)
+    and not (@is_followed_by_end and between(0, rules.late.units, delay) > rules.longest_dog.units)
 }
 
 // What the laptop sends, with times in milliseconds.
@@ -109,6 +117,7 @@ fn Tape.record(edit self, rules: Rules, turn: Turn, dog: Dog, called_at: Int) ->
     @signal(ready + late + 3000, :fault)
     ready += late + 6000
     @events.push((ready, :restart(ms(ready))))
+    if turn.voided_bar is some(delay) { @signal(ready + between(0, late, delay), :fault) }
   }
 
   // The judge has finished with the dog before by the time that this one starts.
@@ -133,7 +142,13 @@ fn Tape.record(edit self, rules: Rules, turn: Turn, dog: Dog, called_at: Int) ->
   if turn.misses != :finish { @pulse(:finish, finish, body) }
   if turn.has_tails { @decoy(:finish, finish + handler + 99, tail) }
   if turn.last_bar is some(delay) { @signal(finish + between(0, late, delay), :fault) }
-  finish + 1 + between(0, max(late, 3000), turn.next_call)
+  next_call = finish + 1 + between(0, max(late, 3000), turn.next_call)
+  if not turn.is_followed_by_end { return next_call }
+
+  ended = finish + rules.longest_dog.units
+  @events.push((ended, :tick(ms(ended))))
+  @events.push((ended, :end))
+  max(next_call, ended)
 }
 
 test "each dog gets the time and the penalties that it really ran for" (turns: List<Turn>) {
@@ -162,7 +177,7 @@ fn expect_true_results(rules: Rules, turns: [Turn]) {
       all += this_ring.handle(:hand_time(i + 1, Hundredths.units(time)))
     }
 
-    faults = turn.faults + if turn.last_bar is none { 0 } else { 1 }
+    faults = turn.faults + Int(turn.counts_last_bar(rules))
     penalty = rules.fault_points.units * faults
       + rules.refusal_points.units * turn.refusals
       + rules.points_per_second * max(time - rules.standard_time.units, 0)
