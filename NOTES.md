@@ -38,8 +38,8 @@
 - A run is reported once the clock is more than `late` past its end (or `longest`, if that's more).
 - A late signal goes to the dog that earned it ahead of the dog on the line, but not if it's stamped
   after a later dog has passed through the start.
-- A signal that arrives after its run has been reported or restarted is a stray. One that's stamped
-  at the very moment of a restart, and arrives after it, counts in the new attempt.
+- A signal that arrives after its run has been reported or restarted is a stray. So is one that's
+  stamped up to `late` after a restart, unless the dog had passed through the start again by then.
 - A pulse is for the dog that had the ring when it began, and one that begins at the very moment of
   a call or a restart is for the new attempt. If that run is reported or restarted before the beam
   clears, the pulse is ignored as `no_run`.

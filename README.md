@@ -109,7 +109,8 @@ src/ring.stet, and those about a whole class are in src/whole_class.stet.
   or waiting for a hand time. It's reported once the clock is more than `late` and `longest` past
   its end, or at `END`, and no sooner.
 - **Restarts.** A restart leaves the dog no start, finish or signal, and nothing that's stamped
-  earlier counts for it afterward.
+  earlier counts for it afterward. Nor does a signal from up to `late` after the restart, unless the
+  dog had passed through the start again by then.
 - **Refused events.** The ring refuses an event only in the cases that this page and NOTES.md give,
   and is then left as it was. It keeps within its quotas, and can't panic in fewer than 2^63 calls.
 

@@ -28,7 +28,7 @@ type Entry {
   signals: List<Text> = [],
   ignored: List<Text> = [],
   stage: Stage = :open,
-  reported_at: Int? = none,
+  voided_until: Int = -1,          // the last moment for a signal about the attempt before
   overtaken_at: Int = never_ends,  // when a later dog first got past the start
 }
 
@@ -113,7 +113,6 @@ fn Model.report(edit self, i: Int) {
   entry = @entries[i]
   if entry.stage is not :open { return }
   @said += entry.ignored
-  @entries[i].reported_at = @now
   @entries[i].stage = :done
   if entry.start is some(start) and entry.finish is some(finish) {
     @said.push(entry.result_line(@club, (finish.at - start.at) / 10, "beams"))
@@ -167,7 +166,13 @@ pub fn Model.restart(edit self, at: Int) {
   @said.push("VOID {was.name()} {was.tally()}")
   if was.start is some(start) { was.ignore("start", start, "restarted") }
   if was.finish is some(finish) { was.ignore("finish", finish, "restarted") }
-  @entries.push(Entry { number: was.number, dog: was.dog, called: at, ignored: was.ignored })
+  @entries.push(Entry {
+    number: was.number,
+    dog: was.dog,
+    called: at,
+    ignored: was.ignored,
+    voided_until: at + @club.late,
+  })
 }
 
 pub fn Model.beam(edit self, at: Int, gate: Str, is_broken: Bool) {
@@ -196,6 +201,7 @@ pub fn Model.beam(edit self, at: Int, gate: Str, is_broken: Bool) {
     entry.ignore(gate, pulse, "already_started")
   } else {
     entry.start = pulse
+    entry.voided_until = min(entry.voided_until, at - 1)
     if entry.finish.take() is some(early) { entry.ignore("finish", early, "too_soon") }
     for earlier in 0..i {
       @entries[earlier].overtaken_at = min(@entries[earlier].overtaken_at, at)
@@ -207,11 +213,8 @@ pub fn Model.beam(edit self, at: Int, gate: Str, is_broken: Bool) {
 pub fn Model.signal(edit self, at: Int, kind: Str) {
   if at > @now { @tick(at) }
   fields = "kind={kind} at={thousandths(at)}"
-  earner = @entries.find_where(entry => {
-    entry.could_earn(@club, at) and at < (entry.reported_at else never_ends)
-  })
-
-  if earner is some(i) and @entries[i].stage is :open {
+  earner = @entries.find_where(entry => entry.could_earn(@club, at))
+  if earner is some(i) and @entries[i].stage is :open and at > @entries[i].voided_until {
     @entries[i].signals.push(kind)
     @said.push("SIGNAL {@entries[i].name()} {fields}")
   } else {

@@ -52,7 +52,7 @@ spec fn Ring.has_reported_since(self, before: Ring, earlier: [Notice], out: [Not
 // Signals are turned away for just as long as the last run to be reported could have had them.
 spec fn Ring.has_moved_signals_from(self, before: Ring, last: Run?) -> Bool {
   run = last else return @signals_from == before.signals_from
-  run.signals_until() is some(until) and @signals_from.units == min(until.units, @now.units)
+  @signals_from == run.signals_until()
 }
 
 // The ring as END finds it, once the last run is cut off.
@@ -79,6 +79,7 @@ spec fn Ring.has_called(self, before: Ring, at: Stamp, dog: Dog) -> Bool {
   @calls == before.calls + 1
     and @open.last() is some(last)
     and last.is_fresh(at)
+    and not last.is_restarted
     and last.first_set_off is none
     and last.id.dog == dog
     and every run in @open[..@open.size - 1] {
@@ -95,6 +96,7 @@ spec fn Ring.has_restarted(self, before: Ring, at: Stamp, out: [Notice]) -> Bool
     and @open.last() is some(last)
     and last.is_fresh(at)
     and last.id == attempt.id
+    and last.is_restarted
     and last.first_set_off?.units
       == (attempt.first_set_off?.units else attempt.start.map(cleared_at))
     and every run in @open[..@open.size - 1] { before.open_run(run.id.number) == run }
@@ -182,12 +184,15 @@ spec fn Ring.is_past_reported_runs(self, at: Stamp) -> Bool {
   at >= @signals_from or @open.any(run => had_set_off(run, at))
 }
 
-// No earlier dog can have earned a signal at that time: this one had passed through the start, or
-// had been called more than `late` before.
-spec fn is_surely_about(run: Run, at: Stamp) -> Bool {
-  is_in_time_for(run, at)
-    and ((run.start is some(start) and at.units >= cleared_at(start))
-      or at.units - run.called_at.units > run.rules.late.units)
+// No earlier attempt can have earned a signal at that time: this one had passed through the start,
+// or had had the go-ahead more than `late` before.
+spec fn is_under_way(run: Run, at: Stamp) -> Bool {
+  (run.start is some(start) and at.units >= cleared_at(start))
+    or at.units - run.called_at.units > run.rules.late.units
+}
+
+spec fn is_past_restart(run: Run, at: Stamp) -> Bool {
+  not run.is_restarted or is_under_way(run, at)
 }
 
 spec fn Ring.has_attached(self, before: Ring, at: Stamp, signal: Signal, out: [Notice]) -> Bool {

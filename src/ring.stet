@@ -58,7 +58,7 @@ pub type Ring {
   }
 
   // No signal is turned away once the dog before can no longer have earned it.
-  claim @signals_from <= @now
+  claim @signals_from <= @now + @rules.late + 0.001
   claim every run in @open { @signals_from <= run.called_at + @rules.late + 0.001 }
 
   // A run that waits for a hand time has been reported, lacks the beams' time, and is listed once.
@@ -111,7 +111,8 @@ pub fn Ring.handle(edit self, event: Event) -> List<Notice> fails Rejection {
   // a later dog had set off by then. Only the dog's thousand-and-first of a kind is refused.
   claim if event is :signal(at, signal) {
     every run in old @open {
-      if is_surely_about(run, at)
+      if is_in_time_for(run, at)
+          and is_under_way(run, at)
           and (had_ring(run, at) or not (old self).had_moved_on_from(run, at))
           and run.tally.count(signal) < 1000 {
         succeeds
@@ -298,19 +299,22 @@ fn Ring.hold(edit self, ignored: Ignored, edit out: List<Notice>) {
 // set off, both runs may cover it, and it's about the earlier one.
 fn Ring.owner(self, at: Stamp) -> Size? {
   // A dog never gets a signal from before its call, or from too long after its run's end, or from
-  // after a later dog had set off, or one that may be about a run that's been reported.
+  // after a later dog had set off, or one that may be about an attempt that's been reported or
+  // voided.
   claim if result is some(i) {
     i < @open.size
       and is_in_time_for(@open[i], at)
       and not @had_moved_on_from(@open[i], at)
       and @is_past_reported_runs(at)
+      and is_past_restart(@open[i], at)
   }
 
   // Any other signal between a dog's call and the end of its time for late ones never goes to a
   // later dog. That holds too if its finish was missed, or is still to come.
   claim every i, run in @open {
     if @is_past_reported_runs(at) and is_in_time_for(run, at) and not @had_moved_on_from(run, at) {
-      result is some(owner) and owner <= i
+      (result is some(owner) and owner <= i)
+        or (result is none and @open[..i + 1].any(each => not is_past_restart(each, at)))
     }
   }
 
@@ -318,7 +322,8 @@ fn Ring.owner(self, at: Stamp) -> Size? {
   watched = @open.find_last_where(run => run.set_off_at() is some(since) and since <= at)
   if watched is none and at < @signals_from { return none }
   first = watched else 0
-  first + try @open[first..].find_where(run => run.covers(at))
+  index = first + try @open[first..].find_where(run => run.covers(at))
+  if @open[index].is_about_voided(at) { none } else { index }
 }
 
 // Counts the signal against its run, if it has one.
@@ -367,7 +372,7 @@ fn Ring.attach(edit self, at: Stamp, signal: Signal, edit out: List<Notice>) {
 
 fn Ring.report_oldest(edit self, count: Size, edit out: List<Notice>) {
   require count <= @open.size
-  proved require every run in @open[..count] { run.end() is not none }
+  proved require every run in @open[..count] { run.end() is some(end) and end <= @now }
   claim @open == (old @open)[count..]
   claim @has_same_pulses(old self, old out, out)
   claim @has_reported_since(old self, old out, out)
@@ -379,7 +384,7 @@ fn Ring.report_oldest(edit self, count: Size, edit out: List<Notice>) {
 
     run = @open.remove(0)
     until = run.signals_until() else panic("a run is reported only once it has an end")
-    @signals_from = max(@signals_from, min(until, @now))
+    @signals_from = max(@signals_from, until)
     release_held(edit @held, run.id, edit out)
     conclusion = notices.conclusion(run)
     if conclusion is :need_hand_time(_) { @untimed.push(run) }

@@ -223,12 +223,14 @@ test "a signal that's slow to arrive reaches its dog even if the next has starte
 }
 
 test "a late signal about a voided attempt doesn't count in the new one" {
-  var ring = Ring(course)
+  late: Span = each(0, 3)
+  var ring = Ring(Rules { ..course, late })
   _ = ring.handle(:call(10, 17))
   _ = ring.pulse(:start, 15)
   _ = ring.handle(:restart(30))
-  expect ring.fault(each(30, 30.5, 33)) is none
-  expect ring.fault(33.001) == 17
+  expect ring.fault(30) is none
+  expect ring.fault(30 + late) is none
+  expect ring.fault(30.001 + late) == 17
 }
 
 test "a late signal about a run that END has reported doesn't go to the next dog" {

@@ -20,6 +20,7 @@ pub type Run {
   pub readonly finish: Pulse? = none,
   pub readonly cut_at: Stamp? = none,  // when the ring was given to another dog, or closed
   pub readonly tally: Tally = Tally {},
+  pub readonly is_restarted: Bool = false,
   pub readonly first_set_off: Seconds? = none,  // when a voided attempt first got past the start
 }
   // **The minimum time.** If the start was missed, it counts from the call.
@@ -62,7 +63,7 @@ pub fn Run.new(rules: Rules, id: RunId, called_at: Stamp) -> Run { Run { rules, 
 pub fn Run.restarted(self, at: Stamp) -> Run {
   proved require (@set_off_at() else at) <= at
 
-  Run { rules: @rules, id: @id, called_at: at, first_set_off: @set_off_at() }
+  Run { rules: @rules, id: @id, called_at: at, is_restarted: true, first_set_off: @set_off_at() }
 }
 
 // When the dog first got past the start beam, in any attempt.
@@ -220,6 +221,13 @@ fn Run.reason_to_ignore(self, pulse: Pulse) -> Reason? {
 // Whether a signal at that time is early and late enough to be about this run.
 pub fn Run.covers(self, at: Stamp) -> Bool {
   at >= @called_at and not (@signals_until() is some(until) and at >= until)
+}
+
+// Whether a signal at that time is a late one for the attempt that this one replaced.
+pub fn Run.is_about_voided(self, at: Stamp) -> Bool {
+  @is_restarted
+    and at <= @called_at + @rules.late
+    and not (@start is some(start) and start.at + start.length <= at)
 }
 
 // It's the same run, with one more signal of that kind.
