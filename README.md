@@ -122,8 +122,10 @@ a pulse of a dog's length was really the dog, or that a signal came in time.
 - Which run and which reason an `IGNORED` line names, and when it's sent. Which `ERROR` is given.
 - The connection: its limits on a line's length and on silence, that laptops share nothing, and that
   the fullest ring fits in its memory.
+- That a full server answers a newcomer with `ERROR server_full` and keeps the laptops that it has,
+  and that one that can't listen exits with 1.
 
 Besides examples, generated classes are checked against what really happened in them, and every
 reply to generated lines is compared with a plain ring's (src/model.tests). Both generate the club's
 rules too. The ranges of numbers, and that the rules don't conflict, are checked at run time as each
-line is read. `ERROR server_full`, and failing to listen, are neither proved nor tested.
+line is read.
