@@ -76,7 +76,7 @@ pub type Ring {
   claim @open.size + @untimed.size <= 1000 and @held.size < 1000
 
 pub fn Ring.new(rules: Rules) -> Ring {
-  claim result.is_at_rest()
+  claim result.is_at_rest() and result.rules == rules
 
   Ring { rules }
 }
