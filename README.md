@@ -70,7 +70,7 @@ go back, except in a signal.
 | Notice | Meaning |
 |-|-|
 | `RESULT` | Its `status` is `scored`, `untimed` (after `HAND RUN none`) or `eliminated`, with a `cause` of `judge`, `refusals` or `max_time` |
-| `NEED_HAND_TIME` | It has `missed=start`, `finish` or `both`. The class can go on meanwhile |
+| `NEED_HAND_TIME` | It has `missed=start`, `finish` or `both`, and usually comes `late` after the next call. The class can go on meanwhile |
 | `IGNORED` | A pulse that's neither a start nor a finish, sent just before its run's result or request. Its `reason` is `tail`, `handler`, `too_soon`, `already_started`, `run_over` or `restarted`. One with `no_run` is sent at once |
 | `SIGNAL`, `STRAY` | Which run a signal counts against, or that it counts against none |
 | `VOID` | What a restart has wiped out |
@@ -85,20 +85,21 @@ These hold under any club's rules, for any events in any order. Most are claims 
 src/ring.stet, and those about a whole class are in src/whole_class.stet.
 
 - **Times.** A finish sooner than the minimum time is ignored, and no result has a time below the
-  minimum. A beam time is the finish less the start, cut to hundredths.
+  minimum. That counts from the pulse that was taken as the start, or with none, from the call. A
+  beam time is the finish less the start, cut to hundredths.
 - **Pulses.** A pulse is offered to the run that had the ring when it began, if that's still open,
   and to no other. A run takes the first possible start and finish to clear, and never one with a
   tail's or a handler's length. A finish that came before the start is dropped, if the start follows
   it within the maximum time. By the time that no run is open, every pulse has been reported once:
   as ignored, or as the start or the finish of a run that's had its result or its request.
 - **Signals.** A signal counts once, against the run that the laptop is told, or else against none.
-  That's never a run that was called after it, or that's known to have ended more than `late` before
-  it. While a run is open, it gets every signal from when its dog has passed through the start until
-  `late` after its end, even if its finish was missed, but none that's stamped after a later dog has
-  passed through the start. With or without a start, it gets those from more than `late` after its
-  call. An earlier signal goes to the first dog that could have earned it, or is a stray if that dog
-  was reported while the signal was on its way. All this is within the quota of 1,000 signals of a
-  kind.
+  It goes by the time that it's stamped with. It's never for a run that was called after it, or
+  that's known to have ended more than `late` before it, or once a later dog had passed through the
+  start. Nor is it for a run whose finish was more than `late` before it, once the next dog was
+  called. Short of those, an open run gets every signal from when its dog passed through the start,
+  or from more than `late` after its call or restart, even if a beam missed it. An earlier signal
+  goes to the first dog that could have earned it, or is a stray if that attempt has been reported
+  or voided. All this is within the quota of 1,000 signals of a kind.
 - **Penalties** and eliminations follow the club's rules exactly, and an elimination's cause is
   true. A clean run within the standard time costs nothing, and a faster, cleaner run never costs
   more.
