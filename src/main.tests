@@ -1,6 +1,7 @@
 // These tests run the real main on a simulated network.
 import tasks
 import server/scenarios { checkpoint, close, send_sigterm, write_bytes }
+import ./units { Span, Stamp }
 
 const rules_line = "RULES min=20 standard=40 max=70 fault=5 refusal=5 refusals=3 per_second=1\n"
 
@@ -26,6 +27,17 @@ fn expect_dialogue(dialogue: Str) {
       expect (lines[0], send("laptop", "{lines[0]}\n")) == (lines[0], expected[..])
     }
   })
+}
+
+// The two lines of a dialogue that break a beam and clear it again.
+fn pulse(gate: Str, at: Stamp, length: Span = 0.1) -> Text {
+  "> BEAM {at} {gate} broken\n> BEAM {at + length} {gate} clear"
+}
+
+// The result of dog 1, if the beams time it at 35 seconds and it has no faults.
+fn clean_result(start: Stamp) -> Text {
+  "RESULT run=1 dog=1 status=scored time=35.00 timing=beams faults=0 refusals=0"
+    + " course_penalty=0.00 time_penalty=0.00 penalty=0.00 start={start} finish={start + 35}"
 }
 
 test "a connection begins with the rules, and is closed if they're bad" with scenarios {
@@ -180,6 +192,95 @@ test "after a restart, only the new attempt counts" with scenarios {
     > END
     IGNORED run=1 dog=17 gate=start at=15.000 length=0.100 reason=restarted
     RESULT run=1 dog=17 status=scored time=35.00 timing=beams faults=0 refusals=0 course_penalty=0.00 time_penalty=0.00 penalty=0.00 start=40.000 finish=75.000
+    """)
+}
+
+test "a lead-out with a dog's length brings a request for a hand time" with scenarios {
+  expect_dialogue("""
+    > CALL 10 1
+    {pulse("start", 12, 0.2)}
+    {pulse("start", 18)}
+    > FAULT 30
+    SIGNAL run=1 dog=1 kind=fault at=30.000
+    {pulse("finish", 53)}
+    > TICK 56
+    > TICK 56.001
+    IGNORED run=1 dog=1 gate=start at=18.000 length=0.100 reason=already_started
+    NEED_HAND_TIME run=1 dog=1 missed=unsure start=12.000 finish=53.000
+    > HAND 1 35
+    RESULT run=1 dog=1 status=scored time=35.00 timing=hand faults=1 refusals=0 course_penalty=5.00 time_penalty=0.00 penalty=5.00 start=12.000 finish=53.000
+    """)
+}
+
+test "a missed finish and a forgotten call don't make one run of two" with scenarios {
+  expect_dialogue("""
+    > CALL 10 1
+    {pulse("start", 15)}
+    {pulse("start", 52)}
+    {pulse("finish", 83)}
+    > END
+    IGNORED run=1 dog=1 gate=start at=52.000 length=0.100 reason=already_started
+    NEED_HAND_TIME run=1 dog=1 missed=unsure start=15.000 finish=83.000
+    """)
+}
+
+test "a second start is in doubt from after the hind legs until it's too late" with scenarios {
+  request = "NEED_HAND_TIME run=1 dog=1 missed=unsure start=15.000 finish=50.000"
+  second: Stamp = each(15.5, 15.501, 30, 30.001)
+  expect_dialogue("""
+    > CALL 10 1
+    {pulse("start", 15)}
+    {pulse("start", second)}
+    {pulse("finish", 50)}
+    > END
+    IGNORED run=1 dog=1 gate=start at={second} length=0.100 reason=already_started
+    {if second == 15.501 or second == 30 { request } else { clean_result(15) }}
+    """)
+}
+
+test "tails and handlers at the start leave a dog its beam time" with scenarios {
+  expect_dialogue("""
+    > CALL 10 1
+    {pulse("start", 12, 0.8)}
+    {pulse("start", 15)}
+    {pulse("start", 17, 0.8)}
+    {pulse("start", 19, 0.02)}
+    {pulse("finish", 50)}
+    > END
+    IGNORED run=1 dog=1 gate=start at=12.000 length=0.800 reason=handler
+    IGNORED run=1 dog=1 gate=start at=17.000 length=0.800 reason=handler
+    IGNORED run=1 dog=1 gate=start at=19.000 length=0.020 reason=tail
+    {clean_result(15)}
+    """)
+}
+
+test "a second start before a restart leaves no doubt after it" with scenarios {
+  expect_dialogue("""
+    > CALL 10 1
+    {pulse("start", 12)}
+    {pulse("start", 18)}
+    > RESTART 25
+    VOID run=1 dog=1 faults=0 refusals=0
+    {pulse("start", 40)}
+    {pulse("finish", 75)}
+    > END
+    IGNORED run=1 dog=1 gate=start at=18.000 length=0.100 reason=already_started
+    IGNORED run=1 dog=1 gate=start at=12.000 length=0.100 reason=restarted
+    {clean_result(40)}
+    """)
+}
+
+test "an eliminated dog's unsure run has no time, and needs none" with scenarios {
+  expect_dialogue("""
+    > CALL 10 1
+    {pulse("start", 12)}
+    {pulse("start", 18)}
+    > ELIMINATE 30
+    SIGNAL run=1 dog=1 kind=elimination at=30.000
+    {pulse("finish", 53)}
+    > END
+    IGNORED run=1 dog=1 gate=start at=18.000 length=0.100 reason=already_started
+    RESULT run=1 dog=1 status=eliminated cause=judge faults=0 refusals=0 start=12.000 finish=53.000
     """)
 }
 
