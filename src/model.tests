@@ -25,6 +25,7 @@ type Entry {
   next_call: Int? = none,
   start: Break? = none,
   finish: Break? = none,
+  later_starts: List<Break> = [],  // those of this attempt that were ignored as already_started
   signals: List<Text> = [],
   ignored: List<Text> = [],
   stage: Stage = :open,
@@ -51,14 +52,14 @@ pub fn hundredths(count: Int) -> Text { "{count / 100}.{(count % 100).zero_pad(2
 // ## One run
 
 fn Entry.name(self) -> Text { "run={@number} dog={@dog}" }
-fn Entry.is_timed(self) -> Bool { @start is not none and @finish is not none }
+fn Entry.has_both(self) -> Bool { @start is not none and @finish is not none }
 fn Entry.count(self, kind: Str) -> Int { @signals.count(signal => signal == kind) }
 fn Entry.tally(self) -> Text { "faults={@count("fault")} refusals={@count("refusal")}" }
 
 const never_ends = 1 << 60
 
 fn Entry.end(self, club: Club) -> Int {
-  if @is_timed() and @finish is some(finish) { return finish.at }
+  if @has_both() and @finish is some(finish) { return finish.at }
   min(@next_call else never_ends, (@start?.at else @finish?.at else never_ends) + club.max)
 }
 
@@ -69,6 +70,14 @@ fn Entry.could_earn(self, club: Club, at: Int) -> Bool {
 
 fn Entry.is_over(self, club: Club, at: Int) -> Bool {
   at - @end(club) > club.late and at - @end(club) > club.longest
+}
+
+fn Entry.is_unsure(self, club: Club) -> Bool {
+  start = @start else return false
+  finish = @finish else return false
+  @later_starts.any(
+    later => later.at - start.at > club.longest and finish.at - later.at >= club.min
+  )
 }
 
 fn Entry.elimination(self, club: Club) -> Text? {
@@ -102,9 +111,14 @@ fn Entry.result_line(self, club: Club, time: Int?, timing: Str) -> Text {
     line += "untimed {@tally()}"
   }
 
-  if @start is some(start) { line += " start={thousandths(start.at)}" }
-  if @finish is some(finish) { line += " finish={thousandths(finish.at)}" }
-  line
+  line + @pulses()
+}
+
+fn Entry.pulses(self) -> Text {
+  var fields = ""
+  if @start is some(start) { fields += " start={thousandths(start.at)}" }
+  if @finish is some(finish) { fields += " finish={thousandths(finish.at)}" }
+  fields
 }
 
 // ## The ring
@@ -114,7 +128,7 @@ fn Model.report(edit self, i: Int) {
   if entry.stage is not :open { return }
   @said += entry.ignored
   @entries[i].stage = :done
-  if entry.start is some(start) and entry.finish is some(finish) {
+  if entry.start is some(start) and entry.finish is some(finish) and not entry.is_unsure(@club) {
     @said.push(entry.result_line(@club, (finish.at - start.at) / 10, "beams"))
   } else if entry.elimination(@club) is not none {
     @said.push(entry.result_line(@club, none, ""))
@@ -122,7 +136,8 @@ fn Model.report(edit self, i: Int) {
     missed = match (entry.start, entry.finish) {
       (none, none) => "both"
       (none, _) => "start"
-      else => "finish"
+      (_, none) => "finish"
+      else => "unsure{entry.pulses()}"
     }
 
     @said.push("NEED_HAND_TIME {entry.name()} missed={missed}")
@@ -189,7 +204,7 @@ pub fn Model.beam(edit self, at: Int, gate: Str, is_broken: Bool) {
     entry.ignore(gate, pulse, "tail")
   } else if pulse.length > @club.longest {
     entry.ignore(gate, pulse, "handler")
-  } else if entry.is_timed() or since > entry.end(@club) {
+  } else if entry.has_both() or since > entry.end(@club) {
     entry.ignore(gate, pulse, "run_over")
   } else if gate == "finish" and entry.finish is not none {
     entry.ignore(gate, pulse, "run_over")
@@ -199,6 +214,7 @@ pub fn Model.beam(edit self, at: Int, gate: Str, is_broken: Bool) {
     entry.finish = pulse
   } else if entry.start is not none {
     entry.ignore(gate, pulse, "already_started")
+    entry.later_starts.push(pulse)
   } else {
     entry.start = pulse
     entry.voided_until = min(entry.voided_until, at - 1)

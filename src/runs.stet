@@ -264,3 +264,18 @@ pub fn Run.time(self) -> RunTime? {
   taken = (try @finish).at - (try @start).at
   Hundredths.units(taken.units / 10)
 }
+
+// **A lead-out isn't timed as the dog.** Whatever broke the start beam before it, a dog that both
+// beams see gets no time that's over its own by more than the length of a dog's pulse.
+pub proof fn lead_out_is_not_timed(run: Run, start: Pulse, finish: Pulse) {
+  require run.finish is none, run.has_ring_at(start.at), run.has_ring_at(finish.at)
+  require start.gate is :start, start.shape(run.rules) is :dog, finish.gate is :finish
+
+  spec own_time = finish.at.units - start.at.units
+
+  require own_time >= 10 * run.rules.min_time.units
+
+  claim if run.offered(start).offered(finish).time() is some(time) {
+    10 * time.units <= own_time + run.rules.longest_dog.units
+  }
+}
