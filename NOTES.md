@@ -39,6 +39,10 @@
 5. A pulse of a tail's or a handler's length never starts or stops the clock, and every ignored pulse
    is reported.
 6. Every dog that's called gets one result, and nothing from before a restart counts in it.
+7. If my dog's run is unsure, it's never given a beam time, and we're asked for a hand time unless
+   signals have eliminated it.
+8. A run with a start, a finish and no such doubt keeps its beam time, whatever tails and
+   handler-length pulses came with it.
 
 ## Other rules that a user would notice
 - Numbers with more decimals than their field has are refused, not rounded, unless the extra ones

@@ -70,7 +70,7 @@ go back, except in a signal.
 | Notice | Meaning |
 |-|-|
 | `RESULT` | Its `status` is `scored`, `untimed` (after `HAND RUN none`) or `eliminated`, with a `cause` of `judge`, `refusals` or `max_time` |
-| `NEED_HAND_TIME` | It has `missed=start`, `finish` or `both`, and usually comes `late` after the next call. The class can go on meanwhile |
+| `NEED_HAND_TIME` | It has `missed=start`, `finish` or `both`, and usually comes `late` after the next call. For an unsure run it has `missed=unsure` and the `start` and `finish` that were taken, and comes when the result would have. The class can go on meanwhile |
 | `IGNORED` | A pulse that's neither a start nor a finish, sent just before its run's result or request. Its `reason` is `tail`, `handler`, `too_soon`, `already_started`, `run_over` or `restarted`. One with `no_run` is sent at once |
 | `SIGNAL`, `STRAY` | Which run a signal counts against, or that it counts against none |
 | `VOID` | What a restart has wiped out |
@@ -79,6 +79,17 @@ After these errors the class goes on, as if the line hadn't been sent: `bad_line
 `clock_went_back`, `no_change` (the beam was already so), `already_called`, `nobody_in_ring`,
 `not_requested`, `below_minimum`, `too_many_runs` and `too_many_signals`. NOTES.md has the limits and
 the finer rules.
+
+## Unsure runs
+The beams can't tell who broke them. A run that has both a start and a finish is *unsure* if this
+happened in its last attempt:
+
+- A pulse was ignored as `already_started` that began more than `longest` after the start began, and
+  at least `min` before the finish began. One that's closer to the start is the dog's hind legs.
+
+An unsure run gets no beam time, and a hand time is asked for. Its result keeps its signals, and shows
+that start and finish. If signals have eliminated the dog, there's no request, and its result has no
+`time` or `timing`.
 
 ## What's proved
 These hold under any club's rules, for any events in any order. Most are claims on `Ring.handle` in

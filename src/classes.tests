@@ -88,8 +88,9 @@ fn Turn.counts_last_bar(self, rules: Rules) -> Bool {
     and not (@is_followed_by_end and between(0, rules.late.units, delay) > rules.longest_dog.units)
 }
 
-// What the laptop sends, with times in milliseconds.
-type Tape { events: List<(Int, Event)> = [], decoys: Int = 0 }
+// What the laptop sends, with times in milliseconds. For the dogs `in_doubt`, the same pulses could
+// have come from a run with another start.
+type Tape { events: List<(Int, Event)> = [], decoys: Int = 0, in_doubt: Set<Dog> = Set() }
 
 fn Tape.pulse(edit self, gate: Gate, at: Int, length: Int) {
   @events.push((at, :beam(ms(at), gate, :broken)))
@@ -134,6 +135,7 @@ fn Tape.record(edit self, rules: Rules, turn: Turn, dog: Dog, called_at: Int) ->
   if turn.misses != :start { @pulse(:start, start, body) }
   if turn.handler_follows and turn.misses != :start {
     @decoy(:start, start + 1000, body)
+    if finish - (start + 1000) >= 10 * rules.min_time.units { @in_doubt.add(dog) }
     @decoy(:finish, start + 10 * rules.min_time.units - 1000, body)
   }
 
@@ -172,7 +174,7 @@ fn expect_true_results(rules: Rules, turns: [Turn]) {
   for i, turn in turns {
     time = turn.run_ms(rules) / 10
     is_asked = all.any(notice => notice is :need_hand_time(run) and run.id.dog == Dog(i))
-    expect is_asked == (turn.misses is not none)
+    expect is_asked == (turn.misses is not none or tape.in_doubt.has(Dog(i)))
     if is_asked {
       all += this_ring.handle(:hand_time(i + 1, Hundredths.units(time)))
     }

@@ -31,7 +31,8 @@ pub spec fn reports_in(all: [Notice]) -> [Notice] {
 
 // What to say of a run once nothing more can happen to it.
 pub fn conclusion(run: Run) -> Notice {
-  // **A missed beam** brings a request for a hand time, unless the dog is eliminated anyway.
+  // **A missed beam or an unsure run** brings a request for a hand time, unless the dog is
+  // eliminated anyway.
   claim if run.needs_hand_time() {
     result == :need_hand_time(run)
   } else {

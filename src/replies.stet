@@ -9,13 +9,25 @@ pub fn line(notice: Notice) -> Text {
     :signaled(signaled) => signal_line(signaled)
     :voided(run) => "VOID {id_fields(run.id)} {tally_fields(run.tally)}"
     :result(score) => result_line(score)
-    :need_hand_time(run) => "NEED_HAND_TIME {id_fields(run.id)} missed={missed_beams(run)}"
+    :need_hand_time(run) => request_line(run)
   }
 }
 
 fn id_fields(id: RunId) -> Text { "run={id.number} dog={id.dog}" }
 
 fn tally_fields(tally: Tally) -> Text { "faults={tally.faults} refusals={tally.refusals}" }
+
+fn pulse_fields(run: Run) -> Text {
+  var text = ""
+  if run.start is some(start) { text.add(" start={start.at}") }
+  if run.finish is some(finish) { text.add(" finish={finish.at}") }
+  text
+}
+
+fn request_line(run: Run) -> Text {
+  text = "NEED_HAND_TIME {id_fields(run.id)} missed="
+  if run.is_unsure() { text + "unsure" + pulse_fields(run) } else { text + missed_beams(run) }
+}
 
 fn missed_beams(run: Run) -> Str {
   if run.start is not none { "finish" } else if run.finish is not none { "start" } else { "both" }
@@ -51,7 +63,5 @@ fn result_line(score: Score) -> Text {
     text.add(" penalty={penalties.total}")
   }
 
-  if score.run.start is some(start) { text.add(" start={start.at}") }
-  if score.run.finish is some(finish) { text.add(" finish={finish.at}") }
-  text
+  text + pulse_fields(score.run)
 }

@@ -22,6 +22,7 @@ pub type Run {
   pub readonly tally: Tally = Tally {},
   pub readonly is_restarted: Bool = false,
   pub readonly first_set_off: Seconds? = none,  // when a voided attempt first got past the start
+  pub readonly second_start: Stamp? = none,  // the first that's too late to be the dog's hind legs
 }
   // **The minimum time.** If the start was missed, it counts from the call.
   claim if @finish is some(finish) {
@@ -45,6 +46,7 @@ pub type Run {
 pub spec fn Run.is_fresh(self, called_at: Stamp) -> Bool {
   @called_at == called_at
     and (@start is none and @finish is none and @cut_at is none)
+    and @second_start is none
     and @tally.faults + @tally.refusals + @tally.eliminations == 0
 }
 
@@ -145,8 +147,14 @@ pub fn Run.has_ring_at(self, at: Stamp) -> Bool {
 pub fn Run.offer(edit self, pulse: Pulse) -> Reason? {
   proved require pulse.at >= @called_at
 
-  // An ignored pulse changes nothing, and a start is never replaced, nor a finish that follows one.
-  claim if result is not none { self == old self }
+  // An ignored pulse changes nothing, except that a second start is noted.
+  claim if result is :already_started {
+    self == Run { ..old self, second_start: @second_start }
+  } else if result is not none {
+    self == old self
+  }
+
+  // A start is never replaced, nor a finish that follows one.
   claim if old @start is not none { @start == old @start }
   claim if old @start is not none and old @finish is not none { @finish == old @finish }
 
@@ -181,7 +189,14 @@ pub fn Run.offer(edit self, pulse: Pulse) -> Reason? {
         and (old @start is none or since_start <= 10 * @rules.max_time.units)
     })
 
-  if @reason_to_ignore(pulse) is some(reason) { return reason }
+  if @reason_to_ignore(pulse) is some(reason) {
+    if reason is :already_started and not @is_hind_legs(pulse) {
+      @second_start = min(@second_start else pulse.at, pulse.at)
+    }
+
+    return reason
+  }
+
   match pulse.gate {
     :start => {
       @start = pulse
@@ -218,6 +233,10 @@ fn Run.reason_to_ignore(self, pulse: Pulse) -> Reason? {
   }
 }
 
+fn Run.is_hind_legs(self, pulse: Pulse) -> Bool {
+  @start is some(start) and pulse.at - start.at <= @rules.longest_dog
+}
+
 // Whether a signal at that time is early and late enough to be about this run.
 pub fn Run.covers(self, at: Stamp) -> Bool {
   at >= @called_at and not (@signals_until() is some(until) and at >= until)
@@ -244,23 +263,32 @@ pub fn Run.count(edit self, signal: Signal) {
   @tally.add(signal)
 }
 
-// It lacks a start or a finish, and the judge's signals haven't eliminated the dog.
+// Whether it has a start and a finish, but the start may not be the dog's.
+pub fn Run.is_unsure(self) -> Bool {
+  @start is not none
+    and @finish is some(finish)
+    and @second_start is some(second)
+    and finish.at - second >= in_seconds(@rules.min_time)
+}
+
+// It lacks a start or a finish or is unsure, and the judge's signals haven't eliminated the dog.
 pub spec fn Run.needs_hand_time(self) -> Bool {
-  (@start is none or @finish is none)
+  (@start is none or @finish is none or @is_unsure())
     and @tally.eliminations == 0
     and @tally.refusals < @rules.eliminating_refusals
 }
 
-// The time between the beams, without its thousandths.
+// The time between the beams, without its thousandths. An unsure run has none.
 pub fn Run.time(self) -> RunTime? {
   // **No time is made up.**
-  claim (result is not none) == (@start is not none and @finish is not none)
+  claim (result is not none) == (@start is not none and @finish is not none and not @is_unsure())
   claim if result is some(time) and @start is some(start) and @finish is some(finish) {
     10 * time.units <= finish.at.units - start.at.units < 10 * (time.units + 1)
   }
 
   claim if result is some(time) { @rules.min_time <= time <= @rules.max_time }
 
+  if @is_unsure() { return none }
   taken = (try @finish).at - (try @start).at
   Hundredths.units(taken.units / 10)
 }

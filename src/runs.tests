@@ -10,13 +10,25 @@ test "the true start and finish are picked out from tails and handlers" {
   expect run.offer(Pulse { gate: :start, at: 11, length: 0.02 }) == :tail
   expect run.offer(Pulse { gate: :start, at: 12, length: 0.8 }) == :handler
   expect run.offer(dog(:start, 15)) is none
-  expect run.offer(dog(:start, 16)) == :already_started
+  expect run.offer(dog(:start, 15.4)) == :already_started
   expect run.offer(Pulse { gate: :finish, at: 49, length: 0.6 }) == :handler
   expect run.time() is none
   expect run.offer(dog(:finish, 50.239)) is none
   expect run.offer(dog(:finish, 51)) == :run_over
   expect run.time() == 35.23
   expect run.end() == 50.239
+}
+
+test "one second start that could be the dog's is enough, whatever others came with it" {
+  var run = called_at_10()
+  expect run.offer(dog(:start, 15)) is none
+  for at in [15_200, 16_000, 45_000] {
+    expect run.offer(dog(:start, Seconds.units(at))) == :already_started
+  }
+
+  expect not run.is_unsure()
+  expect run.offer(dog(:finish, 50)) is none
+  expect run.is_unsure() and run.time() is none
 }
 
 test "a finish counts from exactly the minimum time" {

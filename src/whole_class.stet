@@ -9,7 +9,7 @@ spec fn results(all: [Notice], number: Int) -> Int {
   all.count(notice => notice is :result(score) and score.run.id.number == number)
 }
 
-// Those for a run that lacked a beam and wasn't eliminated.
+// Those for a run that had no beam time and wasn't eliminated.
 spec fn hand_results(all: [Notice], number: Int) -> Int {
   all.count(
     notice => notice is :result(score)

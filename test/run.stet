@@ -21,8 +21,8 @@ fn exchange(edit connection: listener.Connection, lines: Str) -> List<Text> {
   notices
 }
 
-fn pulse(gate: Str, second: Int) -> Text {
-  "BEAM {second} {gate} broken\nBEAM {second}.1 {gate} clear\n"
+fn pulse(gate: Str, second: Int, tenth: Int = 0) -> Text {
+  "BEAM {second}.{tenth} {gate} broken\nBEAM {second}.{tenth + 1} {gate} clear\n"
 }
 
 fn check_count(notices: [Text], part: Str, expected: Int) {
@@ -62,20 +62,29 @@ fn fullest_ring(edit connection: listener.Connection) {
   check_count(exchange(edit connection, hand_times), "time_penalty=30.00", 1000)
 }
 
-// A thousand results wait for late signals, and go out with the ignored pulses in one reply.
-fn longest_reply(edit connection: listener.Connection) {
+// A thousand runs wait for late signals, and go out with the ignored pulses in one reply. All but
+// the first have a second start, which is either the dog's hind legs or makes the run unsure.
+fn longest_reply(edit connection: listener.Connection, is_unsure: Bool) {
   var lines =
     "RULES min=1 standard=1 max=9 fault=5 refusal=5 refusals=3 per_second=1000 late=3600\n"
   for dog in 0..1000 {
     at = 99_999_990_000 + dog * 3
     lines.add("CALL {at} {999_000 + dog}\n{pulse("start", at)}")
-    if dog > 0 { lines.add(pulse("start", at + 1)) }
+    if dog > 0 {
+      lines.add(pulse("start", at + Int(is_unsure), tenth: if is_unsure { 0 } else { 2 }))
+    }
+
     lines.add(pulse("finish", at + 2))
   }
 
   check_count(exchange(edit connection, lines), "run=", 0)
-  notices = exchange(edit connection, "END\n")
+  var notices = exchange(edit connection, "END\n")
   check_count(notices, "reason=already_started", 999)
+  check_count(notices, "missed=unsure", if is_unsure { 999 } else { 0 })
+  if is_unsure {
+    for run in 2..=1000 { notices += exchange(edit connection, "HAND {run} 2\n") }
+  }
+
   check_count(notices, "time_penalty=1000.00", 1000)
 }
 
@@ -87,13 +96,14 @@ fn main() {
     else panic("the server didn't start")
   if Exec.stream(server, :output)?.next() is none { panic("the server didn't start") }
 
-  _ = tasks.map_index(30, laptop => {
+  _ = tasks.map_index(40, laptop => {
     socket = net.connect("127.0.0.1", port)
     var connection = listener.wrap_outgoing(socket.id(), 30s)
-    match laptop % 3 {
+    match laptop % 4 {
       0 => long_day(edit connection)
       1 => fullest_ring(edit connection)
-      else => longest_reply(edit connection)
+      2 => longest_reply(edit connection, is_unsure: false)
+      else => longest_reply(edit connection, is_unsure: true)
     }
 
     laptop
