@@ -238,6 +238,63 @@ test "a second start is in doubt from after the hind legs until it's too late" w
     """)
 }
 
+test "a missed start and a forgotten call don't give a dog its neighbour's time" with scenarios {
+  expect_dialogue("""
+    > CALL 10 1
+    {pulse("finish", 50)}
+    {pulse("start", 60)}
+    {pulse("finish", 91)}
+    > END
+    IGNORED run=1 dog=1 gate=finish at=50.000 length=0.100 reason=too_soon
+    NEED_HAND_TIME run=1 dog=1 missed=unsure start=60.000 finish=91.000
+    > HAND 1 none
+    RESULT run=1 dog=1 status=untimed faults=0 refusals=0 start=60.000 finish=91.000
+    """)
+}
+
+test "a finish before the start leaves a doubt only if it was taken" with scenarios {
+  request = "NEED_HAND_TIME run=1 dog=1 missed=unsure start=32.000 finish=67.000"
+  early: Stamp = each(29.999, 30)
+  expect_dialogue("""
+    > CALL 10 1
+    {pulse("finish", early)}
+    {pulse("start", 32)}
+    {pulse("finish", 67)}
+    > END
+    IGNORED run=1 dog=1 gate=finish at={early} length=0.100 reason=too_soon
+    {if early == 30 { request } else { clean_result(32) }}
+    """)
+}
+
+test "a finish that was dropped before a restart leaves no doubt after it" with scenarios {
+  expect_dialogue("""
+    > CALL 10 1
+    {pulse("finish", 30)}
+    {pulse("start", 32)}
+    > RESTART 35
+    VOID run=1 dog=1 faults=0 refusals=0
+    {pulse("start", 40)}
+    {pulse("finish", 75)}
+    > END
+    IGNORED run=1 dog=1 gate=finish at=30.000 length=0.100 reason=too_soon
+    IGNORED run=1 dog=1 gate=start at=32.000 length=0.100 reason=restarted
+    {clean_result(40)}
+    """)
+}
+
+test "a run in doubt that lacks its finish brings the usual request" with scenarios {
+  expect_dialogue("""
+    > CALL 10 1
+    {pulse("finish", 30)}
+    {pulse("start", 32)}
+    {pulse("start", 38)}
+    > END
+    IGNORED run=1 dog=1 gate=finish at=30.000 length=0.100 reason=too_soon
+    IGNORED run=1 dog=1 gate=start at=38.000 length=0.100 reason=already_started
+    NEED_HAND_TIME run=1 dog=1 missed=finish
+    """)
+}
+
 test "tails and handlers at the start leave a dog its beam time" with scenarios {
   expect_dialogue("""
     > CALL 10 1
