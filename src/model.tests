@@ -26,6 +26,7 @@ type Entry {
   start: Break? = none,
   finish: Break? = none,
   later_starts: List<Break> = [],  // those of this attempt that were ignored as already_started
+  dropped_finish: Break? = none,
   signals: List<Text> = [],
   ignored: List<Text> = [],
   stage: Stage = :open,
@@ -75,6 +76,7 @@ fn Entry.is_over(self, club: Club, at: Int) -> Bool {
 fn Entry.is_unsure(self, club: Club) -> Bool {
   start = @start else return false
   finish = @finish else return false
+  if @dropped_finish is not none { return true }
   @later_starts.any(
     later => later.at - start.at > club.longest and finish.at - later.at >= club.min
   )
@@ -218,7 +220,8 @@ pub fn Model.beam(edit self, at: Int, gate: Str, is_broken: Bool) {
   } else {
     entry.start = pulse
     entry.voided_until = min(entry.voided_until, at - 1)
-    if entry.finish.take() is some(early) { entry.ignore("finish", early, "too_soon") }
+    entry.dropped_finish = entry.finish.take()
+    if entry.dropped_finish is some(early) { entry.ignore("finish", early, "too_soon") }
     for earlier in 0..i {
       @entries[earlier].overtaken_at = min(@entries[earlier].overtaken_at, at)
     }

@@ -307,3 +307,18 @@ pub proof fn lead_out_is_not_timed(run: Run, start: Pulse, finish: Pulse) {
     10 * time.units <= own_time + run.rules.longest_dog.units
   }
 }
+
+// **A dog doesn't get its neighbour's time.** If the start beam missed it and the finish beam saw
+// it, the next dog's start and finish don't time its run, even if that dog was never called.
+pub proof fn neighbour_is_not_timed(
+  run: Run,
+  finish: Pulse,
+  next_start: Pulse,
+  next_finish: Pulse,
+) {
+  require run.start is none, run.has_ring_at(finish.at)
+  require finish.gate is :finish, finish.shape(run.rules) is :dog
+  require finish.at.units - run.called_at.units >= 10 * run.rules.min_time.units
+  require next_start.at >= finish.at, next_finish.at >= finish.at
+  claim run.offered(finish).offered(next_start).offered(next_finish).time() is none
+}
