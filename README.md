@@ -81,11 +81,12 @@ After these errors the class goes on, as if the line hadn't been sent: `bad_line
 the finer rules.
 
 ## Unsure runs
-The beams can't tell who broke them. A run that has both a start and a finish is *unsure* if this
-happened in its last attempt:
+The beams can't tell who broke them. A run that has both a start and a finish is *unsure* if either of
+these happened in its last attempt:
 
 - A pulse was ignored as `already_started` that began more than `longest` after the start began, and
   at least `min` before the finish began. One that's closer to the start is the dog's hind legs.
+- It had taken a finish, which was dropped because its start followed.
 
 An unsure run gets no beam time, and a hand time is asked for. Its result keeps its signals, and shows
 that start and finish. If signals have eliminated the dog, there's no request, and its result has no

@@ -127,7 +127,9 @@ fn Tape.record(edit self, rules: Rules, turn: Turn, dog: Dog, called_at: Int) ->
   start = ready + late + 2000 + wait
   finish = start + turn.run_ms(rules)
   if turn.passer_by is some(lead) and turn.misses != :start {
-    @decoy(:finish, start - between(0, min(wait, longest_run), lead), body)
+    passed = start - between(0, min(wait, longest_run), lead)
+    @decoy(:finish, passed, body)
+    if passed - ready >= 10 * rules.min_time.units { @in_doubt.add(dog) }
   }
 
   if turn.has_lead_out { @decoy(:start, start - 1500, handler) }

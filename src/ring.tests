@@ -186,10 +186,11 @@ test "a finish before the dog has started doesn't end its run" {
   expect ring.pulse(:start, start) == []
   expect ring.fault(50) == 17
   expect ring.pulse(:finish, start + 35) == []
-  expect ring.handle(:end) is [:ignored(ignored), :result(score)]
+  expect ring.handle(:end) is [:ignored(ignored), :need_hand_time(run)]
     and (ignored.pulse.at, ignored.reason) == (31, :too_soon)
-    and score.time == 35
-    and score.run.tally.faults == 1
+    and (run.start?.at, run.finish?.at) == (start, start + 35)
+    and run.is_unsure()
+    and run.tally.faults == 1
 }
 
 test "a dog whose start was missed gets no signal from long after its finish and the next call" {

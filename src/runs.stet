@@ -23,6 +23,7 @@ pub type Run {
   pub readonly is_restarted: Bool = false,
   pub readonly first_set_off: Seconds? = none,  // when a voided attempt first got past the start
   pub readonly second_start: Stamp? = none,  // the first that's too late to be the dog's hind legs
+  pub readonly has_dropped_finish: Bool = false,
 }
   // **The minimum time.** If the start was missed, it counts from the call.
   claim if @finish is some(finish) {
@@ -46,7 +47,7 @@ pub type Run {
 pub spec fn Run.is_fresh(self, called_at: Stamp) -> Bool {
   @called_at == called_at
     and (@start is none and @finish is none and @cut_at is none)
-    and @second_start is none
+    and (@second_start is none and not @has_dropped_finish)
     and @tally.faults + @tally.refusals + @tally.eliminations == 0
 }
 
@@ -143,7 +144,7 @@ pub fn Run.has_ring_at(self, at: Stamp) -> Bool {
 }
 
 // Takes the pulse as the start or the finish, or else returns why not. A start drops any finish
-// that came before it, which can't have been the dog's.
+// that came before it, though either of the two may have been the dog's.
 pub fn Run.offer(edit self, pulse: Pulse) -> Reason? {
   proved require pulse.at >= @called_at
 
@@ -161,7 +162,13 @@ pub fn Run.offer(edit self, pulse: Pulse) -> Reason? {
   // One that's taken becomes that beam's time, and nothing else changes but a dropped finish.
   claim if result is none {
     match pulse.gate {
-      :start => old @start is none and self == Run { ..old self, start: pulse, finish: none }
+      :start => old @start is none
+        and self == Run {
+          ..old self,
+          start: pulse,
+          finish: none,
+          has_dropped_finish: old @finish is not none,
+        }
       :finish => old @finish is none and self == Run { ..old self, finish: pulse }
     }
   }
@@ -200,7 +207,7 @@ pub fn Run.offer(edit self, pulse: Pulse) -> Reason? {
   match pulse.gate {
     :start => {
       @start = pulse
-      @finish = none
+      @has_dropped_finish = @finish.take() is not none
     }
     :finish => @finish = pulse
   }
@@ -265,10 +272,10 @@ pub fn Run.count(edit self, signal: Signal) {
 
 // Whether it has a start and a finish, but the start may not be the dog's.
 pub fn Run.is_unsure(self) -> Bool {
-  @start is not none
-    and @finish is some(finish)
-    and @second_start is some(second)
-    and finish.at - second >= in_seconds(@rules.min_time)
+  finish = @finish else return false
+  if @start is none { return false }
+  @has_dropped_finish
+    or (@second_start is some(second) and finish.at - second >= in_seconds(@rules.min_time))
 }
 
 // It lacks a start or a finish or is unsure, and the judge's signals haven't eliminated the dog.
