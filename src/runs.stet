@@ -1,6 +1,8 @@
 // One dog's run, from its call until it's reported: which pulses are its start and its finish.
 must not panic
 
+part whole_attempt
+
 import ./beams { Pulse }
 import ./rules { Rules }
 import ./scoring { Signal, Tally }
@@ -195,6 +197,14 @@ pub fn Run.offer(edit self, pulse: Pulse) -> Reason? {
         and since_start >= 10 * @rules.min_time.units
         and (old @start is none or since_start <= 10 * @rules.max_time.units)
     })
+
+  // Any other possible start is `already_started`, until the run finishes or runs out of time.
+  claim (result is :already_started)
+    == (is_possible
+      and pulse.gate is :start
+      and old @start is not none
+      and old @finish is none
+      and since_start <= 10 * @rules.max_time.units)
 
   if @reason_to_ignore(pulse) is some(reason) {
     if reason is :already_started and not @is_hind_legs(pulse) {

@@ -1,0 +1,59 @@
+// What holds of a whole attempt, whatever happens in it. Nothing calls this code: it's here to be
+// proved.
+part of runs
+
+// `Ring.handle` claims that nothing else changes a run between its call or restart and its report.
+type Step = offer(Pulse) | count(Signal) | cut_off(Stamp)
+
+// The run, with all that it ignored as `already_started` and any finish that it dropped.
+data Attempt { run: Run, later_starts: List<Pulse>, dropped: List<Pulse> }
+
+spec fn could_be_start(pulse: Pulse, start: Pulse, finish: Pulse, club: Rules) -> Bool {
+  pulse.at.units - start.at.units > club.longest_dog.units
+    and finish.at.units - pulse.at.units >= 10 * club.min_time.units
+}
+
+// The rule as README.md gives it, which doesn't depend on what the run has noted.
+spec fn Attempt.is_in_doubt(self) -> Bool {
+  @run.start is some(start)
+    and @run.finish is some(finish)
+    and (not @dropped.is_empty()
+      or @later_starts.any(pulse => could_be_start(pulse, start, finish, @run.rules)))
+}
+
+fn play(fresh: Run, steps: [Step]) -> Attempt {
+  proved require fresh.is_fresh(fresh.called_at)
+  claim result.run.is_unsure() == result.is_in_doubt()
+
+  // **An unsure run has no beam time,** and any other with a start and a finish keeps it.
+  claim (result.run.time() is not none)
+    == (result.run.start is not none and result.run.finish is not none and not result.is_in_doubt())
+
+  var run = fresh, later_starts = List<Pulse>(), dropped = List<Pulse>()
+  for step in steps {
+    invariant run.has_dropped_finish == not dropped.is_empty()
+    invariant if run.start is none { later_starts.is_empty() and dropped.is_empty() }
+
+    // The one that's noted is the earliest that isn't the hind legs.
+    invariant if run.second_start is some(second) {
+      later_starts.any(pulse => pulse.at == second and not run.is_hind_legs(pulse))
+    }
+
+    invariant every pulse in later_starts {
+      run.is_hind_legs(pulse) or (run.second_start is some(second) and second <= pulse.at)
+    }
+
+    match step {
+      :offer(pulse) if pulse.at >= run.called_at => {
+        earlier_finish = run.finish
+        if run.offer(pulse) is :already_started { later_starts.push(pulse) }
+        if earlier_finish is some(finish) and run.finish != finish { dropped.push(finish) }
+      }
+      :count(signal) if run.tally.count(signal) < max_count => run.count(signal)
+      :cut_off(at) => run.cut_off(at)
+      :offer(_) | :count(_) => {}
+    }
+  }
+
+  Attempt { run, later_starts, dropped }
+}
