@@ -1,35 +1,5 @@
 # Notes
 
-## Open questions about the spec
-- **What should happen when a handler breaks a beam just as a dog would?** Taken here: only a
-  pulse's length, and whether a start or a finish is possible just then, tell them apart. The default
-  lengths are guesses, to be set from the club's own gates. Such a handler is taken for the dog, and
-  the result is wrong with no warning but an `IGNORED` line. It can't be corrected once it's sent.
-  - One who leads out through the start 8 s ahead of the dog adds 8 s to its time, and the minimum
-    time counts from the handler too.
-  - One who passes the finish after the minimum time ends the run, and its later faults are strays.
-
-  The alternative is to ask for a hand time whenever a run has two possible starts or finishes. Then
-  each result would wait for the next call, and a handler who follows the dog would cost it its beam
-  time.
-- **What is a restart?** Taken here: the judge orders it, and it voids the attempt's time and its
-  faults. A club that carries faults over has to signal them again. A dog that crosses the start a
-  second time without that order keeps its first start. The alternative is to keep the last.
-- **How does the start order arrive?** Taken here: one dog at a time, stamped with the moment that
-  the judge gives it the go-ahead. With only a list sent in advance, one missed beam could give
-  every later dog its neighbour's time. But each call has to be on time:
-  - If it comes while the dog before is still running, that dog needs a hand time, and its faults
-    from more than `late` after the call go to the new dog.
-  - If it's forgotten after a missed beam, the dog before can get the next dog's pulses and faults.
-- **Whose is a signal that's within `late` of one dog's finish, but after the next has started?**
-  Taken here: the next dog's. The alternative is the first dog's, which would charge it for a fault
-  at the next dog's first jump. Only a signal that named its dog would settle it.
-- **Should the clock be able to jump far ahead?** Taken here: yes, since a class may pause. So one
-  line with a mistyped time ends the open runs, and later lines get `clock_went_back` until the
-  laptop reconnects and sends the class again without it. The alternative is a limit on the jump.
-- **Is a second over the standard time always worth whole points?** Taken here: yes, and
-  `per_second=0.5` is refused. The alternative needs a rule for rounding to hundredths.
-
 ## Rules that must always hold
 1. A finish sooner than the course's minimum time never ends my dog's run.
 2. Each of the judge's signals counts against one dog at most, and a slightly late one goes to the
@@ -45,6 +15,18 @@
    handler-length pulses came with it.
 
 ## Other rules that a user would notice
+- Only a pulse's length, and whether a start or a finish is possible just then, tell a dog from a
+  handler. The default lengths are guesses, to be set from the club's own gates.
+- Only the judge orders a restart, and it wipes the attempt's faults too. A club that carries them
+  over has to signal them again. A dog that crosses the start again without that order keeps its
+  first start, though its run may then be unsure.
+- The start order comes one call at a time, stamped with the judge's go-ahead. If a call comes while
+  the dog before is still running, that dog needs a hand time, and its faults from more than `late`
+  after the call go to the new dog.
+- The clock may jump far ahead, since a class may pause. So one mistyped time ends the open runs, and
+  later lines get `clock_went_back` until the laptop reconnects and sends the class without it.
+- `per_second` is whole points, so `per_second=0.5` is refused.
+- No sign-in is needed.
 - Numbers with more decimals than their field has are refused, not rounded, unless the extra ones
   are all zeros.
 - A run's time goes from the moment that one beam is broken to the moment that the other is, and its
@@ -56,11 +38,12 @@
 - A finish with no start doesn't end the run, since the dog may still be on the line. If a start
   follows, that finish is ignored as `too_soon`. Otherwise it stands, and once the next dog is
   called, the run only gets signals from up to `late` after that finish, or from before the call.
+- A run that lacks a start or a finish is never unsure. Its request names the beam that missed.
 - A dog that never comes to the line looks like one that both beams missed. Answer `HAND RUN none`.
 - An eliminated dog's run ends like any other, but needs no hand time.
 - A run is reported once the clock is more than `late` past its end (or `longest`, if that's more).
-- A late signal goes to the dog that has just run, ahead of the dog on the line, but not if it's
-  stamped after a later dog has passed through the start.
+- A late signal goes to the dog that has just run, ahead of the dog on the line. But one that's
+  stamped after the next dog has passed through the start is that dog's.
 - A signal that arrives after its run has been reported or restarted is a stray. So is one that's
   stamped up to `late` after a restart, unless the dog had passed through the start again by then.
 - A pulse is for the dog that had the ring when it began, and one that begins at the very moment of

@@ -88,13 +88,22 @@ these happened in its last attempt:
   at least `min` before the finish began. One that's closer to the start is the dog's hind legs.
 - It had taken a finish, which was dropped because its start followed.
 
-An unsure run gets no beam time, and a hand time is asked for. Its result keeps its signals, and shows
-that start and finish. If signals have eliminated the dog, there's no request, and its result has no
-`time` or `timing`.
+An unsure run gets no beam time, and a hand time is asked for. Its result keeps its signals, and
+shows the start and finish that it took. If signals have eliminated the dog, there's no request, and
+its result has no `time` or `timing`.
+
+This has its limits:
+
+- A handler with a dog's pulse length is still taken for the dog if it's the only possible start, or
+  the first possible finish. So set `min` close to the fastest real time.
+- A course that passes the start beam again early on makes every run unsure.
+- After a forgotten call, the next dog's signals count for the dog before. If both beams missed the
+  dog before, it gets the next dog's time too.
 
 ## What's proved
 These hold under any club's rules, for any events in any order. Most are claims on `Ring.handle` in
-src/ring.stet, and those about a whole class are in src/whole_class.stet.
+src/ring.stet. Those about a whole attempt are in src/whole_attempt.stet, and those about a whole
+class in src/whole_class.stet.
 
 - **Times.** A finish sooner than the minimum time is ignored, and no result has a time below the
   minimum. That counts from the pulse that was taken as the start, or with none, from the call. A
@@ -115,15 +124,17 @@ src/ring.stet, and those about a whole class are in src/whole_class.stet.
 - **Penalties** and eliminations follow the club's rules exactly, and an elimination's cause is
   true. A clean run within the standard time costs nothing, and a faster, cleaner run never costs
   more.
-- **Missed beams.** A run that lacks a start or a finish brings one request for a hand time, unless
-  signals have eliminated the dog. It's kept unchanged until that's answered, and its result has the
-  time in the answer.
+- **Unsure runs.** A run is unsure in just the two cases above, and then it never has a beam time.
+  Any other run with a start and a finish has one, whatever other pulses came with it.
+- **Hand times.** A run that lacks a start or a finish, or is unsure, brings one request for a hand
+  time, unless signals have eliminated the dog. No other run does. It's kept unchanged until that's
+  answered, and its result has the time in the answer.
 - **One result.** Each call makes one run. That has had exactly one result, unless it's still open
   or waiting for a hand time. It's reported once the clock is more than `late` and `longest` past
   its end, or at `END`, and no sooner.
-- **Restarts.** A restart leaves the dog no start, finish or signal, and nothing that's stamped
-  earlier counts for it afterward. Nor does a signal from up to `late` after the restart, unless the
-  dog had passed through the start again by then.
+- **Restarts.** A restart leaves the dog no start, finish, signal or doubt, and nothing that's
+  stamped earlier counts for it afterward. Nor does a signal from up to `late` after the restart,
+  unless the dog had passed through the start again by then.
 - **Refused events.** The ring refuses an event only in the cases that this page and NOTES.md give,
   and is then left as it was. It keeps within its quotas, and can't panic in fewer than 2^63 calls.
 
