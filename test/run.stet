@@ -70,10 +70,8 @@ fn longest_reply(edit connection: listener.Connection, is_unsure: Bool) {
   for dog in 0..1000 {
     at = 99_999_990_000 + dog * 3
     lines.add("CALL {at} {999_000 + dog}\n{pulse("start", at)}")
-    if dog > 0 {
-      lines.add(pulse("start", at + Int(is_unsure), tenth: if is_unsure { 0 } else { 2 }))
-    }
-
+    second_start = if is_unsure { pulse("start", at + 1) } else { pulse("start", at, tenth: 2) }
+    if dog > 0 { lines.add(second_start) }
     lines.add(pulse("finish", at + 2))
   }
 
