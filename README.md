@@ -39,9 +39,10 @@ start beam misses dog 4.
     RESULT run=2 dog=4 status=scored time=33.80 timing=hand faults=0 refusals=0 course_penalty=0.00 time_penalty=0.00 penalty=0.00 finish=95.000
 
 ## The protocol
-One connection is one class in one ring. Each line gets any number of notices and then `OK`, or else
-just `ERROR reason`. Connections share nothing, and there's no sign-in. Nothing is saved either: the
-same lines always get the same answers, so a laptop that's cut off reconnects and sends them again.
+One connection is one class in one ring, of at most 1,000 runs. Each line gets any number of notices
+and then `OK`, or else just `ERROR reason`. Connections share nothing, and there's no sign-in. Nothing
+is saved either: the same lines always get the same answers, so a laptop that's cut off reconnects and
+sends them again.
 
 The first line is `RULES`, with these as `name=value`. If it's refused, the connection is closed.
 
@@ -136,7 +137,7 @@ class in src/whole_class.stet.
   stamped earlier counts for it afterward. Nor does a signal from up to `late` after the restart,
   unless the dog had passed through the start again by then.
 - **Refused events.** The ring refuses an event only in the cases that this page and NOTES.md give,
-  and is then left as it was. It keeps within its quotas, and can't panic in fewer than 2^63 calls.
+  and is then left as it was. It keeps within its quotas, and can't panic.
 
 The proofs begin with an event that's been read and end with the notices for it. They can't say that
 a pulse of a dog's length was really the dog, or that a signal came in time.

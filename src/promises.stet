@@ -21,7 +21,7 @@ spec fn Ring.time_after(self, event: Event) -> Stamp {
 spec fn Ring.is_ready_for(self, event: Event) -> Bool {
   match event {
     :call(at, dog) => at >= @now
-      and @open.size + @untimed.size < 1000
+      and @calls < 1000
       and not (@open.last() is some(run) and run.id.dog == dog and not run.is_settled(at))
     :restart(at) => at >= @now and @open.last() is some(run) and not run.is_settled(at)
     :beam(at, gate, state) => at >= @now and @beams.state(gate) != state

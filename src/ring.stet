@@ -9,7 +9,7 @@ import ./runs { Reason, Run, RunId }
 import ./scoring { Signal }
 import ./units { Dog, RunTime, Seconds, Stamp, max_count }
 
-const max_unscored_runs = 1000
+const max_runs = 1000
 const max_held_pulses = 1000
 
 pub type Event =
@@ -73,7 +73,7 @@ pub type Ring {
   claim every ignored in @held { ignored.run is some(id) and @open_run(id.number)?.id == id }
 
   // The quotas hold, whatever the laptop sends.
-  claim @open.size + @untimed.size <= 1000 and @held.size < 1000
+  claim @calls <= 1000 and @held.size < 1000
 
 pub fn Ring.new(rules: Rules) -> Ring {
   claim result.is_at_rest() and result.rules == rules
@@ -86,7 +86,7 @@ pub fn Ring.new(rules: Rules) -> Ring {
 pub fn Ring.handle(edit self, event: Event) -> List<Notice> fails Rejection {
   proved require @is_at_rest()
   claim if fails { identical(self, old self) }
-  claim never panics except [out_of_run_numbers]
+  claim never panics
 
   // **No run is dropped, and no time is made up.** A run only leaves the open ones with its result
   // or its request, and only the answer to that request ends the wait.
@@ -204,15 +204,13 @@ fn Ring.call(edit self, at: Stamp, dog: Dog, edit out: List<Notice>) {
 
   // A key that's pressed twice mustn't end the dog's run.
   if @dog_in_ring(at) == dog { fail Rejection.already_called }
-  if @open.size + @untimed.size >= max_unscored_runs { fail Rejection.too_many_runs }
+  if @calls >= max_runs { fail Rejection.too_many_runs }
   @advance(at, edit out)
 
   @cut_off_last()
-  @calls = @calls.checked_add(1) else out_of_run_numbers()
+  @calls += 1
   @open.push(Run(@rules, RunId { number: @calls, dog }, at))
 }
-
-fn out_of_run_numbers() -> never { panic("a class has had 2^63 calls") }
 
 // Voids the attempt of the dog in the ring, and gives it the go-ahead again.
 fn Ring.restart(edit self, at: Stamp, edit out: List<Notice>) {

@@ -101,7 +101,7 @@ test "a flickering beam loses no pulses" {
   expect ring.handle(:end).count(notice => notice is :ignored(_)) == 500
 }
 
-test "only so many runs can be waiting" {
+test "a class has only so many runs, with a result or not" {
   var ring = Ring(course)
   for number in 0..1000 { _ = ring.handle(:call(10, Dog(number))) }
   expect ring.handle(:call(10, 1000)) fails :too_many_runs
@@ -109,7 +109,7 @@ test "only so many runs can be waiting" {
   _ = ring.handle(:end)
   expect ring.handle(:call(10, 1000)) fails :too_many_runs
   _ = ring.handle(:hand_time(500, none))
-  expect ring.handle(:call(10, 1000)) succeeds
+  expect ring.handle(:call(10, 1000)) fails :too_many_runs
 }
 
 // Signals a fault, and returns the dog that gets it.
