@@ -157,6 +157,10 @@ test "a hand time is scored with the run's signals, however many dogs later" wit
     > END
     NEED_HAND_TIME run=2 dog=4 missed=both
     NEED_HAND_TIME run=3 dog=9 missed=both
+    > HAND 0 none
+    ERROR not_requested
+    > HAND 4 none
+    ERROR not_requested
     > HAND 3 none
     RESULT run=3 dog=9 status=untimed faults=0 refusals=0
     > HAND 1 19.99

@@ -24,13 +24,23 @@ pub type Notice =
   | result(Score)
   | need_hand_time(Run)
 
+// How a run stands once it's no longer open.
+pub type Report = result(Score) | need_hand_time(Run)
+
+pub fn Report.notice(self) -> Notice {
+  match self {
+    :result(score) => :result(score)
+    :need_hand_time(run) => :need_hand_time(run)
+  }
+}
+
 // The results, and the requests for hand times.
 pub spec fn reports_in(all: [Notice]) -> [Notice] {
   all.filter(notice => notice is :result(_) | :need_hand_time(_))
 }
 
 // What to say of a run once nothing more can happen to it.
-pub fn conclusion(run: Run) -> Notice {
+pub fn conclusion(run: Run) -> Report {
   // **A missed beam or an unsure run** brings a request for a hand time, unless the dog is
   // eliminated anyway.
   claim if run.needs_hand_time() {

@@ -7,7 +7,7 @@ spec fn Ring.open_run(self, number: Int) -> Run? { @open.get(number - @reported(
 spec fn cleared_at(pulse: Pulse) -> Int { pulse.at.units + pulse.length.units }
 
 spec fn Ring.has_left_alone(self, before: Ring) -> Bool {
-  @calls == before.calls and every run in @open { before.open_run(run.id.number) == run }
+  @calls() == before.calls() and every run in @open { before.open_run(run.id.number) == run }
 }
 
 spec fn Ring.time_after(self, event: Event) -> Stamp {
@@ -21,13 +21,13 @@ spec fn Ring.time_after(self, event: Event) -> Stamp {
 spec fn Ring.is_ready_for(self, event: Event) -> Bool {
   match event {
     :call(at, dog) => at >= @now
-      and @calls < 1000
+      and @calls() < 1000
       and not (@open.last() is some(run) and run.id.dog == dog and not run.is_settled(at))
     :restart(at) => at >= @now and @open.last() is some(run) and not run.is_settled(at)
     :beam(at, gate, state) => at >= @now and @beams.state(gate) != state
     :signal(at, signal) => not (@owner(at) is some(i) and @open[i].tally.count(signal) == 1000)
-    :hand_time(number, time) => @untimed.any(run => run.id.number == number)
-      and (time else @rules.min_time) >= @rules.min_time
+    :hand_time(number, time) =>
+      @is_waiting(number) and (time else @rules.min_time) >= @rules.min_time
     :tick(at) => at >= @now
     :end => true
   }
@@ -36,16 +36,18 @@ spec fn Ring.is_ready_for(self, event: Event) -> Bool {
 // ## Reports
 
 // How many runs have been reported, with a result or a request.
-spec fn Ring.reported(self) -> Int { @calls - @open.size }
+spec fn Ring.reported(self) -> Int { @reports.size }
+
+spec fn Ring.is_waiting(self, number: Int) -> Bool { @report(number) is some(:need_hand_time(_)) }
 
 // Since `before`, the oldest open runs have been reported as they stood, each once and in order,
-// and nothing else has. Those that asked for a hand time are kept.
+// and nothing else has. Their reports are kept, and the earlier ones are as they were.
 spec fn Ring.has_reported_since(self, before: Ring, earlier: [Notice], out: [Notice]) -> Bool {
   count = @reported() - before.reported()
   0 <= count <= before.open.size
     and reports_in(out)
-      == reports_in(earlier) + before.open[..count].map(run => notices.conclusion(run))
-    and @untimed == before.untimed + before.open[..count].filter(run => run.needs_hand_time())
+      == reports_in(earlier) + before.open[..count].map(run => notices.conclusion(run).notice())
+    and @reports == before.reports + before.open[..count].map(run => notices.conclusion(run))
     and @has_moved_signals_from(before, before.open[..count].last())
 }
 
@@ -53,6 +55,15 @@ spec fn Ring.has_reported_since(self, before: Ring, earlier: [Notice], out: [Not
 spec fn Ring.has_moved_signals_from(self, before: Ring, last: Run?) -> Bool {
   run = last else return @signals_from == before.signals_from
   @signals_from == run.signals_until()
+}
+
+// That run has that result now, and nothing else in the ring has changed.
+spec fn Ring.has_rescored(self, before: Ring, number: Int, score: Score) -> Bool {
+  identical(self, Ring { ..before, reports: @reports })
+    and @reports.size == before.reports.size
+    and every i, report in @reports {
+      report == if i + 1 == number { :result(score) } else { before.reports[i] }
+    }
 }
 
 // The ring as END finds it, once the last run is cut off.
@@ -76,7 +87,7 @@ spec fn Ring.has_waited(self, before: Ring) -> Bool {
 
 // The dog has a fresh run with the next number, and the others have lost the ring.
 spec fn Ring.has_called(self, before: Ring, at: Stamp, dog: Dog) -> Bool {
-  @calls == before.calls + 1
+  @calls() == before.calls() + 1
     and @open.last() is some(last)
     and last.is_fresh(at)
     and not last.is_restarted
@@ -90,7 +101,7 @@ spec fn Ring.has_called(self, before: Ring, at: Stamp, dog: Dog) -> Bool {
 // **Nothing from before a restart counts.** The dog keeps just its run's number, and when it first
 // set off. The laptop is told what was wiped out.
 spec fn Ring.has_restarted(self, before: Ring, at: Stamp, out: [Notice]) -> Bool {
-  @calls == before.calls
+  @calls() == before.calls()
     and before.open.last() is some(attempt)
     and out.last() == :voided(attempt)
     and @open.last() is some(last)
@@ -121,7 +132,7 @@ spec fn had_ring(run: Run, at: Stamp) -> Bool {
 // The pulse has been offered to the run that had the ring when it began, unless that's settled, and
 // no other run has changed.
 spec fn Ring.has_offered(self, before: Ring, pulse: Pulse) -> Bool {
-  @calls == before.calls and every was in before.open {
+  @calls() == before.calls() and every was in before.open {
     if @open_run(was.id.number) is some(run) {
       run == if had_ring(was, pulse.at) { was.offered(pulse) } else { was }
     } else {
@@ -200,7 +211,7 @@ spec fn Ring.has_attached(self, before: Ring, at: Stamp, signal: Signal, out: [N
   told.signal == signal
     and told.at == at
     and told.run == before.owner(at).map(i => before.open[i].id)
-    and @calls == before.calls
+    and @calls() == before.calls()
     and (told.run is none or @open.any(run => told.run == run.id))
     and every run in @open {
       before.open_run(run.id.number) is some(was)

@@ -3,7 +3,7 @@
 part promises, whole_class
 
 import ./beams { BeamState, Beams, Gate, Pulse }
-import ./notices { Ignored, Notice, Score, Signaled, reports_in }
+import ./notices { Ignored, Notice, Report, Score, Signaled, reports_in }
 import ./rules { Rules }
 import ./runs { Reason, Run, RunId }
 import ./scoring { Signal }
@@ -35,16 +35,14 @@ pub type Ring {
   rules: Rules,
   now: Stamp = 0,
   beams: Beams = Beams(),
-  calls: Int = 0,
-  open: List<Run> = [],       // Not yet reported, oldest first. All but the last are cut off.
-  untimed: List<Run> = [],    // Waiting for a hand time.
-  held: List<Ignored> = [],   // The open runs' ignored pulses.
-  signals_from: Seconds = 0,  // Any earlier signal may be about a run that's been reported.
+  reports: List<Report> = [],  // The runs that have been reported, in order from run 1.
+  open: List<Run> = [],        // Not yet reported, oldest first. All but the last are cut off.
+  held: List<Ignored> = [],    // The open runs' ignored pulses.
+  signals_from: Seconds = 0,   // Any earlier signal may be about a run that's been reported.
 }
   claim @beams.is_all_before(@now)
 
   // The open runs are the latest calls, in order. Each was over by the time that the next began.
-  claim @open.size <= @calls
   claim every i, run in @open {
     run.id.number == @reported() + 1 + i and run.rules == @rules and run.is_all_before(@now)
   }
@@ -61,19 +59,20 @@ pub type Ring {
   claim @signals_from <= @now + @rules.late + 0.001
   claim every run in @open { @signals_from <= run.called_at + @rules.late + 0.001 }
 
-  // A run that waits for a hand time has been reported, lacks the beams' time, and is listed once.
-  claim every i, run in @untimed {
-    1 <= run.id.number <= @reported()
-      and run.rules == @rules
-      and run.needs_hand_time()
-      and every j in i + 1..@untimed.size { run.id.number < @untimed[j].id.number }
+  // A reported run is kept under its own number. If it waits for a hand time, it lacks the beams'.
+  claim every i, report in @reports {
+    match report {
+      :result(score) => score.run.id.number == i + 1 and score.run.rules == @rules
+      :need_hand_time(run) =>
+        run.id.number == i + 1 and run.rules == @rules and run.needs_hand_time()
+    }
   }
 
   // A pulse is only held for a run that's still to be reported.
   claim every ignored in @held { ignored.run is some(id) and @open_run(id.number)?.id == id }
 
   // The quotas hold, whatever the laptop sends.
-  claim @calls <= 1000 and @held.size < 1000
+  claim @reports.size + @open.size <= 1000 and @held.size < 1000
 
 pub fn Ring.new(rules: Rules) -> Ring {
   claim result.is_at_rest() and result.rules == rules
@@ -92,12 +91,10 @@ pub fn Ring.handle(edit self, event: Event) -> List<Notice> fails Rejection {
   // or its request, and only the answer to that request ends the wait.
   claim if succeeds {
     match event {
-      :hand_time(number, time) => @open == old @open
-        and result is [:result(score)]
-        and score.run.id.number == number
+      :hand_time(number, time) => result is [:result(score)]
         and score.time == time
-        and (old @untimed).has(score.run)
-        and @untimed == (old @untimed).filter(run => run.id.number != number)
+        and (old self).report(number) == :need_hand_time(score.run)
+        and @has_rescored(old self, number, score)
       :end => @open.is_empty() and @has_reported_since((old self).closed(), [], result)
       else => @has_reported_since(old self, [], result)
     }
@@ -190,6 +187,8 @@ fn Ring.advance(edit self, to: Stamp, edit out: List<Notice>) {
 
 // ## The start order
 
+fn Ring.calls(self) -> Int { @reports.size + @open.size }
+
 // The dog that was called last, unless its run is settled by then.
 fn Ring.dog_in_ring(self, at: Stamp) -> Dog? {
   run = try @open.last()
@@ -204,12 +203,11 @@ fn Ring.call(edit self, at: Stamp, dog: Dog, edit out: List<Notice>) {
 
   // A key that's pressed twice mustn't end the dog's run.
   if @dog_in_ring(at) == dog { fail Rejection.already_called }
-  if @calls >= max_runs { fail Rejection.too_many_runs }
+  if @calls() >= max_runs { fail Rejection.too_many_runs }
   @advance(at, edit out)
 
   @cut_off_last()
-  @calls += 1
-  @open.push(Run(@rules, RunId { number: @calls, dog }, at))
+  @open.push(Run(@rules, RunId { number: @calls() + 1, dog }, at))
 }
 
 // Voids the attempt of the dog in the ring, and gives it the go-ahead again.
@@ -328,7 +326,7 @@ fn Ring.owner(self, at: Stamp) -> Size? {
 fn Ring.count(edit self, at: Stamp, signal: Signal) -> RunId? {
   // **One dog at most.** The signal is counted once, for the run that's named, and no other
   // changes.
-  claim @open.size == old @open.size and @untimed == old @untimed
+  claim @open.size == old @open.size and @reports == old @reports
   claim every i in 0..@open.size {
     if succeeds and (old self).owner(at) == i {
       result == @open[i].id
@@ -384,9 +382,9 @@ fn Ring.report_oldest(edit self, count: Size, edit out: List<Notice>) {
     until = run.signals_until() else panic("a run is reported only once it has an end")
     @signals_from = max(@signals_from, until)
     release_held(edit @held, run.id, edit out)
-    conclusion = notices.conclusion(run)
-    if conclusion is :need_hand_time(_) { @untimed.push(run) }
-    out.push(conclusion)
+    report = notices.conclusion(run)
+    out.push(report.notice())
+    @reports.push(report)
   }
 }
 
@@ -411,9 +409,13 @@ fn release_held(edit held: List<Ignored>, run: RunId, edit out: List<Notice>) {
   held.retain(ignored => ignored.run != run)
 }
 
+fn Ring.report(self, run_number: Int) -> Report? {
+  if 1 <= run_number <= @reports.size { @reports[run_number - 1] } else { none }
+}
+
 fn Ring.score_by_hand(edit self, run_number: Int, time: RunTime?) -> Score {
-  index = @untimed.find_where(run => run.id.number == run_number) else fail Rejection.not_requested
-  score = notices.score_by_hand(@untimed[index], time) else fail Rejection.below_minimum
-  _ = @untimed.remove(index)
+  :need_hand_time(run) = @report(run_number) else fail Rejection.not_requested
+  score = notices.score_by_hand(run, time) else fail Rejection.below_minimum
+  @reports[run_number - 1] = :result(score)
   score
 }

@@ -27,7 +27,7 @@ spec fn numbered(runs: [Run], number: Int) -> Int { runs.count(run => run.id.num
 // **One result.** A run that's been called has had just one, unless it's still open or waiting
 // for a hand time, and then it's had none. No other run has any.
 spec fn has_one_result(ring: Ring, told: [Notice], number: Int) -> Bool {
-  results(reports_in(told), number) + numbered(ring.untimed, number)
+  results(reports_in(told), number) + Int(ring.is_waiting(number))
     == Int(1 <= number <= ring.reported())
 }
 
@@ -35,7 +35,7 @@ spec fn has_one_result(ring: Ring, told: [Notice], number: Int) -> Bool {
 // about just once. No other run was.
 spec fn has_one_request(ring: Ring, told: [Notice], number: Int) -> Bool {
   requests(reports_in(told), number)
-    == numbered(ring.untimed, number) + hand_results(reports_in(told), number)
+    == Int(ring.is_waiting(number)) + hand_results(reports_in(told), number)
 }
 
 // Handles the events as a connection does, and keeps all that the laptop is told.
@@ -93,11 +93,9 @@ spec fn stays_right(
 }
 
 proof fn answer_adds_up(before: Ring, after: Ring, told: [Notice], out: [Notice], answered: Int) {
-  require after.reported() == before.reported()
   require out is [:result(score)]
-    and score.run.id.number == answered
-    and before.untimed.has(score.run)
-  require after.untimed == before.untimed.filter(run => run.id.number != answered)
+    and before.report(answered) == :need_hand_time(score.run)
+    and after.has_rescored(before, answered, score)
   claim every number: Int { stays_right(before, told, after, told + out, number) }
 }
 
@@ -108,11 +106,12 @@ proof fn reports_add_up(before: Ring, after: Ring, told: [Notice], out: [Notice]
   runs = before.open[..after.reported() - before.reported()]
   each_is_result_or_request(runs, number)
   numbered_in_order(runs, before.reported(), number)
-  prove reports_in(told + out) == reports_in(told) + runs.map(run => notices.conclusion(run))
+  prove reports_in(told + out)
+    == reports_in(told) + runs.map(run => notices.conclusion(run).notice())
 }
 
 proof fn each_is_result_or_request(runs: [Run], number: Int) {
-  spec reports = runs.map(run => notices.conclusion(run))
+  spec reports = runs.map(run => notices.conclusion(run).notice())
   spec asked = numbered(runs.filter(run => run.needs_hand_time()), number)
   claim results(reports, number) == numbered(runs, number) - asked
   claim requests(reports, number) == asked and hand_results(reports, number) == 0
