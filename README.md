@@ -67,10 +67,12 @@ go back, except in a signal.
 | `HAND RUN SECONDS`, `HAND RUN none` | The answer to a request for a hand time |
 | `TICK TIME` | Time has passed. Send one every second or so, since a result waits for `late` to be over |
 | `END` | Report every run now |
+| `CORRECT RUN name=value ...` | Change a run that has had its result. See Corrections |
 
 | Notice | Meaning |
 |-|-|
 | `RESULT` | Its `status` is `scored`, `untimed` (after `HAND RUN none`) or `eliminated`, with a `cause` of `judge`, `refusals` or `max_time` |
+| `CORRECTED` | A run's result after a correction, in the form of a `RESULT` |
 | `NEED_HAND_TIME` | It has `missed=start`, `finish` or `both`, and usually comes `late` after the next call. For an unsure run it has `missed=unsure` and the `start` and `finish` that were taken, and comes when the result would have. The class can go on meanwhile |
 | `IGNORED` | A pulse that's neither a start nor a finish, sent just before its run's result or request. Its `reason` is `tail`, `handler`, `too_soon`, `already_started`, `run_over` or `restarted`. One with `no_run` is sent at once |
 | `SIGNAL`, `STRAY` | Which run a signal counts against, or that it counts against none |
@@ -78,8 +80,28 @@ go back, except in a signal.
 
 After these errors the class goes on, as if the line hadn't been sent: `bad_line`,
 `clock_went_back`, `no_change` (the beam was already so), `already_called`, `nobody_in_ring`,
-`not_requested`, `below_minimum`, `too_many_runs` and `too_many_signals`. NOTES.md has the limits and
-the finer rules.
+`not_requested`, `no_result`, `below_minimum`, `time_needed`, `too_many_runs` and `too_many_signals`.
+NOTES.md has the limits and the finer rules.
+
+## Corrections
+`CORRECT` takes one or more of these, in any order, each once at most. It doesn't move the clock, and
+works after `END` too.
+
+| Name | Meaning |
+|-|-|
+| `time=SECONDS`, `time=none` | The run has that time, with `timing=hand`, or no time |
+| `faults=N`, `refusals=N` | These replace the counts, from 0 to 1,000 |
+| `eliminate=yes`, `eliminate=no` | Whether the judge eliminated the dog |
+| `dog=DOG` | The run is that dog's |
+
+What isn't named stays as it was, earlier corrections included, and so do `start` and `finish`. The
+run is scored afresh, so an elimination may come, go or change its cause. It gets no second `RESULT`,
+and no request for a hand time. A refused line gets the first of these errors that fits:
+
+1. `bad_line`: no name, an unknown or repeated one, or a bad value.
+2. `no_result`: the run is open, is waiting for a hand time, or was never called.
+3. `below_minimum`: the time is under `min`.
+4. `time_needed`: it would turn an eliminated run into an untimed one, and doesn't say `time=none`.
 
 ## Unsure runs
 The beams can't tell who broke them. A run that has both a start and a finish is *unsure* if either of

@@ -345,6 +345,111 @@ test "an eliminated dog's unsure run has no time, and needs none" with scenarios
     """)
 }
 
+test "a result that a handler has spoiled is put right" with scenarios {
+  mended = "status=scored time=43.00 timing=hand faults=1 refusals=0 course_penalty=5.00"
+    + " time_penalty=3.00 penalty=8.00 start=15.000 finish=37.000"
+  expect_dialogue("""
+    > CALL 10 1
+    {pulse("start", 15)}
+    {pulse("finish", 37)}
+    > FAULT 45
+    RESULT run=1 dog=1 status=scored time=22.00 timing=beams faults=0 refusals=0 course_penalty=0.00 time_penalty=0.00 penalty=0.00 start=15.000 finish=37.000
+    STRAY kind=fault at=45.000
+    {pulse("finish", 58)}
+    IGNORED gate=finish at=58.000 length=0.100 reason=no_run
+    > CORRECT 1 time=43 faults=1
+    CORRECTED run=1 dog=1 {mended}
+    > CORRECT 1 dog=7
+    CORRECTED run=1 dog=7 {mended}
+    > HAND 1 43
+    ERROR not_requested
+    """)
+}
+
+test "a correction may bring an elimination, lift it or change its cause" with scenarios {
+  expect_dialogue("""
+    > CALL 10 1
+    {pulse("start", 15)}
+    > REFUSAL 20
+    SIGNAL run=1 dog=1 kind=refusal at=20.000
+    > REFUSAL 25
+    SIGNAL run=1 dog=1 kind=refusal at=25.000
+    > REFUSAL 30
+    SIGNAL run=1 dog=1 kind=refusal at=30.000
+    > ELIMINATE 31
+    SIGNAL run=1 dog=1 kind=elimination at=31.000
+    {pulse("finish", 56.239)}
+    > END
+    RESULT run=1 dog=1 status=eliminated cause=judge time=41.23 timing=beams faults=0 refusals=3 start=15.000 finish=56.239
+    > CORRECT 1 eliminate=no
+    CORRECTED run=1 dog=1 status=eliminated cause=refusals time=41.23 timing=beams faults=0 refusals=3 start=15.000 finish=56.239
+    > CORRECT 1 refusals=2
+    CORRECTED run=1 dog=1 status=scored time=41.23 timing=beams faults=0 refusals=2 course_penalty=10.00 time_penalty=1.23 penalty=11.23 start=15.000 finish=56.239
+    > CORRECT 1 time=70.01
+    CORRECTED run=1 dog=1 status=eliminated cause=max_time time=70.01 timing=hand faults=0 refusals=2 start=15.000 finish=56.239
+    > CORRECT 1 time=70
+    CORRECTED run=1 dog=1 status=scored time=70.00 timing=hand faults=0 refusals=2 course_penalty=10.00 time_penalty=30.00 penalty=40.00 start=15.000 finish=56.239
+    > CORRECT 1 time=none
+    CORRECTED run=1 dog=1 status=untimed faults=0 refusals=2 start=15.000 finish=56.239
+    > CORRECT 1 eliminate=yes
+    CORRECTED run=1 dog=1 status=eliminated cause=judge faults=0 refusals=2 start=15.000 finish=56.239
+    > CORRECT 1 eliminate=no
+    ERROR time_needed
+    > CORRECT 1 eliminate=no time=none
+    CORRECTED run=1 dog=1 status=untimed faults=0 refusals=2 start=15.000 finish=56.239
+    """)
+}
+
+test "an unsure run's elimination isn't lifted without a time" with scenarios {
+  expect_dialogue("""
+    > CALL 10 1
+    {pulse("start", 12)}
+    {pulse("start", 18)}
+    > ELIMINATE 30
+    SIGNAL run=1 dog=1 kind=elimination at=30.000
+    {pulse("finish", 53)}
+    > END
+    IGNORED run=1 dog=1 gate=start at=18.000 length=0.100 reason=already_started
+    RESULT run=1 dog=1 status=eliminated cause=judge faults=0 refusals=0 start=12.000 finish=53.000
+    > CORRECT 1 eliminate=no
+    ERROR time_needed
+    > CORRECT 1 faults=1
+    CORRECTED run=1 dog=1 status=eliminated cause=judge faults=1 refusals=0 start=12.000 finish=53.000
+    > CORRECT 1 eliminate=no time=35
+    CORRECTED run=1 dog=1 status=scored time=35.00 timing=hand faults=1 refusals=0 course_penalty=5.00 time_penalty=0.00 penalty=5.00 start=12.000 finish=53.000
+    """)
+}
+
+test "a refused correction gets the first error that fits, and changes nothing" with scenarios {
+  expect_dialogue("""
+    > CALL 10 1
+    {pulse("start", 15)}
+    {pulse("finish", 50)}
+    > CORRECT 1 faults=1
+    ERROR no_result
+    > END
+    {clean_result(15)}
+    > CORRECT 2 time=19
+    ERROR no_result
+    > CORRECT 0 faults=1
+    ERROR no_result
+    > CORRECT 1 faults=1 time=19.99
+    ERROR below_minimum
+    > CORRECT 1
+    ERROR bad_line
+    > CORRECT 1 faults=1 faults=2
+    ERROR bad_line
+    > CORRECT 1 faults=1001
+    ERROR bad_line
+    > CORRECT 1 time=35.001
+    ERROR bad_line
+    > CORRECT 1 penalty=0
+    ERROR bad_line
+    > CORRECT 1 time=20
+    CORRECTED run=1 dog=1 status=scored time=20.00 timing=hand faults=0 refusals=0 course_penalty=0.00 time_penalty=0.00 penalty=0.00 start=15.000 finish=50.000
+    """)
+}
+
 test "a bad line is refused, and the class goes on" with scenarios {
   expect_dialogue("""
     > CALL 10 17

@@ -3,19 +3,26 @@ must not panic
 
 import ./beams { Pulse }
 import ./runs { Reason, Run, RunId }
-import ./scoring { Signal, Verdict }
-import ./units { RunTime, Stamp }
+import ./scoring { Signal, Tally, Verdict }
+import ./units { Count, Dog, RunTime, Stamp }
 
 pub data Ignored { run: RunId?, pulse: Pulse, reason: Reason }
 pub data Signaled { run: RunId?, signal: Signal, at: Stamp }
 
+pub type Timing = beams | hand
+
 // A run's result. Only this module can make one.
-pub type Score { pub readonly run: Run, pub readonly time: RunTime?, pub readonly verdict: Verdict }
+pub type Score {
+  pub readonly run: Run,
+  pub readonly time: RunTime?,
+  pub readonly timing: Timing,  // who had the last word on the time, even if there's none
+  pub readonly verdict: Verdict,
+}
   claim @verdict == scoring.verdict(@run.rules, @run.tally, @time)
 
-  // No result has an implausible time, and a hand time never replaces the beams'.
+  // No result has an implausible time, and only the beams' own time is called theirs.
   claim if @time is some(time) { time >= @run.rules.min_time }
-  claim if @run.time() is not none { @time == @run.time() }
+  claim if @timing is :beams { @time == @run.time() }
 
 pub type Notice =
   | ignored(Ignored)
@@ -23,6 +30,7 @@ pub type Notice =
   | voided(Run)
   | result(Score)
   | need_hand_time(Run)
+  | corrected(Score)
 
 // How a run stands once it's no longer open.
 pub type Report = result(Score) | need_hand_time(Run)
@@ -46,22 +54,59 @@ pub fn conclusion(run: Run) -> Report {
   claim if run.needs_hand_time() {
     result == :need_hand_time(run)
   } else {
-    result is :result(score) and score.run == run and score.time == run.time()
+    result is :result(score)
+      and score.run == run
+      and score.time == run.time()
+      and score.timing is :beams
   }
 
   time = run.time()
   match scoring.verdict(run.rules, run.tally, time) {
     :untimed => :need_hand_time(run)
-    verdict => :result(Score { run, time, verdict })
+    verdict => :result(Score { run, time, timing: :beams, verdict })
   }
 }
 
 // `time` is none if nobody took one. Returns none if it's below the course's minimum.
 pub fn score_by_hand(run: Run, time: RunTime?) -> Score? {
-  require run.time() is none
   claim (result is none) == (time is some(taken) and taken < run.rules.min_time)
-  claim if result is some(score) { score.run == run and score.time == time }
+  claim if result is some(score) {
+    score.run == run and score.time == time and score.timing is :hand
+  }
 
   if time is some(taken) and taken < run.rules.min_time { return none }
-  Score { run, time, verdict: scoring.verdict(run.rules, run.tally, time) }
+  Score { run, time, timing: :hand, verdict: scoring.verdict(run.rules, run.tally, time) }
+}
+
+// ## Corrections
+
+pub type NewTime = taken(RunTime) | no_time
+
+// What the secretary changes in a result. A field is none if the line doesn't name it.
+pub data Correction {
+  time: NewTime? = none,
+  faults: Count? = none,
+  refusals: Count? = none,
+  is_eliminated: Bool? = none,  // by the judge
+  dog: Dog? = none,
+}
+
+// Scores the run afresh. Returns none if the new time is below the course's minimum.
+pub fn Score.corrected(self, correction: Correction) -> Score? {
+  tally = Tally {
+    faults: correction.faults else @run.tally.faults,
+    refusals: correction.refusals else @run.tally.refusals,
+    eliminations: match correction.is_eliminated {
+      some(true) => 1
+      some(false) => 0
+      none => @run.tally.eliminations
+    },
+  }
+
+  run = @run.amended(correction.dog else @run.id.dog, tally)
+  match correction.time {
+    some(:taken(time)) => score_by_hand(run, time)
+    some(:no_time) => score_by_hand(run, none)
+    none => Score { ..self, run, verdict: scoring.verdict(run.rules, tally, @time) }
+  }
 }

@@ -14,7 +14,7 @@ spec fn Ring.time_after(self, event: Event) -> Stamp {
   match event {
     :call(at, _) | :restart(at) | :beam(at, _, _) | :tick(at) => at
     :signal(at, _) => if at > @now { at } else { @now }
-    :hand_time(_, _) | :end => @now
+    :hand_time(_, _) | :end | :correct(_, _) => @now
   }
 }
 
@@ -30,6 +30,11 @@ spec fn Ring.is_ready_for(self, event: Event) -> Bool {
       @is_waiting(number) and (time else @rules.min_time) >= @rules.min_time
     :tick(at) => at >= @now
     :end => true
+    :correct(number, correction) => @report(number) is some(:result(was))
+      and was.corrected(correction) is some(score)
+      and (was.verdict is not :eliminated(_)
+        or score.verdict is not :untimed
+        or correction.time is some(:no_time))
   }
 }
 
@@ -166,7 +171,7 @@ spec fn times_told(out: [Notice], pulse: Pulse) -> Int {
     :ignored(ignored) => Int(ignored.pulse == pulse)
     :need_hand_time(run) => times_used(run, pulse)
     :result(score) => if score.run.needs_hand_time() { 0 } else { times_used(score.run, pulse) }
-    :signaled(_) | :voided(_) => 0
+    :signaled(_) | :voided(_) | :corrected(_) => 0
   })
 }
 

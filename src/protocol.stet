@@ -1,5 +1,6 @@
 // Reads the laptop's lines.
 import ./beams { BeamState, Gate }
+import ./notices { Correction }
 import ./ring { Event }
 import ./rules { Rules, default_late, default_longest_dog, default_shortest_dog }
 import ./units { Count, Dog, Hundredths, Points, RunTime, Seconds, Span, Stamp }
@@ -100,7 +101,8 @@ pub fn read_rules(line: [u8]) -> Rules {
 // ## Every later line
 
 pub fn read_event(line: [u8]) -> Event? {
-  match (try line.utf8()).words().list() {
+  words = (try line.utf8()).words().list()
+  match words {
     ["CALL", at, dog] => :call(try read_stamp(at), try read_dog(dog))
     ["RESTART", at] => :restart(try read_stamp(at))
     ["BEAM", at, gate, state] => {
@@ -113,6 +115,27 @@ pub fn read_event(line: [u8]) -> Event? {
     ["HAND", run, time] => :hand_time(try run.parse_digits(10), try read_run_time(time))
     ["TICK", at] => :tick(try read_stamp(at))
     ["END"] => :end
+    ["CORRECT", run, _, ..] => :correct(try run.parse_digits(10), try read_correction(words[2..]))
     else => none
   }
+}
+
+fn read_correction(words: [Str]) -> Correction? {
+  var correction = Correction {}, named = Set<Text>()
+  for word in words {
+    (name, value) = word.cut('=')
+    if not named.add(name) { return none }
+    match (name, try value) {
+      ("time", "none") => correction.time = :no_time
+      ("time", time) => correction.time = :taken(try read_run_time(time))
+      ("faults", count) => correction.faults = try read_count(count)
+      ("refusals", count) => correction.refusals = try read_count(count)
+      ("eliminate", "yes") => correction.is_eliminated = true
+      ("eliminate", "no") => correction.is_eliminated = false
+      ("dog", dog) => correction.dog = try read_dog(dog)
+      else => return none
+    }
+  }
+
+  correction
 }

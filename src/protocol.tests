@@ -74,6 +74,48 @@ test event {
   "BEAM 1 middle clear"                 => none
 }
 
+test "each name of a correction is read into its own field, in any order" {
+  expect event("CORRECT 3 time=41.2") == :correct(3, Correction { time: :taken(41.2) })
+  expect event("CORRECT 3 eliminate=yes") == :correct(3, Correction { is_eliminated: true })
+  expect event("CORRECT 3 dog=999999 refusals=1000 eliminate=no time=none faults=0")
+    == :correct(3, Correction {
+      time: :no_time,
+      faults: 0,
+      refusals: 1000,
+      is_eliminated: false,
+      dog: 999_999,
+    })
+}
+
+test "a correction needs a run and at least one name" {
+  expect event(each("CORRECT", "CORRECT 3", "CORRECT faults=1", "CORRECT -3 faults=1")) is none
+}
+
+test "one bad word spoils a correction" {
+  word = each([
+    "time",
+    "time=",
+    "=1",
+    "Time=30",
+    "time=-30",
+    "time=35.001",
+    "time=3600.01",
+    "faults=1001",
+    "faults=none",
+    "faults=1=1",
+    "refusals=-1",
+    "eliminate=1",
+    "dog=1000000",
+    "penalty=0",
+    "time=none time=30",
+    "faults=1 faults=1",
+    "eliminate=yes eliminate=no",
+  ])
+  expect event("CORRECT 3 {word}") is none
+  expect event("CORRECT 3 {word} refusals=1") is none
+  expect event("CORRECT 3 refusals=1 {word}") is none
+}
+
 test "a line that isn't UTF-8 is refused" {
   expect read_rules(concat(["RULES {times} {penalties} ", [0xff]])) fails :rules_expected
   expect read_event(concat(["END ", [0xff]])) is none

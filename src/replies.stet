@@ -8,8 +8,9 @@ pub fn line(notice: Notice) -> Text {
     :ignored(ignored) => ignored_line(ignored)
     :signaled(signaled) => signal_line(signaled)
     :voided(run) => "VOID {id_fields(run.id)} {tally_fields(run.tally)}"
-    :result(score) => result_line(score)
+    :result(score) => "RESULT {score_fields(score)}"
     :need_hand_time(run) => request_line(run)
+    :corrected(score) => "CORRECTED {score_fields(score)}"
   }
 }
 
@@ -45,17 +46,15 @@ fn signal_line(signaled: Signaled) -> Text {
   if signaled.run is some(id) { "SIGNAL {id_fields(id)} {fields}" } else { "STRAY {fields}" }
 }
 
-fn result_line(score: Score) -> Text {
-  var text = "RESULT {id_fields(score.run.id)} status="
+fn score_fields(score: Score) -> Text {
+  var text = "{id_fields(score.run.id)} status="
   match score.verdict {
     :scored(_) => text.add("scored")
     :eliminated(cause) => text.add("eliminated cause={cause.name}")
     :untimed => text.add("untimed")
   }
 
-  if score.time is some(time) {
-    text.add(" time={time} timing={if score.run.time() is none { "hand" } else { "beams" }}")
-  }
+  if score.time is some(time) { text.add(" time={time} timing={score.timing.name}") }
 
   text.add(" {tally_fields(score.run.tally)}")
   if score.verdict is :scored(penalties) {

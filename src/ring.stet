@@ -3,7 +3,7 @@
 part promises, whole_class
 
 import ./beams { BeamState, Beams, Gate, Pulse }
-import ./notices { Ignored, Notice, Report, Score, Signaled, reports_in }
+import ./notices { Correction, Ignored, Notice, Report, Score, Signaled, reports_in }
 import ./rules { Rules }
 import ./runs { Reason, Run, RunId }
 import ./scoring { Signal }
@@ -20,6 +20,7 @@ pub type Event =
   | hand_time(run_number: Int, time: RunTime?)
   | tick(at: Stamp)
   | end
+  | correct(run_number: Int, correction: Correction)
 
 pub type Rejection =
   | clock_went_back
@@ -27,7 +28,9 @@ pub type Rejection =
   | already_called
   | nobody_in_ring
   | not_requested
+  | no_result
   | below_minimum
+  | time_needed
   | too_many_runs
   | too_many_signals
 
@@ -95,6 +98,10 @@ pub fn Ring.handle(edit self, event: Event) -> List<Notice> fails Rejection {
         and score.time == time
         and (old self).report(number) == :need_hand_time(score.run)
         and @has_rescored(old self, number, score)
+      :correct(number, correction) => result is [:corrected(score)]
+        and (old self).report(number) is some(:result(was))
+        and was.corrected(correction) == score
+        and @has_rescored(old self, number, score)
       :end => @open.is_empty() and @has_reported_since((old self).closed(), [], result)
       else => @has_reported_since(old self, [], result)
     }
@@ -144,7 +151,7 @@ pub fn Ring.handle(edit self, event: Event) -> List<Notice> fails Rejection {
       :restart(at) => @has_restarted(old self, at, result)
       :signal(at, signal) => @has_attached(old self, at, signal, result)
       :beam(at, gate, _) => @has_changed_beam(old self, at, gate)
-      :hand_time(_, _) | :tick(_) | :end => @has_left_alone(old self)
+      :hand_time(_, _) | :tick(_) | :end | :correct(_, _) => @has_left_alone(old self)
     }
   }
 
@@ -160,6 +167,7 @@ pub fn Ring.handle(edit self, event: Event) -> List<Notice> fails Rejection {
       @cut_off_last()
       @report_oldest(@open.size, edit out)
     }
+    :correct(run_number, correction) => out.push(:corrected(@correct(run_number, correction)))
   }
 
   out
@@ -416,6 +424,19 @@ fn Ring.report(self, run_number: Int) -> Report? {
 fn Ring.score_by_hand(edit self, run_number: Int, time: RunTime?) -> Score {
   :need_hand_time(run) = @report(run_number) else fail Rejection.not_requested
   score = notices.score_by_hand(run, time) else fail Rejection.below_minimum
+  @reports[run_number - 1] = :result(score)
+  score
+}
+
+fn Ring.correct(edit self, run_number: Int, correction: Correction) -> Score {
+  :result(was) = @report(run_number) else fail Rejection.no_result
+  score = was.corrected(correction) else fail Rejection.below_minimum
+
+  // Nobody was asked to time an eliminated dog, so it mustn't drop out unnoticed.
+  if was.verdict is :eliminated(_) and score.verdict is :untimed and correction.time is none {
+    fail Rejection.time_needed
+  }
+
   @reports[run_number - 1] = :result(score)
   score
 }

@@ -280,6 +280,11 @@ pub fn Run.count(edit self, signal: Signal) {
   @tally.add(signal)
 }
 
+// The same run, for that dog and with those signals.
+pub fn Run.amended(self, dog: Dog, tally: Tally) -> Run {
+  Run { ..self, id: RunId { number: @id.number, dog }, tally }
+}
+
 // Whether it has a start and a finish, but the start may not be the dog's.
 pub fn Run.is_unsure(self) -> Bool {
   finish = @finish else return false
