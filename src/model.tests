@@ -30,6 +30,8 @@ type Entry {
   signals: List<Text> = [],
   ignored: List<Text> = [],
   stage: Stage = :open,
+  time: Int? = none,  // its result's, in hundredths
+  timing: Text = "beams",
   voided_until: Int = -1,          // the last moment for a signal about the attempt before
   overtaken_at: Int = never_ends,  // when a later dog first got past the start
 }
@@ -42,6 +44,9 @@ pub type Model {
   entries: List<Entry> = [],
   pub said: List<Text> = [],
 }
+
+// What a CORRECT line names. `time` is in hundredths, and is -1 for `time=none`.
+pub data Fix { time: Int?, faults: Int?, refusals: Int?, eliminate: Bool?, dog: Int? }
 
 pub data Refused { reason: Text }
 
@@ -84,7 +89,13 @@ fn Entry.is_unsure(self, club: Club) -> Bool {
 
 fn Entry.elimination(self, club: Club) -> Text? {
   if @count("elimination") > 0 { return "judge" }
-  if @count("refusal") >= club.refusals { "refusals" } else { none }
+  if @count("refusal") >= club.refusals { return "refusals" }
+  if @time is some(taken) and 10 * taken > club.max { "max_time" } else { none }
+}
+
+fn Entry.recount(edit self, kind: Str, count: Int) {
+  @signals.retain(signal => signal != kind)
+  for _ in 0..count { @signals.push(kind) }
 }
 
 fn Entry.ignore(edit self, gate: Str, pulse: Break, reason: Str) {
@@ -95,16 +106,12 @@ fn Break.fields(self, gate: Str) -> Text {
   "gate={gate} at={thousandths(@at)} length={thousandths(@length)}"
 }
 
-// `time` is in hundredths.
-fn Entry.result_line(self, club: Club, time: Int?, timing: Str) -> Text {
-  timed = if time is some(taken) { " time={hundredths(taken)} timing={timing}" } else { "" }
-  is_too_slow = time is some(taken) and 10 * taken > club.max
-  var line = "RESULT {@name()} status="
+fn Entry.result_line(self, club: Club, keyword: Str = "RESULT") -> Text {
+  timed = if @time is some(taken) { " time={hundredths(taken)} timing={@timing}" } else { "" }
+  var line = "{keyword} {@name()} status="
   if @elimination(club) is some(cause) {
     line += "eliminated cause={cause}{timed} {@tally()}"
-  } else if is_too_slow {
-    line += "eliminated cause=max_time{timed} {@tally()}"
-  } else if time is some(taken) {
+  } else if @time is some(taken) {
     course = @count("fault") * club.fault + @count("refusal") * club.refusal
     over = max(taken - club.standard / 10, 0) * club.per_second
     line += "scored{timed} {@tally()} course_penalty={hundredths(course)}"
@@ -131,9 +138,10 @@ fn Model.report(edit self, i: Int) {
   @said += entry.ignored
   @entries[i].stage = :done
   if entry.start is some(start) and entry.finish is some(finish) and not entry.is_unsure(@club) {
-    @said.push(entry.result_line(@club, (finish.at - start.at) / 10, "beams"))
+    @entries[i].time = (finish.at - start.at) / 10
+    @said.push(@entries[i].result_line(@club))
   } else if entry.elimination(@club) is not none {
-    @said.push(entry.result_line(@club, none, ""))
+    @said.push(entry.result_line(@club))
   } else {
     missed = match (entry.start, entry.finish) {
       (none, none) => "both"
@@ -246,5 +254,29 @@ pub fn Model.hand(edit self, number: Int, time: Int?) {
   if @entries.get(number - 1)?.stage != :asked { fail Refused { reason: "not_requested" } }
   if time is some(taken) and 10 * taken < @club.min { fail Refused { reason: "below_minimum" } }
   @entries[number - 1].stage = :done
-  @said.push(@entries[number - 1].result_line(@club, time, "hand"))
+  @entries[number - 1].time = time
+  @entries[number - 1].timing = "hand"
+  @said.push(@entries[number - 1].result_line(@club))
+}
+
+pub fn Model.correct(edit self, number: Int, fix: Fix) {
+  if @entries.get(number - 1)?.stage != :done { fail Refused { reason: "no_result" } }
+  var entry = @entries[number - 1]
+  was_eliminated = entry.elimination(@club) is not none
+  if fix.time is some(time) {
+    if 0 <= 10 * time < @club.min { fail Refused { reason: "below_minimum" } }
+    entry.time = if time == -1 { none } else { time }
+    entry.timing = "hand"
+  }
+
+  if fix.faults is some(count) { entry.recount("fault", count) }
+  if fix.refusals is some(count) { entry.recount("refusal", count) }
+  if fix.eliminate is some(yes) { entry.recount("elimination", Int(yes)) }
+  if fix.dog is some(dog) { entry.dog = dog }
+  if was_eliminated and entry.elimination(@club) is none and entry.time is none and fix.time != -1 {
+    fail Refused { reason: "time_needed" }
+  }
+
+  @said.push(entry.result_line(@club, "CORRECTED"))
+  @entries[number - 1] = entry
 }

@@ -1,6 +1,6 @@
 // Compares every reply, as it's written, with the plain ring's, under generated rules and lines.
 import ./beams { Gate }
-import ./model { Club, Model, hundredths, thousandths }
+import ./model { Club, Fix, Model, hundredths, thousandths }
 import ./scoring { Signal }
 
 // Rules and times are a few beats long, give or take a millisecond, so that they often tie.
@@ -53,6 +53,23 @@ fn rules_line(club: Club) -> Text {
     + " longest={thousandths(club.longest)}"
 }
 
+// A time in beats, which is none for `time=none`.
+type Retime { beats: Beats?, nudge: Nudge }
+
+// A line needs a name, so `refusals=0` stands in if this has none.
+type Change { time: Retime?, faults: Few?, refusals: Beats?, eliminate: Bool?, dog: Few? }
+
+fn Change.fix(self, beat: Int) -> Fix {
+  is_empty = self == Change { time: none, faults: none, refusals: none, eliminate: none, dog: none }
+  Fix {
+    time: @time.map(time => time.beats.map(n => max(n * beat / 5 + time.nudge, 0)) else -1),
+    faults: @faults,
+    refusals: if is_empty { 0 } else { @refusals },
+    eliminate: @eliminate,
+    dog: @dog,
+  }
+}
+
 type Action =
   | call(dog: Few)
   | restart
@@ -61,6 +78,7 @@ type Action =
   | dog_runs(Beats)
   | signal(Signal, delay: Beats)
   | hand(runs_ago: Few, Beats?)
+  | correct(runs_ago: Beats, Change)
   | tick
   | end
 
@@ -94,13 +112,30 @@ fn Pair.hand(edit self, number: Int, time: Int?) {
   @send("HAND {number} {word}", (edit plain) => plain.hand(number, time))
 }
 
+fn Pair.correct(edit self, number: Int, fix: Fix) {
+  var line = "CORRECT {number}"
+  if fix.dog is some(dog) { line += " dog={dog}" }
+  if fix.time is some(time) {
+    line += " time={if time < 0 { "none" } else { hundredths(time) }}"
+  }
+
+  if fix.eliminate is some(yes) { line += " eliminate={if yes { "yes" } else { "no" }}" }
+  if fix.refusals is some(count) { line += " refusals={count}" }
+  if fix.faults is some(count) { line += " faults={count}" }
+  @send(line, (edit plain) => plain.correct(number, fix))
+}
+
 table keyword(signal: Signal) -> Str {
   :fault       => "FAULT"
   :refusal     => "REFUSAL"
   :elimination => "ELIMINATE"
 }
 
-test "every reply is the same as a plain ring's" (setup: Setup, steps: List<Step>) {
+test "every reply is the same as a plain ring's" (
+  setup: Setup,
+  steps: List<Step>,
+  afterward: List<(Beats, Change)>,
+) {
   club = setup.club()
   beat = setup.beat.ms
   var pair = Pair { real: Ring(protocol.read_rules(rules_line(club))), plain: Model(club) }
@@ -132,6 +167,7 @@ test "every reply is the same as a plain ring's" (setup: Setup, steps: List<Step
       }
       :hand(runs_ago, beats) =>
         pair.hand(max(calls - runs_ago, 0), beats.map(n => max(n * beat / 5 + step.nudge, 0)))
+      :correct(runs_ago, change) => pair.correct(max(calls - runs_ago, 0), change.fix(beat))
       :tick => pair.send("TICK {thousandths(at)}", (edit plain) => plain.tick(at))
       :end => pair.send("END", (edit plain) => plain.end())
     }
@@ -139,4 +175,5 @@ test "every reply is the same as a plain ring's" (setup: Setup, steps: List<Step
 
   pair.send("END", (edit plain) => plain.end())
   for number in 1..=calls { pair.hand(number, club.max / 10 + number % 2) }
+  for (number, change) in afterward { pair.correct(1 + number % max(calls, 1), change.fix(beat)) }
 }
