@@ -68,11 +68,13 @@ go back, except in a signal.
 | `TICK TIME` | Time has passed. Send one every second or so, since a result waits for `late` to be over |
 | `END` | Report every run now |
 | `CORRECT RUN name=value ...` | Change a run that has had its result. See Corrections |
+| `STANDINGS` | Rank the class as it stands. See Standings |
 
 | Notice | Meaning |
 |-|-|
 | `RESULT` | Its `status` is `scored`, `untimed` (after `HAND RUN none`) or `eliminated`, with a `cause` of `judge`, `refusals` or `max_time` |
 | `CORRECTED` | A run's result after a correction, in the form of a `RESULT` |
+| `STANDING` | One dog's line in the standings |
 | `NEED_HAND_TIME` | It has `missed=start`, `finish` or `both`, and usually comes `late` after the next call. For an unsure run it has `missed=unsure` and the `start` and `finish` that were taken, and comes when the result would have. The class can go on meanwhile |
 | `IGNORED` | A pulse that's neither a start nor a finish, sent just before its run's result or request. Its `reason` is `tail`, `handler`, `too_soon`, `already_started`, `run_over` or `restarted`. One with `no_run` is sent at once |
 | `SIGNAL`, `STRAY` | Which run a signal counts against, or that it counts against none |
@@ -102,6 +104,20 @@ and no request for a hand time. A refused line gets the first of these errors th
 2. `no_result`: the run is open, is waiting for a hand time, or was never called.
 3. `below_minimum`: the time is under `min`.
 4. `time_needed`: it would turn an eliminated run into an untimed one, and doesn't say `time=none`.
+
+## Standings
+`STANDINGS` gets one line for each dog that has a run, with all corrections so far. It changes
+nothing, and may be sent at any time after `RULES`.
+
+    STANDING place=1 run=2 dog=4 status=scored time=33.80 penalty=0.00
+    STANDING run=3 dog=9 status=eliminated
+
+- A run that's open or waiting for a hand time has `status=pending`. Any other has its result's.
+- A dog with several runs is listed by its latest, even if that's worse or pending. But untimed runs
+  are passed over, since a mistaken call leaves one. If all are untimed, it's listed by the latest.
+- Scored dogs come first, by lowest `penalty` and then by lowest `time`. Dogs that are equal in both
+  share a place, in order of run number, and use up the next places: 1, 2, 2, 4.
+- All other dogs follow in order of run number, with no `place`, `time` or `penalty`.
 
 ## Unsure runs
 The beams can't tell who broke them. A run that has both a start and a finish is *unsure* if either of

@@ -363,6 +363,8 @@ test "a result that a handler has spoiled is put right" with scenarios {
     CORRECTED run=1 dog=7 {mended}
     > HAND 1 43
     ERROR not_requested
+    > STANDINGS
+    STANDING place=1 run=1 dog=7 status=scored time=43.00 penalty=8.00
     """)
 }
 
@@ -445,9 +447,89 @@ test "a refused correction gets the first error that fits, and changes nothing" 
     ERROR bad_line
     > CORRECT 1 penalty=0
     ERROR bad_line
+    > STANDINGS
+    STANDING place=1 run=1 dog=1 status=scored time=35.00 penalty=0.00
     > CORRECT 1 time=20
     CORRECTED run=1 dog=1 status=scored time=20.00 timing=hand faults=0 refusals=0 course_penalty=0.00 time_penalty=0.00 penalty=0.00 start=15.000 finish=50.000
     """)
+}
+
+// Sends a dialogue's lines on the open connection. They have to be accepted, whatever they bring.
+fn play(lines: Str) {
+  expect not send("laptop", "{lines.replace("> ", "")}\n").contains("ERROR")
+}
+
+fn expect_standings(lines: Str) { expect send("laptop", "STANDINGS\n") == "{lines}\nOK\n" }
+
+test "scored dogs are ranked by penalty and then time, ahead of the others" with scenarios {
+  with_server(() => {
+    expect send("laptop", "{rules_line}STANDINGS\n") == "OK\nOK\n"
+    play("""
+      > CALL 10 9
+      {pulse("start", 15)}
+      > FAULT 20
+      {pulse("finish", 45)}
+      > CALL 100 8
+      {pulse("start", 105)}
+      {pulse("finish", 150)}
+      > CALL 200 7
+      {pulse("start", 205)}
+      > ELIMINATE 210
+      > CALL 300 6
+      {pulse("start", 305)}
+      {pulse("finish", 335.009)}
+      > FAULT 336
+      > CALL 400 5
+      > CALL 500 4
+      {pulse("start", 505)}
+      {pulse("finish", 549.99)}
+      > CALL 600 3
+      """)
+    expect_standings("""
+      STANDING place=1 run=6 dog=4 status=scored time=44.99 penalty=4.99
+      STANDING place=2 run=1 dog=9 status=scored time=30.00 penalty=5.00
+      STANDING place=2 run=4 dog=6 status=scored time=30.00 penalty=5.00
+      STANDING place=4 run=2 dog=8 status=scored time=45.00 penalty=5.00
+      STANDING run=3 dog=7 status=eliminated
+      STANDING run=5 dog=5 status=pending
+      STANDING run=7 dog=3 status=pending
+      """)
+
+    expect send("laptop", "CORRECT 5 faults=1\n") == "ERROR no_result\n"
+    play("> HAND 5 39\n> CORRECT 4 faults=0")
+    expect_standings("""
+      STANDING place=1 run=4 dog=6 status=scored time=30.00 penalty=0.00
+      STANDING place=2 run=5 dog=5 status=scored time=39.00 penalty=0.00
+      STANDING place=3 run=6 dog=4 status=scored time=44.99 penalty=4.99
+      STANDING place=4 run=1 dog=9 status=scored time=30.00 penalty=5.00
+      STANDING place=5 run=2 dog=8 status=scored time=45.00 penalty=5.00
+      STANDING run=3 dog=7 status=eliminated
+      STANDING run=7 dog=3 status=pending
+      """)
+  })
+}
+
+test "a dog is listed by its latest run, and untimed ones are passed over" with scenarios {
+  with_server(() => {
+    expect send("laptop", rules_line) == "OK\n"
+    play("> CALL 10 1\n{pulse("start", 15)}\n{pulse("finish", 45)}\n> CALL 100 1")
+    expect_standings("STANDING run=2 dog=1 status=pending")
+
+    play("{pulse("start", 105)}\n{pulse("finish", 140)}\n> CALL 200 1\n> END\n> HAND 3 none")
+    expect_standings("STANDING place=1 run=2 dog=1 status=scored time=35.00 penalty=0.00")
+
+    play("> CORRECT 2 dog=2")
+    expect_standings("""
+      STANDING place=1 run=1 dog=1 status=scored time=30.00 penalty=0.00
+      STANDING place=2 run=2 dog=2 status=scored time=35.00 penalty=0.00
+      """)
+
+    play("> CORRECT 1 time=none")
+    expect_standings("""
+      STANDING place=1 run=2 dog=2 status=scored time=35.00 penalty=0.00
+      STANDING run=3 dog=1 status=untimed
+      """)
+  })
 }
 
 test "a bad line is refused, and the class goes on" with scenarios {

@@ -4,6 +4,7 @@ must not panic
 import ./beams { Pulse }
 import ./runs { Reason, Run, RunId }
 import ./scoring { Signal, Tally, Verdict }
+import ./standings { Entry, Mark, Standing }
 import ./units { Count, Dog, RunTime, Stamp }
 
 pub data Ignored { run: RunId?, pulse: Pulse, reason: Reason }
@@ -31,6 +32,7 @@ pub type Notice =
   | result(Score)
   | need_hand_time(Run)
   | corrected(Score)
+  | standing(Standing)
 
 // How a run stands once it's no longer open.
 pub type Report = result(Score) | need_hand_time(Run)
@@ -39,6 +41,23 @@ pub fn Report.notice(self) -> Notice {
   match self {
     :result(score) => :result(score)
     :need_hand_time(run) => :need_hand_time(run)
+  }
+}
+
+// The run as the standings see it.
+pub fn Report.entry(self) -> Entry {
+  match self {
+    :result(score) => Entry { id: score.run.id, status: score.status() }
+    :need_hand_time(run) => Entry { id: run.id, status: :pending }
+  }
+}
+
+fn Score.status(self) -> standings.Status {
+  match @verdict {
+    :scored(penalties) =>
+      :scored(Mark { penalty: penalties.total, time: @time else panic("a scored run has a time") })
+    :eliminated(_) => :eliminated
+    :untimed => :untimed
   }
 }
 

@@ -14,7 +14,7 @@ spec fn Ring.time_after(self, event: Event) -> Stamp {
   match event {
     :call(at, _) | :restart(at) | :beam(at, _, _) | :tick(at) => at
     :signal(at, _) => if at > @now { at } else { @now }
-    :hand_time(_, _) | :end | :correct(_, _) => @now
+    :hand_time(_, _) | :end | :correct(_, _) | :standings => @now
   }
 }
 
@@ -29,7 +29,7 @@ spec fn Ring.is_ready_for(self, event: Event) -> Bool {
     :hand_time(number, time) =>
       @is_waiting(number) and (time else @rules.min_time) >= @rules.min_time
     :tick(at) => at >= @now
-    :end => true
+    :end | :standings => true
     :correct(number, correction) => @report(number) is some(:result(was))
       and was.corrected(correction) is some(score)
       and (was.verdict is not :eliminated(_)
@@ -171,7 +171,7 @@ spec fn times_told(out: [Notice], pulse: Pulse) -> Int {
     :ignored(ignored) => Int(ignored.pulse == pulse)
     :need_hand_time(run) => times_used(run, pulse)
     :result(score) => if score.run.needs_hand_time() { 0 } else { times_used(score.run, pulse) }
-    :signaled(_) | :voided(_) | :corrected(_) => 0
+    :signaled(_) | :voided(_) | :corrected(_) | :standing(_) => 0
   })
 }
 

@@ -115,6 +115,7 @@ pub fn read_event(line: [u8]) -> Event? {
     ["HAND", run, time] => :hand_time(try run.parse_digits(10), try read_run_time(time))
     ["TICK", at] => :tick(try read_stamp(at))
     ["END"] => :end
+    ["STANDINGS"] => :standings
     ["CORRECT", run, _, ..] => :correct(try run.parse_digits(10), try read_correction(words[2..]))
     else => none
   }

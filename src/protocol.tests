@@ -59,6 +59,8 @@ test event {
   "HAND 3 41.205"                       => none
   "END"                                 => :end
   ""                                    => none
+  "STANDINGS"                           => :standings
+  "STANDINGS 1"                         => none
   "END 5"                               => none
   "tick 5"                              => none
   "TICK ."                              => none

@@ -2,6 +2,7 @@
 import ./notices { Ignored, Notice, Score, Signaled }
 import ./runs { Run, RunId }
 import ./scoring { Tally }
+import ./standings { Standing }
 
 pub fn line(notice: Notice) -> Text {
   match notice {
@@ -11,6 +12,7 @@ pub fn line(notice: Notice) -> Text {
     :result(score) => "RESULT {score_fields(score)}"
     :need_hand_time(run) => request_line(run)
     :corrected(score) => "CORRECTED {score_fields(score)}"
+    :standing(standing) => standing_line(standing)
   }
 }
 
@@ -63,4 +65,16 @@ fn score_fields(score: Score) -> Text {
   }
 
   text + pulse_fields(score.run)
+}
+
+fn standing_line(standing: Standing) -> Text {
+  var text = "STANDING"
+  if standing.place is some(place) { text.add(" place={place}") }
+  text.add(" {id_fields(standing.entry.id)} status=")
+  text + match standing.entry.status {
+    :scored(mark) => "scored time={mark.time} penalty={mark.penalty}"
+    :eliminated => "eliminated"
+    :untimed => "untimed"
+    :pending => "pending"
+  }
 }

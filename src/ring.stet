@@ -7,6 +7,7 @@ import ./notices { Correction, Ignored, Notice, Report, Score, Signaled, reports
 import ./rules { Rules }
 import ./runs { Reason, Run, RunId }
 import ./scoring { Signal }
+import ./standings { Entry }
 import ./units { Dog, RunTime, Seconds, Stamp, max_count }
 
 const max_runs = 1000
@@ -21,6 +22,7 @@ pub type Event =
   | tick(at: Stamp)
   | end
   | correct(run_number: Int, correction: Correction)
+  | standings
 
 pub type Rejection =
   | clock_went_back
@@ -151,7 +153,7 @@ pub fn Ring.handle(edit self, event: Event) -> List<Notice> fails Rejection {
       :restart(at) => @has_restarted(old self, at, result)
       :signal(at, signal) => @has_attached(old self, at, signal, result)
       :beam(at, gate, _) => @has_changed_beam(old self, at, gate)
-      :hand_time(_, _) | :tick(_) | :end | :correct(_, _) => @has_left_alone(old self)
+      :hand_time(_, _) | :tick(_) | :end | :correct(_, _) | :standings => @has_left_alone(old self)
     }
   }
 
@@ -168,6 +170,7 @@ pub fn Ring.handle(edit self, event: Event) -> List<Notice> fails Rejection {
       @report_oldest(@open.size, edit out)
     }
     :correct(run_number, correction) => out.push(:corrected(@correct(run_number, correction)))
+    :standings => out = standings.rank(@entries()).map(standing => :standing(standing))
   }
 
   out
@@ -439,4 +442,9 @@ fn Ring.correct(edit self, run_number: Int, correction: Correction) -> Score {
 
   @reports[run_number - 1] = :result(score)
   score
+}
+
+// Every run of the class, in order of number.
+fn Ring.entries(self) -> List<Entry> {
+  @reports.map(report => report.entry()) + @open.map(run => Entry { id: run.id, status: :pending })
 }
