@@ -106,14 +106,20 @@ fn Break.fields(self, gate: Str) -> Text {
   "gate={gate} at={thousandths(@at)} length={thousandths(@length)}"
 }
 
+fn Entry.course_penalty(self, club: Club) -> Int {
+  @count("fault") * club.fault + @count("refusal") * club.refusal
+}
+
+fn Club.time_penalty(self, time: Int) -> Int { max(time - @standard / 10, 0) * @per_second }
+
 fn Entry.result_line(self, club: Club, keyword: Str = "RESULT") -> Text {
   timed = if @time is some(taken) { " time={hundredths(taken)} timing={@timing}" } else { "" }
   var line = "{keyword} {@name()} status="
   if @elimination(club) is some(cause) {
     line += "eliminated cause={cause}{timed} {@tally()}"
   } else if @time is some(taken) {
-    course = @count("fault") * club.fault + @count("refusal") * club.refusal
-    over = max(taken - club.standard / 10, 0) * club.per_second
+    course = @course_penalty(club)
+    over = club.time_penalty(taken)
     line += "scored{timed} {@tally()} course_penalty={hundredths(course)}"
     line += " time_penalty={hundredths(over)} penalty={hundredths(course + over)}"
   } else {
@@ -279,4 +285,42 @@ pub fn Model.correct(edit self, number: Int, fix: Fix) {
 
   @said.push(entry.result_line(@club, "CORRECTED"))
   @entries[number - 1] = entry
+}
+
+// ## The standings
+
+fn Entry.status(self, club: Club) -> Text {
+  if @stage is not :done { return "pending" }
+  if @elimination(club) is not none { return "eliminated" }
+  if @time is none { "untimed" } else { "scored" }
+}
+
+// A scored run's penalty and time.
+fn Entry.mark(self, club: Club) -> (Int, Int) {
+  time = @time else panic("a scored run has a time")
+  (@course_penalty(club) + club.time_penalty(time), time)
+}
+
+fn Model.is_listed(self, entry: Entry) -> Bool {
+  own = @entries.filter(each => each.dog == entry.dog)
+  real = own.filter(each => each.status(@club) != "untimed")
+  entry.number == (real.last()?.number else own.last()?.number)
+}
+
+pub fn Model.standings(edit self) {
+  listed = @entries.filter(entry => @is_listed(entry))
+  scored = listed.filter(entry => entry.status(@club) == "scored")
+  for place in 1..=scored.size {
+    for entry in scored {
+      (penalty, time) = entry.mark(@club)
+      if scored.count(other => other.mark(@club) < (penalty, time)) != place - 1 { continue }
+      fields = "time={hundredths(time)} penalty={hundredths(penalty)}"
+      @said.push("STANDING place={place} {entry.name()} status=scored {fields}")
+    }
+  }
+
+  for entry in listed {
+    status = entry.status(@club)
+    if status != "scored" { @said.push("STANDING {entry.name()} status={status}") }
+  }
 }

@@ -57,7 +57,7 @@ fn rules_line(club: Club) -> Text {
 type Retime { beats: Beats?, nudge: Nudge }
 
 // A line needs a name, so `refusals=0` stands in if this has none.
-type Change { time: Retime?, faults: Few?, refusals: Beats?, eliminate: Bool?, dog: Few? }
+type Change { time: Retime?, faults: Few?, refusals: Beats?, eliminate: Bool?, dog: Beats? }
 
 fn Change.fix(self, beat: Int) -> Fix {
   is_empty = self == Change { time: none, faults: none, refusals: none, eliminate: none, dog: none }
@@ -79,6 +79,7 @@ type Action =
   | signal(Signal, delay: Beats)
   | hand(runs_ago: Few, Beats?)
   | correct(runs_ago: Beats, Change)
+  | standings
   | tick
   | end
 
@@ -125,6 +126,8 @@ fn Pair.correct(edit self, number: Int, fix: Fix) {
   @send(line, (edit plain) => plain.correct(number, fix))
 }
 
+fn Pair.standings(edit self) { @send("STANDINGS", (edit plain) => plain.standings()) }
+
 table keyword(signal: Signal) -> Str {
   :fault       => "FAULT"
   :refusal     => "REFUSAL"
@@ -168,6 +171,7 @@ test "every reply is the same as a plain ring's" (
       :hand(runs_ago, beats) =>
         pair.hand(max(calls - runs_ago, 0), beats.map(n => max(n * beat / 5 + step.nudge, 0)))
       :correct(runs_ago, change) => pair.correct(max(calls - runs_ago, 0), change.fix(beat))
+      :standings => pair.standings()
       :tick => pair.send("TICK {thousandths(at)}", (edit plain) => plain.tick(at))
       :end => pair.send("END", (edit plain) => plain.end())
     }
@@ -175,5 +179,9 @@ test "every reply is the same as a plain ring's" (
 
   pair.send("END", (edit plain) => plain.end())
   for number in 1..=calls { pair.hand(number, club.max / 10 + number % 2) }
-  for (number, change) in afterward { pair.correct(1 + number % max(calls, 1), change.fix(beat)) }
+  pair.standings()
+  for (number, change) in afterward {
+    pair.correct(1 + number % max(calls, 1), change.fix(beat))
+    pair.standings()
+  }
 }
