@@ -44,6 +44,44 @@ fn long_day(edit connection: listener.Connection) {
   check_count(notices, "course_penalty=5.00 time_penalty=1.00 penalty=6.00", 1000)
 }
 
+// A full class of equal dogs, of which the first then gets a fault.
+fn full_class(edit connection: listener.Connection) {
+  var lines: Text = rules
+  for dog in 1..=1000 {
+    at = dog * 60
+    lines.add("CALL {at} {dog}\n{pulse("start", at + 5)}{pulse("finish", at + 40)}")
+  }
+
+  check_count(exchange(edit connection, "{lines}END\n"), "time=35.00", 1000)
+  connection.send("CALL 70000 1001\n")
+  if connection.read_line(1000) != "ERROR too_many_runs" { panic("a full class took another call") }
+
+  _ = exchange(edit connection, "CORRECT 1 faults=1\n")
+  var expected = List<Text>()
+  for run in 2..=1000 {
+    expected.push("STANDING place=1 run={run} dog={run} status=scored time=35.00 penalty=0.00")
+  }
+
+  expected.push("STANDING place=1000 run=1 dog=1 status=scored time=35.00 penalty=5.00")
+  if exchange(edit connection, "STANDINGS\n") != expected { panic("the standings are wrong") }
+}
+
+// Corrects all of a thousand runs, so that the last is the best, and asks for the standings many
+// times at once.
+fn reverse_class(edit connection: listener.Connection) {
+  var lines = ""
+  for run in 1..=1000 { lines.add("CORRECT {run} faults={1001 - run} refusals=2\n") }
+  check_count(exchange(edit connection, lines), "CORRECTED", 1000)
+
+  standings = exchange(edit connection, "STANDINGS\n".repeat(30))
+  check_count(standings, "STANDING", 30_000)
+  for i, line in standings {
+    if not line.starts_with("STANDING place={i % 1000 + 1} run={1000 - i % 1000} ") {
+      panic("the server said {line}")
+    }
+  }
+}
+
 // Fills every quota, and has all of it reported in one reply.
 fn fullest_ring(edit connection: listener.Connection) {
   at = 99_999_999_999
@@ -56,10 +94,12 @@ fn fullest_ring(edit connection: listener.Connection) {
   notices = exchange(edit connection, "END\n")
   check_count(notices, "reason=tail", 999)
   check_count(notices, "NEED_HAND_TIME", 1000)
+  check_count(exchange(edit connection, "STANDINGS\n"), "status=pending", 1000)
 
   var hand_times = ""
   for run in 1..=1000 { hand_times.add("HAND {run} 70\n") }
   check_count(exchange(edit connection, hand_times), "time_penalty=30.00", 1000)
+  reverse_class(edit connection)
 }
 
 // A thousand runs wait for late signals, and go out with the ignored pulses in one reply. All but
@@ -76,6 +116,7 @@ fn longest_reply(edit connection: listener.Connection, is_unsure: Bool) {
   }
 
   check_count(exchange(edit connection, lines), "run=", 0)
+  check_count(exchange(edit connection, "STANDINGS\n"), "status=pending", 1000)
   var notices = exchange(edit connection, "END\n")
   check_count(notices, "reason=already_started", 999)
   check_count(notices, "missed=unsure", if is_unsure { 999 } else { 0 })
@@ -84,6 +125,7 @@ fn longest_reply(edit connection: listener.Connection, is_unsure: Bool) {
   }
 
   check_count(notices, "time_penalty=1000.00", 1000)
+  reverse_class(edit connection)
 }
 
 fn main() {
@@ -94,13 +136,14 @@ fn main() {
     else panic("the server didn't start")
   if Exec.stream(server, :output)?.next() is none { panic("the server didn't start") }
 
-  _ = tasks.map_index(40, laptop => {
+  _ = tasks.map_index(50, laptop => {
     socket = net.connect("127.0.0.1", port)
     var connection = listener.wrap_outgoing(socket.id(), 30s)
-    match laptop % 4 {
+    match laptop % 5 {
       0 => long_day(edit connection)
       1 => fullest_ring(edit connection)
-      2 => longest_reply(edit connection, is_unsure: false)
+      2 => full_class(edit connection)
+      3 => longest_reply(edit connection, is_unsure: false)
       else => longest_reply(edit connection, is_unsure: true)
     }
 
