@@ -112,6 +112,28 @@ pub data Correction {
 
 // Scores the run afresh. Returns none if the new time is below the course's minimum.
 pub fn Score.corrected(self, correction: Correction) -> Score? {
+  claim (result is none) == (correction.time is some(:taken(time)) and time < @run.rules.min_time)
+
+  // **What's named changes, and nothing else.** Score's own claim gives the verdict.
+  claim if result is some(score) {
+    score.run.rules == @run.rules
+      and score.run.id.number == @run.id.number
+      and (score.run.start == @run.start and score.run.finish == @run.finish)
+      and score.run.id.dog == (correction.dog else @run.id.dog)
+      and score.run.tally.faults == (correction.faults else @run.tally.faults)
+      and score.run.tally.refusals == (correction.refusals else @run.tally.refusals)
+      and (score.run.tally.eliminations > 0)
+        == (correction.is_eliminated else (@run.tally.eliminations > 0))
+  }
+
+  claim if result is some(score) {
+    match correction.time {
+      some(:taken(time)) => score.time == time and score.timing is :hand
+      some(:no_time) => score.time is none
+      none => score.time == @time and score.timing == @timing
+    }
+  }
+
   tally = Tally {
     faults: correction.faults else @run.tally.faults,
     refusals: correction.refusals else @run.tally.refusals,

@@ -45,6 +45,10 @@ spec fn Ring.reported(self) -> Int { @reports.size }
 
 spec fn Ring.is_waiting(self, number: Int) -> Bool { @report(number) is some(:need_hand_time(_)) }
 
+spec fn Ring.is_untimed(self, number: Int) -> Bool {
+  @report(number) is some(:result(score)) and score.verdict is :untimed
+}
+
 // Since `before`, the oldest open runs have been reported as they stood, each once and in order,
 // and nothing else has. Their reports are kept, and the earlier ones are as they were.
 spec fn Ring.has_reported_since(self, before: Ring, earlier: [Notice], out: [Notice]) -> Bool {

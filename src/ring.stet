@@ -109,6 +109,11 @@ pub fn Ring.handle(edit self, event: Event) -> List<Notice> fails Rejection {
     }
   }
 
+  // **No dog drops out unnoticed.** A correction only makes a run untimed if it says `time=none`.
+  claim if succeeds and event is :correct(number, correction) {
+    not @is_untimed(number) or (old self).is_untimed(number) or correction.time is some(:no_time)
+  }
+
   // A run is reported as soon as it's due, and only END has it reported sooner.
   claim @is_at_rest()
   claim if event is not :end { @has_waited(old self) }
