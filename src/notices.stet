@@ -53,6 +53,12 @@ pub fn Report.entry(self) -> Entry {
 }
 
 fn Score.status(self) -> standings.Status {
+  claim (result is :eliminated) == (@verdict is :eliminated(_))
+  claim (result is :untimed) == (@verdict is :untimed)
+  claim if @verdict is :scored(penalties) {
+    result is :scored(mark) and mark.penalty == penalties.total and mark.time == @time
+  }
+
   match @verdict {
     :scored(penalties) =>
       :scored(Mark { penalty: penalties.total, time: @time else panic("a scored run has a time") })

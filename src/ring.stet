@@ -104,6 +104,8 @@ pub fn Ring.handle(edit self, event: Event) -> List<Notice> fails Rejection {
         and (old self).report(number) is some(:result(was))
         and was.corrected(correction) == score
         and @has_rescored(old self, number, score)
+      :standings => identical(self, old self)
+        and result == standings.rank(@entries()).map(standing => Notice.standing(standing))
       :end => @open.is_empty() and @has_reported_since((old self).closed(), [], result)
       else => @has_reported_since(old self, [], result)
     }
@@ -451,5 +453,11 @@ fn Ring.correct(edit self, run_number: Int, correction: Correction) -> Score {
 
 // Every run of the class, in order of number.
 fn Ring.entries(self) -> List<Entry> {
+  claim result.size == @calls() and standings.is_numbered(result)
+  claim every i, report in @reports { result[i] == report.entry() }
+  claim every run in @open {
+    result[run.id.number - 1] == Entry { id: run.id, status: :pending }
+  }
+
   @reports.map(report => report.entry()) + @open.map(run => Entry { id: run.id, status: :pending })
 }
