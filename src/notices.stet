@@ -46,6 +46,11 @@ pub fn Report.notice(self) -> Notice {
 
 // The run as the standings see it.
 pub fn Report.entry(self) -> Entry {
+  claim if self is :need_hand_time(run) { result.id == run.id and result.status is :pending }
+  claim if self is :result(score) {
+    result.id == score.run.id and result.status == score.status()
+  }
+
   match self {
     :result(score) => Entry { id: score.run.id, status: score.status() }
     :need_hand_time(run) => Entry { id: run.id, status: :pending }

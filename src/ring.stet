@@ -93,14 +93,17 @@ pub fn Ring.handle(edit self, event: Event) -> List<Notice> fails Rejection {
   claim never panics
 
   // **No run is dropped, and no time is made up.** A run only leaves the open ones with its result
-  // or its request, and only the answer to that request ends the wait.
+  // or its request, and only the answer to that request ends the wait. After that, only a
+  // correction that names it changes it.
   claim if succeeds {
     match event {
       :hand_time(number, time) => result is [:result(score)]
-        and score.time == time
+        and score.run.id.number == number
+        and (score.time == time and score.timing is :hand)
         and (old self).report(number) == :need_hand_time(score.run)
         and @has_rescored(old self, number, score)
       :correct(number, correction) => result is [:corrected(score)]
+        and score.run.id.number == number
         and (old self).report(number) is some(:result(was))
         and was.corrected(correction) == score
         and @has_rescored(old self, number, score)
