@@ -8,14 +8,14 @@
 4. If a beam misses my dog, we're asked for a hand time. A time is never made up.
 5. A pulse of a tail's or a handler's length never starts or stops the clock, and every ignored pulse
    is reported.
-6. Every dog that's called gets one `RESULT`, however often that's corrected, and nothing from before
-   a restart counts in it.
+6. Every dog that's called gets one `RESULT`, however often that's corrected, and nothing from
+   before a restart counts in it.
 7. If my dog's run is unsure, it's never given a beam time, and we're asked for a hand time unless
    signals have eliminated it.
 8. A run with a start, a finish and no such doubt keeps its beam time, whatever tails and
    handler-length pulses came with it. Only a correction that names `time` replaces it.
-9. A correction changes only the run that it names, and my dog is then scored exactly as any dog with
-   that time and those signals.
+9. A correction changes only the run that it names, and my dog is then scored exactly as any dog
+   with that time and those signals.
 10. The standings list every dog that has a run exactly once, by the right run as it stands now.
 11. My dog is never placed behind one with a higher penalty, or with the same penalty and a slower
     time. Equal dogs get the same place.
@@ -65,7 +65,8 @@
 - A dog's latest run is the one with the highest number, whenever it was timed or corrected.
 - Runs that are still open when the connection closes aren't reported.
 - A connection is closed after a line of over 256 bytes, or ten minutes of silence.
-- A class has at most 1,000 runs, with a result or not. A mistaken call counts, and a restart doesn't.
-- A run takes at most 1,000 signals of each kind. If 1,000 ignored pulses are waiting for their runs,
-  they're sent early.
+- A class has at most 1,000 runs, with a result or not. A mistaken call counts, and a restart
+  doesn't.
+- A run takes at most 1,000 signals of each kind. If 1,000 ignored pulses are waiting for their
+  runs, they're sent early.
 - Dogs' numbers go up to 999,999, lengths of time to an hour, and points to 1,000.

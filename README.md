@@ -2,7 +2,8 @@
 
 A TCP server that scores agility runs. The ringside laptop sends the club's rules, and then the start
 order, the two beams' changes and the judge's signals. The server picks out each dog's true start
-and finish, and sends back its time, its penalties and the pulses that it ignored.
+and finish, and sends back its time, its penalties and the pulses that it ignored. The secretary can
+correct a result, and ask for the class's standings.
 
     stet build
     tmp/main --listen 127.0.0.1:9000
@@ -40,9 +41,9 @@ start beam misses dog 4.
 
 ## The protocol
 One connection is one class in one ring, of at most 1,000 runs. Each line gets any number of notices
-and then `OK`, or else just `ERROR reason`. Connections share nothing, and there's no sign-in. Nothing
-is saved either: the same lines always get the same answers, so a laptop that's cut off reconnects and
-sends them again.
+and then `OK`, or else just `ERROR reason`. Connections share nothing, and there's no sign-in.
+Nothing is saved either: the same lines always get the same answers, so a laptop that's cut off
+reconnects and sends them again, corrections included.
 
 The first line is `RULES`, with these as `name=value`. If it's refused, the connection is closed.
 
@@ -82,12 +83,12 @@ go back, except in a signal.
 
 After these errors the class goes on, as if the line hadn't been sent: `bad_line`,
 `clock_went_back`, `no_change` (the beam was already so), `already_called`, `nobody_in_ring`,
-`not_requested`, `no_result`, `below_minimum`, `time_needed`, `too_many_runs` and `too_many_signals`.
-NOTES.md has the limits and the finer rules.
+`not_requested`, `no_result`, `below_minimum`, `time_needed`, `too_many_runs` and
+`too_many_signals`. NOTES.md has the limits and the finer rules.
 
 ## Corrections
-`CORRECT` takes one or more of these, in any order, each once at most. It doesn't move the clock, and
-works after `END` too.
+`CORRECT` takes one or more of these, in any order, each once at most. It doesn't move the clock,
+and works after `END` too.
 
 | Name | Meaning |
 |-|-|
@@ -97,8 +98,8 @@ works after `END` too.
 | `dog=DOG` | The run is that dog's |
 
 What isn't named stays as it was, earlier corrections included, and so do `start` and `finish`. The
-run is scored afresh, so an elimination may come, go or change its cause. It gets no second `RESULT`,
-and no request for a hand time. A refused line gets the first of these errors that fits:
+run is scored afresh, so an elimination may come, go or change its cause. It gets no second
+`RESULT`, and no request for a hand time. A refused line gets the first of these errors that fits:
 
 1. `bad_line`: no name, an unknown or repeated one, or a bad value.
 2. `no_result`: the run is open, is waiting for a hand time, or was never called.
@@ -141,8 +142,8 @@ This has its limits:
 
 ## What's proved
 These hold under any club's rules, for any events in any order. Most are claims on `Ring.handle` in
-src/ring.stet. Those about a whole attempt are in src/whole_attempt.stet, and those about a whole
-class in src/whole_class.stet.
+src/ring.stet. Those about a whole attempt are in src/whole_attempt.stet, those about a whole class
+in src/whole_class.stet, and those about ranking in src/standings.stet.
 
 - **Times.** A finish sooner than the minimum time is ignored, and no result has a time below the
   minimum. That counts from the pulse that was taken as the start, or with none, from the call. A
@@ -164,13 +165,23 @@ class in src/whole_class.stet.
   true. A clean run within the standard time costs nothing, and a faster, cleaner run never costs
   more.
 - **Unsure runs.** A run is unsure in just the two cases above, and then it never has a beam time.
-  Any other run with a start and a finish has one, whatever other pulses came with it.
+  Any other run with a start and a finish has one in its `RESULT`, whatever other pulses came with
+  it.
 - **Hand times.** A run that lacks a start or a finish, or is unsure, brings one request for a hand
   time, unless signals have eliminated the dog. No other run does. It's kept unchanged until that's
   answered, and its result has the time in the answer.
-- **One result.** Each call makes one run. That has had exactly one result, unless it's still open
+- **One result.** Each call makes one run. That has had exactly one `RESULT`, unless it's still open
   or waiting for a hand time. It's reported once the clock is more than `late` and `longest` past
   its end, or at `END`, and no sooner.
+- **Corrections.** A correction changes just what it names, in just the run that it names, and
+  nothing else changes a result. The run is then scored as any other with that time and those
+  signals. The only notice is the corrected result, and a run only becomes untimed by a correction
+  that says `time=none`.
+- **Standings.** Every dog that has a run is listed exactly once, by the run that Standings above
+  says, as it stands now, and in that order. A scored dog's place is one more than the number of
+  dogs that beat it, and no other dog has a place. So a dog is never placed behind one with a higher
+  penalty, or with the same penalty and a slower time, and equal dogs get the same place. Asking
+  changes nothing.
 - **Restarts.** A restart leaves the dog no start, finish, signal or doubt, and nothing that's
   stamped earlier counts for it afterward. Nor does a signal from up to `late` after the restart,
   unless the dog had passed through the start again by then.
@@ -184,7 +195,7 @@ a pulse of a dog's length was really the dog, or that a signal came in time.
 - Reading and writing lines, and so that what's printed is what was proved.
 - Which run and which reason an `IGNORED` line names, and when it's sent. Which `ERROR` is given.
 - The connection: its limits on a line's length and on silence, that laptops share nothing, and that
-  the fullest ring fits in its memory.
+  the fullest ring fits in its memory, even as all 1,000 runs are corrected and ranked.
 - That a full server answers a newcomer with `ERROR server_full` and keeps the laptops that it has,
   and that one that can't listen exits with 1.
 
