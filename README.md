@@ -175,8 +175,8 @@ in src/whole_class.stet, and those about ranking in src/standings.stet.
   its end, or at `END`, and no sooner.
 - **Corrections.** A correction changes just what it names, in just the run that it names, and
   nothing else changes a result. The run is then scored as any other with that time and those
-  signals. The only notice is the corrected result, and a run only becomes untimed by a correction
-  that says `time=none`.
+  signals. The only notice is the corrected result, and a correction only makes a run untimed if it
+  says `time=none`.
 - **Standings.** Every dog that has a run is listed exactly once, by the run that Standings above
   says, as it stands now, and in that order. A scored dog's place is one more than the number of
   dogs that beat it, and no other dog has a place. So a dog is never placed behind one with a higher
