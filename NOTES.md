@@ -1,5 +1,15 @@
 # Notes
 
+## Open questions about the spec
+- **Should `GIVE` move a signal that already counts against a run?** The ticket gives the last
+  signal whatever became of it, but then it could count against two dogs, which breaks rule 2. Taking
+  it off the other dog would change a run that the line doesn't name. Taken here: it's `no_signal`,
+  and so is a second `GIVE` of one signal, even to the same run. So if a slow signal went to the next
+  dog, and not astray, both runs still need `CORRECT`.
+- **Should `GIVE` put a voided attempt's signal into the run that was restarted?** That would break
+  rule 6. Taken here: it's `no_signal`. As elsewhere, the voided attempt's signals include those up
+  to `late` after the restart, unless the dog had passed through the start again.
+
 ## Rules that must always hold
 1. A finish sooner than the course's minimum time never ends my dog's run.
 2. Each of the judge's signals counts against one dog at most, and a slightly late one goes to the
@@ -19,6 +29,8 @@
 10. The standings list every dog that has a run exactly once, by the right run as it stands now.
 11. My dog is never placed behind one with a higher penalty, or with the same penalty and a slower
     time. Equal dogs get the same place.
+12. After a `GIVE`, my dog has that one signal more, and keeps its time and all its other signals.
+13. A refused `GIVE` changes nothing, so I can put it right and send it again.
 
 ## Other rules that a user would notice
 - Only a pulse's length, and whether a start or a finish is possible just then, tell a dog from a
@@ -62,6 +74,11 @@
 - A beam time that's been corrected can't be had back. The same figure can, with `timing=hand`.
 - `dog=` may name any dog, even one that has other runs or is in the ring. A dog that's left with no
   run isn't in the standings.
+- `GIVE` never reaches back past the last signal, even if that can't be given and an earlier one was
+  a stray. A signal that got an `ERROR` isn't the last.
+- A signal that went to a run can be given once that run has none of its kind left, after a restart
+  or a correction. If any are left, a count doesn't say which was taken off, so it can't.
+- `CORRECT` doesn't use up a stray. One that's been typed into a count can still be given.
 - A dog's latest run is the one with the highest number, whenever it was timed or corrected.
 - Runs that are still open when the connection closes aren't reported.
 - A connection is closed after a line of over 256 bytes, or ten minutes of silence.
