@@ -532,6 +532,116 @@ test "a dog is listed by its latest run, and untimed ones are passed over" with 
   })
 }
 
+// Dog 1 is called at 10, and runs from 15 to 50.
+fn first_run() -> Text { "> CALL 10 1\n{pulse("start", 15)}\n{pulse("finish", 50)}" }
+
+test "a slow fault is added to those that its dog has" with scenarios {
+  expect_dialogue("""
+    > CALL 10 1
+    {pulse("start", 15)}
+    > FAULT 20
+    SIGNAL run=1 dog=1 kind=fault at=20.000
+    {pulse("finish", 56.239)}
+    > FAULT 61
+    RESULT run=1 dog=1 status=scored time=41.23 timing=beams faults=1 refusals=0 course_penalty=5.00 time_penalty=1.23 penalty=6.23 start=15.000 finish=56.239
+    STRAY kind=fault at=61.000
+    > GIVE 1
+    CORRECTED run=1 dog=1 status=scored time=41.23 timing=beams faults=2 refusals=0 course_penalty=10.00 time_penalty=1.23 penalty=11.23 start=15.000 finish=56.239
+    > STANDINGS
+    STANDING place=1 run=1 dog=1 status=scored time=41.23 penalty=11.23
+    """)
+}
+
+test "the signal that's given is the last to arrive, and only once" with scenarios {
+  expect_dialogue("""
+    > CALL 10 1
+    {pulse("start", 15)}
+    > REFUSAL 20
+    SIGNAL run=1 dog=1 kind=refusal at=20.000
+    > REFUSAL 25
+    SIGNAL run=1 dog=1 kind=refusal at=25.000
+    {pulse("finish", 50)}
+    > FAULT 60
+    RESULT run=1 dog=1 status=scored time=35.00 timing=beams faults=0 refusals=2 course_penalty=10.00 time_penalty=0.00 penalty=10.00 start=15.000 finish=50.000
+    STRAY kind=fault at=60.000
+    > REFUSAL 58
+    STRAY kind=refusal at=58.000
+    > END
+    > GIVE 1
+    CORRECTED run=1 dog=1 status=eliminated cause=refusals time=35.00 timing=beams faults=0 refusals=3 start=15.000 finish=50.000
+    > GIVE 1
+    ERROR no_signal
+    """)
+}
+
+test "a slow elimination is given while the next dog runs, and can be lifted" with scenarios {
+  expect_dialogue("""
+    {first_run()}
+    > ELIMINATE 55
+    {clean_result(15)}
+    STRAY kind=elimination at=55.000
+    > CALL 60 2
+    {pulse("start", 65)}
+    > GIVE 2
+    ERROR no_result
+    > GIVE 1
+    CORRECTED run=1 dog=1 status=eliminated cause=judge time=35.00 timing=beams faults=0 refusals=0 start=15.000 finish=50.000
+    > CORRECT 1 eliminate=no
+    CORRECTED run=1 dog=1 status=scored time=35.00 timing=beams faults=0 refusals=0 course_penalty=0.00 time_penalty=0.00 penalty=0.00 start=15.000 finish=50.000
+    {pulse("finish", 95)}
+    > END
+    RESULT run=2 dog=2 status=scored time=30.00 timing=beams faults=0 refusals=0 course_penalty=0.00 time_penalty=0.00 penalty=0.00 start=65.000 finish=95.000
+    """)
+}
+
+test "a signal is given after the hand time, on top of any correction" with scenarios {
+  expect_dialogue("""
+    > CALL 10 1
+    {pulse("start", 15)}
+    > FAULT 100
+    NEED_HAND_TIME run=1 dog=1 missed=finish
+    STRAY kind=fault at=100.000
+    > GIVE 1
+    ERROR no_result
+    > HAND 1 42
+    RESULT run=1 dog=1 status=scored time=42.00 timing=hand faults=0 refusals=0 course_penalty=0.00 time_penalty=2.00 penalty=2.00 start=15.000
+    > CORRECT 1 dog=7 faults=2
+    CORRECTED run=1 dog=7 status=scored time=42.00 timing=hand faults=2 refusals=0 course_penalty=10.00 time_penalty=2.00 penalty=12.00 start=15.000
+    > GIVE 1
+    CORRECTED run=1 dog=7 status=scored time=42.00 timing=hand faults=3 refusals=0 course_penalty=15.00 time_penalty=2.00 penalty=17.00 start=15.000
+    """)
+}
+
+test "a refused GIVE gets the first error that fits, and can be sent again" with scenarios {
+  expect_dialogue("""
+    {first_run()}
+    > END
+    {clean_result(15)}
+    > GIVE 1
+    ERROR no_signal
+    > GIVE 2
+    ERROR no_result
+    > GIVE
+    ERROR bad_line
+    > GIVE one
+    ERROR bad_line
+    > GIVE 1 fault
+    ERROR bad_line
+    > CORRECT 1 faults=1000
+    CORRECTED run=1 dog=1 status=scored time=35.00 timing=beams faults=1000 refusals=0 course_penalty=5000.00 time_penalty=0.00 penalty=5000.00 start=15.000 finish=50.000
+    > GIVE 1
+    ERROR no_signal
+    > FAULT 60
+    STRAY kind=fault at=60.000
+    > GIVE 1
+    ERROR too_many_signals
+    > CORRECT 1 faults=0
+    CORRECTED run=1 dog=1 status=scored time=35.00 timing=beams faults=0 refusals=0 course_penalty=0.00 time_penalty=0.00 penalty=0.00 start=15.000 finish=50.000
+    > GIVE 1
+    CORRECTED run=1 dog=1 status=scored time=35.00 timing=beams faults=1 refusals=0 course_penalty=5.00 time_penalty=0.00 penalty=5.00 start=15.000 finish=50.000
+    """)
+}
+
 test "a bad line is refused, and the class goes on" with scenarios {
   expect_dialogue("""
     > CALL 10 17

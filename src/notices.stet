@@ -162,3 +162,12 @@ pub fn Score.corrected(self, correction: Correction) -> Score? {
     none => Score { ..self, run, verdict: scoring.verdict(run.rules, tally, @time) }
   }
 }
+
+// Scores the run afresh, with one more signal. Returns none if it can't take another of that kind.
+pub fn Score.given(self, signal: Signal) -> Score? {
+  @corrected(match signal {
+    :fault => Correction { faults: try Count.of(@run.tally.faults + 1) }
+    :refusal => Correction { refusals: try Count.of(@run.tally.refusals + 1) }
+    :elimination => Correction { is_eliminated: true }
+  })
+}

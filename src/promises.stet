@@ -14,7 +14,7 @@ spec fn Ring.time_after(self, event: Event) -> Stamp {
   match event {
     :call(at, _) | :restart(at) | :beam(at, _, _) | :tick(at) => at
     :signal(at, _) => if at > @now { at } else { @now }
-    :hand_time(_, _) | :end | :correct(_, _) | :standings => @now
+    :hand_time(_, _) | :end | :correct(_, _) | :give(_) | :standings => @now
   }
 }
 
@@ -35,6 +35,11 @@ spec fn Ring.is_ready_for(self, event: Event) -> Bool {
       and (was.verdict is not :eliminated(_)
         or score.verdict is not :untimed
         or correction.time is some(:no_time))
+    :give(number) => @report(number) is some(:result(was))
+      and @last_signal is some(last)
+      and not @still_counts(last)
+      and is_past_restart(was.run, last.at)
+      and (last.signal is :elimination or was.run.tally.count(last.signal) < 1000)
   }
 }
 
@@ -226,4 +231,16 @@ spec fn Ring.has_attached(self, before: Ring, at: Stamp, signal: Signal, out: [N
       before.open_run(run.id.number) is some(was)
         and if told.run == run.id { run.has_counted(was, signal) } else { run == was }
     }
+}
+
+// That run has the last signal now, with that result, and nothing else in the ring has changed.
+spec fn Ring.has_given(self, before: Ring, number: Int, score: Score) -> Bool {
+  before.last_signal is some(last)
+    and before.report(number) is some(:result(was))
+    and was.given(last.signal) == score
+    and @has_rescored(
+      Ring { ..before, last_signal: Signaled { ..last, run: score.run.id } },
+      number,
+      score,
+    )
 }

@@ -117,6 +117,7 @@ pub fn read_event(line: [u8]) -> Event? {
     ["END"] => :end
     ["STANDINGS"] => :standings
     ["CORRECT", run, _, ..] => :correct(try run.parse_digits(10), try read_correction(words[2..]))
+    ["GIVE", run] => :give(try run.parse_digits(10))
     else => none
   }
 }

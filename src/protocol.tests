@@ -60,6 +60,10 @@ test event {
   "END"                                 => :end
   ""                                    => none
   "STANDINGS"                           => :standings
+  "GIVE 3"                              => :give(3)
+  "GIVE -3"                             => none
+  "GIVE 3 4"                            => none
+  "GIVE 99999999999999999999"           => none
   "STANDINGS 1"                         => none
   "END 5"                               => none
   "tick 5"                              => none

@@ -6,7 +6,7 @@ import ./beams { BeamState, Beams, Gate, Pulse }
 import ./notices { Correction, Ignored, Notice, Report, Score, Signaled, reports_in }
 import ./rules { Rules }
 import ./runs { Reason, Run, RunId }
-import ./scoring { Signal }
+import ./scoring { Signal, Tally }
 import ./standings { Entry }
 import ./units { Dog, RunTime, Seconds, Stamp, max_count }
 
@@ -22,6 +22,7 @@ pub type Event =
   | tick(at: Stamp)
   | end
   | correct(run_number: Int, correction: Correction)
+  | give(run_number: Int)
   | standings
 
 pub type Rejection =
@@ -31,6 +32,7 @@ pub type Rejection =
   | nobody_in_ring
   | not_requested
   | no_result
+  | no_signal
   | below_minimum
   | time_needed
   | too_many_runs
@@ -40,10 +42,11 @@ pub type Ring {
   rules: Rules,
   now: Stamp = 0,
   beams: Beams = Beams(),
-  reports: List<Report> = [],  // The runs that have been reported, in order from run 1.
-  open: List<Run> = [],        // Not yet reported, oldest first. All but the last are cut off.
-  held: List<Ignored> = [],    // The open runs' ignored pulses.
-  signals_from: Seconds = 0,   // Any earlier signal may be about a run that's been reported.
+  reports: List<Report> = [],     // The runs that have been reported, in order from run 1.
+  open: List<Run> = [],           // Not yet reported, oldest first. All but the last are cut off.
+  held: List<Ignored> = [],       // The open runs' ignored pulses.
+  signals_from: Seconds = 0,      // Any earlier signal may be about a run that's been reported.
+  last_signal: Signaled? = none,  // With the run that it last went to, if any.
 }
   claim @beams.is_all_before(@now)
 
@@ -94,7 +97,7 @@ pub fn Ring.handle(edit self, event: Event) -> List<Notice> fails Rejection {
 
   // **No run is dropped, and no time is made up.** A run only leaves the open ones with its result
   // or its request, and only the answer to that request ends the wait. After that, only a
-  // correction that names it changes it.
+  // correction or a GIVE that names it changes it.
   claim if succeeds {
     match event {
       :hand_time(number, time) => result is [:result(score)]
@@ -107,6 +110,9 @@ pub fn Ring.handle(edit self, event: Event) -> List<Notice> fails Rejection {
         and (old self).report(number) is some(:result(was))
         and was.corrected(correction) == score
         and @has_rescored(old self, number, score)
+      :give(number) => result is [:corrected(score)]
+        and score.run.id.number == number
+        and @has_given(old self, number, score)
       :standings => identical(self, old self)
         and result == standings.rank(@entries()).map(standing => Notice.standing(standing))
       :end => @open.is_empty() and @has_reported_since((old self).closed(), [], result)
@@ -163,7 +169,8 @@ pub fn Ring.handle(edit self, event: Event) -> List<Notice> fails Rejection {
       :restart(at) => @has_restarted(old self, at, result)
       :signal(at, signal) => @has_attached(old self, at, signal, result)
       :beam(at, gate, _) => @has_changed_beam(old self, at, gate)
-      :hand_time(_, _) | :tick(_) | :end | :correct(_, _) | :standings => @has_left_alone(old self)
+      :hand_time(_, _) | :tick(_) | :end | :correct(_, _) | :give(_) | :standings =>
+        @has_left_alone(old self)
     }
   }
 
@@ -180,6 +187,7 @@ pub fn Ring.handle(edit self, event: Event) -> List<Notice> fails Rejection {
       @report_oldest(@open.size, edit out)
     }
     :correct(run_number, correction) => out.push(:corrected(@correct(run_number, correction)))
+    :give(run_number) => out.push(:corrected(@give(run_number)))
     :standings => out = standings.rank(@entries()).map(standing => :standing(standing))
   }
 
@@ -382,7 +390,38 @@ fn Ring.attach(edit self, at: Stamp, signal: Signal, edit out: List<Notice>) {
 
   run = @count(at, signal)
   if at > @now { @advance(at, edit out) }
-  out.push(:signaled(Signaled { run, signal, at }))
+  signaled = Signaled { run, signal, at }
+  @last_signal = signaled
+  out.push(:signaled(signaled))
+}
+
+// Counts the last signal against a run that has had its result.
+fn Ring.give(edit self, run_number: Int) -> Score {
+  :result(was) = @report(run_number) else fail Rejection.no_result
+  last = @last_signal else fail Rejection.no_signal
+
+  // A signal never counts twice, nor in a run whose restart has voided it.
+  if @still_counts(last) or was.run.is_about_voided(last.at) { fail Rejection.no_signal }
+
+  score = was.given(last.signal) else fail Rejection.too_many_signals
+  @reports[run_number - 1] = :result(score)
+  @last_signal = Signaled { ..last, run: score.run.id }
+  score
+}
+
+// Whether the signal may be among a run's. It isn't once a restart or a correction has left the run
+// that it went to with none of its kind.
+fn Ring.still_counts(self, signaled: Signaled) -> Bool {
+  signaled.run is some(id) and @tally(id.number) is some(tally) and tally.count(signaled.signal) > 0
+}
+
+// The signals that a run has now, whether it's open or reported.
+fn Ring.tally(self, run_number: Int) -> Tally? {
+  match @report(run_number) {
+    some(:result(score)) => score.run.tally
+    some(:need_hand_time(run)) => run.tally
+    none => @open.first_where(run => run.id.number == run_number)?.tally
+  }
 }
 
 // ## Reports

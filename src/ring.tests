@@ -249,3 +249,84 @@ test "a dog that starts straight after a restart or END gets its own signals" {
   _ = ring.pulse(:start, 51.5)
   expect ring.fault(51.6) == 17
 }
+
+// Gives the last signal to that run, and returns the signals that it then has.
+fn Ring.tally_once_given(edit self, run_number: Int) -> Tally {
+  [:corrected(score)] = @handle(:give(run_number)) else panic("no answer to GIVE")
+  score.run.tally
+}
+
+test "a signal that counts against one dog isn't given to another, nor is an earlier stray" {
+  var ring = after_a_finish()
+  expect ring.fault(55) is none
+  _ = ring.handle(:call(56, 4))
+  _ = ring.handle(:signal(57, each(Signal.all)))
+
+  // Dog 4's run is open, or else it has its result or its request.
+  if each(false, true) { _ = ring.handle(:end) }
+  before = ring
+  expect ring.handle(:give(1)) fails :no_signal
+  expect ring == before
+}
+
+test "a signal that was given to the wrong run can be given again once it's been taken off" {
+  var ring = after_a_finish()
+  events: List<Event> = [:call(60, 4), :end, :hand_time(2, 30), :signal(70, :fault)]
+  for event in events { _ = ring.handle(event) }
+  expect ring.tally_once_given(2) == Tally { faults: 1 }
+  expect ring.handle(:give(each(1, 2))) fails :no_signal
+
+  _ = ring.handle(:correct(2, Correction { dog: 5, refusals: 0 }))
+  expect ring.handle(:give(1)) fails :no_signal
+  _ = ring.handle(:correct(2, Correction { faults: 0 }))
+  expect ring.tally_once_given(1) == Tally { faults: 1 }
+  expect ring.handle(:give(2)) fails :no_signal
+}
+
+test "a signal that the next dog's restart has wiped out can be given to the dog before" {
+  var ring = after_a_finish()
+  _ = ring.handle(:call(52, 4))
+  expect ring.fault(55) == 4
+  _ = ring.handle(:restart(56))
+  expect ring.tally_once_given(1) == Tally { faults: 1 }
+}
+
+test "a voided attempt's signal isn't given to the run that was restarted" {
+  var ring = after_a_finish()
+  expect ring.fault(51) == 17
+  _ = ring.handle(:restart(52))
+  _ = ring.handle(:end)
+  _ = ring.handle(:hand_time(1, 30))
+  expect ring.handle(:give(1)) fails :no_signal
+
+  expect ring.fault(each(20, 52, 55)) is none
+  expect ring.handle(:give(1)) fails :no_signal
+  expect ring.fault(55.001) is none
+  expect ring.tally_once_given(1) == Tally { faults: 1 }
+}
+
+test "a run is given its thousandth refusal, and no more" {
+  var ring = after_a_finish()
+  _ = ring.handle(:signal(60, :refusal))
+  _ = ring.handle(:correct(1, Correction { faults: 1000, refusals: 999 }))
+  expect ring.tally_once_given(1) == Tally { faults: 1000, refusals: 1000 }
+  expect ring.handle(:give(1)) fails :no_signal
+  _ = ring.handle(:signal(61, :refusal))
+  expect ring.handle(:give(1)) fails :too_many_signals
+}
+
+test "an elimination is given however many the run has had" {
+  var ring = after_a_finish()
+  for _ in 0..1000 { _ = ring.handle(:signal(51, :elimination)) }
+  _ = ring.handle(:signal(60, :elimination))
+  expect ring.tally_once_given(1).eliminations > 0
+}
+
+test "a signal that's refused isn't the last" {
+  var ring = after_a_finish()
+  _ = ring.handle(:call(60, 4))
+  for _ in 0..1000 { expect ring.fault(61) == 4 }
+  _ = ring.handle(:signal(55, :refusal))
+  expect ring.fault(61) fails :too_many_signals
+  expect ring.tally_once_given(1) == Tally { refusals: 1 }
+}
