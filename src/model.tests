@@ -36,12 +36,16 @@ type Entry {
   overtaken_at: Int = never_ends,  // when a later dog first got past the start
 }
 
+// A signal that was accepted, with the number of the run that it last went to.
+type Heard { kind: Text, at: Int, went_to: Int? = none }
+
 // Each of its public methods takes one line, and either adds notices to `said` or fails.
 pub type Model {
   club: Club,
   now: Int = 0,
   broken: Map<Text, Int> = Map(),
   entries: List<Entry> = [],
+  heard: List<Heard> = [],
   pub said: List<Text> = [],
 }
 
@@ -249,8 +253,10 @@ pub fn Model.signal(edit self, at: Int, kind: Str) {
   earner = @entries.find_where(entry => entry.could_earn(@club, at))
   if earner is some(i) and @entries[i].stage is :open and at > @entries[i].voided_until {
     @entries[i].signals.push(kind)
+    @heard.push(Heard { kind, at, went_to: i + 1 })
     @said.push("SIGNAL {@entries[i].name()} {fields}")
   } else {
+    @heard.push(Heard { kind, at })
     @said.push("STRAY {fields}")
   }
 }
@@ -285,6 +291,19 @@ pub fn Model.correct(edit self, number: Int, fix: Fix) {
 
   @said.push(entry.result_line(@club, "CORRECTED"))
   @entries[number - 1] = entry
+}
+
+pub fn Model.give(edit self, number: Int) {
+  if @entries.get(number - 1)?.stage != :done { fail Refused { reason: "no_result" } }
+  last = @heard.last() else fail Refused { reason: "no_signal" }
+  is_spent = last.went_to is some(holder) and @entries[holder - 1].signals.has(last.kind)
+  if is_spent or last.at <= @entries[number - 1].voided_until {
+    fail Refused { reason: "no_signal" }
+  }
+
+  @entries[number - 1].signals.push(last.kind)
+  @heard[@heard.size - 1].went_to = number
+  @said.push(@entries[number - 1].result_line(@club, "CORRECTED"))
 }
 
 // ## The standings

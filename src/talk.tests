@@ -79,6 +79,7 @@ type Action =
   | signal(Signal, delay: Beats)
   | hand(runs_ago: Few, Beats?)
   | correct(runs_ago: Beats, Change)
+  | give(runs_ago: Few)
   | standings
   | tick
   | end
@@ -126,6 +127,12 @@ fn Pair.correct(edit self, number: Int, fix: Fix) {
   @send(line, (edit plain) => plain.correct(number, fix))
 }
 
+fn Pair.signal(edit self, at: Int, signal: Signal) {
+  @send("{keyword(signal)} {thousandths(at)}", (edit plain) => plain.signal(at, signal.name))
+}
+
+fn Pair.give(edit self, number: Int) { @send("GIVE {number}", (edit plain) => plain.give(number)) }
+
 fn Pair.standings(edit self) { @send("STANDINGS", (edit plain) => plain.standings()) }
 
 table keyword(signal: Signal) -> Str {
@@ -138,6 +145,7 @@ test "every reply is the same as a plain ring's" (
   setup: Setup,
   steps: List<Step>,
   afterward: List<(Beats, Change)>,
+  slow: List<(Beats, Signal, Beats)>,
 ) {
   club = setup.club()
   beat = setup.beat.ms
@@ -163,14 +171,11 @@ test "every reply is the same as a plain ring's" (
         pair.pulse(now, :finish, club.shortest)
         now += club.shortest
       }
-      :signal(signal, delay) => {
-        stamp = max(at - delay * beat / 2, 0)
-        line = "{keyword(signal)} {thousandths(stamp)}"
-        pair.send(line, (edit plain) => plain.signal(stamp, signal.name))
-      }
+      :signal(signal, delay) => pair.signal(max(at - delay * beat / 2, 0), signal)
       :hand(runs_ago, beats) =>
         pair.hand(max(calls - runs_ago, 0), beats.map(n => max(n * beat / 5 + step.nudge, 0)))
       :correct(runs_ago, change) => pair.correct(max(calls - runs_ago, 0), change.fix(beat))
+      :give(runs_ago) => pair.give(max(calls - runs_ago, 0))
       :standings => pair.standings()
       :tick => pair.send("TICK {thousandths(at)}", (edit plain) => plain.tick(at))
       :end => pair.send("END", (edit plain) => plain.end())
@@ -182,6 +187,14 @@ test "every reply is the same as a plain ring's" (
   pair.standings()
   for (number, change) in afterward {
     pair.correct(1 + number % max(calls, 1), change.fix(beat))
+    pair.give(1 + (number + 1) % max(calls, 1))
+    pair.standings()
+  }
+
+  // Strays from all through the class, each of which two runs ask for.
+  for (number, signal, quarters) in slow {
+    pair.signal(now * quarters / 4, signal)
+    for next in 0..2 { pair.give(1 + (number + next) % max(calls, 1)) }
     pair.standings()
   }
 }
