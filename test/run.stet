@@ -82,6 +82,21 @@ fn reverse_class(edit connection: listener.Connection) {
   }
 }
 
+// Gives each of a thousand runs a stray, the first of which makes a thousand faults.
+fn give_strays(edit connection: listener.Connection) {
+  var lines = "CORRECT 1 faults=999\n"
+  for run in 1..=1000 { lines.add("FAULT 0\nGIVE {run}\n") }
+  notices = exchange(edit connection, lines)
+  check_count(notices, "STRAY", 1000)
+  for run in 1..=1000 {
+    faults = if run == 1 { 1000 } else { 1002 - run }
+    line = notices[2 * run]
+    if not line.starts_with("CORRECTED run={run} ") or not line.contains(" faults={faults} ") {
+      panic("the server said {line}")
+    }
+  }
+}
+
 // Fills every quota, and has all of it reported in one reply.
 fn fullest_ring(edit connection: listener.Connection) {
   at = 99_999_999_999
@@ -100,6 +115,7 @@ fn fullest_ring(edit connection: listener.Connection) {
   for run in 1..=1000 { hand_times.add("HAND {run} 70\n") }
   check_count(exchange(edit connection, hand_times), "time_penalty=30.00", 1000)
   reverse_class(edit connection)
+  give_strays(edit connection)
 }
 
 // A thousand runs wait for late signals, and go out with the ignored pulses in one reply. All but
