@@ -165,6 +165,19 @@ pub fn Score.corrected(self, correction: Correction) -> Score? {
 
 // Scores the run afresh, with one more signal. Returns none if it can't take another of that kind.
 pub fn Score.given(self, signal: Signal) -> Score? {
+  claim (result is none) == (signal is not :elimination and @run.tally.count(signal) == 1000)
+
+  // **That one signal more,** and nothing else changes. Score's own claim gives the verdict.
+  claim if result is some(score) {
+    (score.run.id == @run.id and score.run.rules == @run.rules)
+      and (score.run.start == @run.start and score.run.finish == @run.finish)
+      and (score.time == @time and score.timing == @timing)
+      and score.run.tally.faults == @run.tally.faults + Int(signal is :fault)
+      and score.run.tally.refusals == @run.tally.refusals + Int(signal is :refusal)
+      and score.run.tally.eliminations
+        == if signal is :elimination { 1 } else { @run.tally.eliminations }
+  }
+
   @corrected(match signal {
     :fault => Correction { faults: try Count.of(@run.tally.faults + 1) }
     :refusal => Correction { refusals: try Count.of(@run.tally.refusals + 1) }

@@ -224,6 +224,7 @@ spec fn Ring.has_attached(self, before: Ring, at: Stamp, signal: Signal, out: [N
   :signaled(told) = out.last() else return false
   told.signal == signal
     and told.at == at
+    and @last_signal == told
     and told.run == before.owner(at).map(i => before.open[i].id)
     and @calls() == before.calls()
     and (told.run is none or @open.any(run => told.run == run.id))

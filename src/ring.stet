@@ -163,6 +163,9 @@ pub fn Ring.handle(edit self, event: Event) -> List<Notice> fails Rejection {
 
   claim if event is not :beam(_, _, _) { @beams == old @beams }
 
+  // The last signal is the latest to be accepted, whatever has come since.
+  claim if event is not :signal(_, _) | :give(_) { @last_signal == old @last_signal }
+
   claim if succeeds {
     match event {
       :call(at, dog) => @has_called(old self, at, dog)
@@ -417,6 +420,12 @@ fn Ring.still_counts(self, signaled: Signaled) -> Bool {
 
 // The signals that a run has now, whether it's open or reported.
 fn Ring.tally(self, run_number: Int) -> Tally? {
+  claim if @report(run_number) is some(:result(score)) { result == score.run.tally }
+  claim if @report(run_number) is some(:need_hand_time(run)) { result == run.tally }
+  claim every run in @open {
+    if run.id.number == run_number { result == run.tally }
+  }
+
   match @report(run_number) {
     some(:result(score)) => score.run.tally
     some(:need_hand_time(run)) => run.tally
