@@ -37,7 +37,7 @@ spec fn Ring.is_ready_for(self, event: Event) -> Bool {
         or correction.time is some(:no_time))
     :give(number) => @report(number) is some(:result(was))
       and @last_signal is some(last)
-      and not @still_counts(last)
+      and not (last.run is some(id) and @count_in(id.number, last.signal) > 0)
       and is_past_restart(was.run, last.at)
       and (last.signal is :elimination or was.run.tally.count(last.signal) < 1000)
   }
@@ -185,6 +185,10 @@ spec fn times_told(out: [Notice], pulse: Pulse) -> Int {
 }
 
 // ## Signals
+
+spec fn Ring.count_in(self, number: Int, kind: Signal) -> Int {
+  if @tally(number) is some(tally) { tally.count(kind) } else { 0 }
+}
 
 // From the dog's call until `late` after its run's end. Once it has lost the ring, that's `late`
 // after its finish, even if its start was missed.

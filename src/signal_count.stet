@@ -1,0 +1,106 @@
+// That no signal is ever counted twice, whatever events the laptop sends. Nothing calls this code:
+// it's here to be proved.
+part of ring
+
+// The signals of that kind in the first `runs` runs, open or reported.
+spec fn Ring.counted(self, kind: Signal, runs: Int) -> Int {
+  if runs <= 0 { 0 } else { @counted(kind, runs - 1) + @count_in(runs, kind) }
+}
+
+// How many of that kind the judge signals in the event, or the secretary types.
+spec fn brought_by(event: Event, kind: Signal) -> Int {
+  match event {
+    :signal(_, signal) => Int(signal == kind)
+    :correct(_, correction) => match kind {
+      :fault => correction.faults else 0
+      :refusal => correction.refusals else 0
+      :elimination => Int(correction.is_eliminated == true)
+    }
+    else => 0
+  }
+}
+
+// **No signal counts twice.** However often GIVE is sent, and for whichever runs, the whole class
+// has no more signals of a kind than the judge has given and the secretary has typed.
+fn play_counting(club: Rules, events: [Event], kind: Signal) -> Ring {
+  claim result.counted(kind, 1000) <= events.sum(event => brought_by(event, kind))
+
+  var ring = Ring(club)
+  proof none_at_first(ring, kind, 1000)
+  for done, event in events {
+    invariant ring.counted(kind, 1000) + Int(ring.has_spare(kind))
+      <= events[..done].sum(each => brought_by(each, kind))
+
+    ring = after_event(ring, event, kind)
+  }
+
+  ring
+}
+
+// ## The proof: GIVE only uses a signal that's to spare
+
+spec fn Ring.has_spare(self, kind: Signal) -> Bool {
+  @last_signal is some(last) and last.signal == kind and not @still_counts(last)
+}
+
+// The number of the run that the last signal went to, or else 0.
+spec fn Ring.holder(self) -> Int { @last_signal?.run?.number else 0 }
+
+fn after_event(before: Ring, event: Event, kind: Signal) -> Ring {
+  proved require before.is_at_rest()
+  claim result.is_at_rest()
+  claim result.counted(kind, 1000) + Int(result.has_spare(kind))
+    <= before.counted(kind, 1000) + Int(before.has_spare(kind)) + brought_by(event, kind)
+
+  var ring = copy before
+  _ = ring.handle(event) catch _ { return before }
+  proof {
+    match event {
+      :signal(_, signal) => {
+        gain = Int(signal == kind and not ring.has_spare(kind))
+        counted_grows(before, ring, kind, 1000, ring.holder(), gain, 0)
+      }
+      :give(number) => {
+        counted_grows(before, ring, kind, 1000, number, Int(before.has_spare(kind)), 0)
+      }
+      else => {
+        named = if event is :correct(number, _) { number } else { 0 }
+        freed = if ring.has_spare(kind) and not before.has_spare(kind) { ring.holder() } else { 0 }
+        counted_grows(before, ring, kind, 1000, named, brought_by(event, kind), freed)
+      }
+    }
+  }
+
+  ring
+}
+
+proof fn none_at_first(ring: Ring, kind: Signal, runs: Int) {
+  require ring.calls() == 0
+  claim ring.counted(kind, runs) == 0
+
+  if runs > 0 { none_at_first(ring, kind, runs - 1) }
+}
+
+// One run has gained at most `gain`, one has lost at least one, and no other has gained any.
+proof fn counted_grows(
+  before: Ring,
+  after: Ring,
+  kind: Signal,
+  runs: Int,
+  gainer: Int,
+  gain: Int,
+  loser: Int,
+) {
+  require gain >= 0
+  require every number in 1..=runs {
+    after.count_in(number, kind) + Int(number == loser)
+      <= before.count_in(number, kind) + if number == gainer { gain } else { 0 }
+  }
+
+  claim after.counted(kind, runs) + Int(1 <= loser <= runs)
+    <= before.counted(kind, runs) + if 1 <= gainer <= runs { gain } else { 0 }
+
+  if runs > 0 {
+    counted_grows(before, after, kind, runs - 1, gainer, gain, loser)
+  }
+}
