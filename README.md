@@ -3,7 +3,7 @@
 A TCP server that scores agility runs. The ringside laptop sends the club's rules, and then the start
 order, the two beams' changes and the judge's signals. The server picks out each dog's true start
 and finish, and sends back its time, its penalties and the pulses that it ignored. The secretary can
-correct a result, and ask for the class's standings.
+correct a result, give a slow signal to its dog, and ask for the class's standings.
 
     stet build
     tmp/main --listen 127.0.0.1:9000
@@ -43,7 +43,7 @@ start beam misses dog 4.
 One connection is one class in one ring, of at most 1,000 runs. Each line gets any number of notices
 and then `OK`, or else just `ERROR reason`. Connections share nothing, and there's no sign-in.
 Nothing is saved either: the same lines always get the same answers, so a laptop that's cut off
-reconnects and sends them again, corrections included.
+reconnects and sends them again, corrections and `GIVE`s included.
 
 The first line is `RULES`, with these as `name=value`. If it's refused, the connection is closed.
 
@@ -69,12 +69,13 @@ go back, except in a signal.
 | `TICK TIME` | Time has passed. Send one every second or so, since a result waits for `late` to be over |
 | `END` | Report every run now |
 | `CORRECT RUN name=value ...` | Change a run that has had its result. See Corrections |
+| `GIVE RUN` | Count the judge's last signal against a run that has had its result. See Slow signals |
 | `STANDINGS` | Rank the class as it stands. See Standings |
 
 | Notice | Meaning |
 |-|-|
 | `RESULT` | Its `status` is `scored`, `untimed` (after `HAND RUN none`) or `eliminated`, with a `cause` of `judge`, `refusals` or `max_time` |
-| `CORRECTED` | A run's result after a correction, in the form of a `RESULT` |
+| `CORRECTED` | A run's result after a correction or a `GIVE`, in the form of a `RESULT` |
 | `STANDING` | One dog's line in the standings |
 | `NEED_HAND_TIME` | It has `missed=start`, `finish` or `both`, and usually comes `late` after the next call. For an unsure run it has `missed=unsure` and the `start` and `finish` that were taken, and comes when the result would have. The class can go on meanwhile |
 | `IGNORED` | A pulse that's neither a start nor a finish, sent just before its run's result or request. Its `reason` is `tail`, `handler`, `too_soon`, `already_started`, `run_over` or `restarted`. One with `no_run` is sent at once |
@@ -83,7 +84,7 @@ go back, except in a signal.
 
 After these errors the class goes on, as if the line hadn't been sent: `bad_line`,
 `clock_went_back`, `no_change` (the beam was already so), `already_called`, `nobody_in_ring`,
-`not_requested`, `no_result`, `below_minimum`, `time_needed`, `too_many_runs` and
+`not_requested`, `no_result`, `no_signal`, `below_minimum`, `time_needed`, `too_many_runs` and
 `too_many_signals`. NOTES.md has the limits and the finer rules.
 
 ## Corrections
@@ -105,6 +106,20 @@ run is scored afresh, so an elimination may come, go or change its cause. It get
 2. `no_result`: the run is open, is waiting for a hand time, or was never called.
 3. `below_minimum`: the time is under `min`.
 4. `time_needed`: it would turn an eliminated run into an untimed one, and doesn't say `time=none`.
+
+## Slow signals
+A signal that comes after its dog's result is a `STRAY`. `GIVE RUN` counts the last signal against
+that run: the `FAULT`, `REFUSAL` or `ELIMINATE` that was accepted most recently, whatever its time.
+A fault or a refusal adds one to the count as it stands, and an elimination works as
+`eliminate=yes`. The run is scored afresh, and the reply is its `CORRECTED` line. It doesn't move
+the clock, and works after `END` too. A refused line gets the first of these errors that fits:
+
+1. `bad_line`: anything but one run number.
+2. `no_result`: the run is open, is waiting for a hand time, or was never called.
+3. `no_signal`: there's been no signal, or the last one can't be given. That's if it went to a run,
+   by a `SIGNAL` or a `GIVE`, and that run still has any of its kind. It's also if the named run was
+   restarted, and the signal is about the voided attempt. `CORRECT` can still set the counts.
+4. `too_many_signals`: the run would have over 1,000 faults, or over 1,000 refusals.
 
 ## Standings
 `STANDINGS` gets one line for each dog that has a run, with all corrections so far. It changes
@@ -143,7 +158,7 @@ This has its limits:
 ## What's proved
 These hold under any club's rules, for any events in any order. Most are claims on `Ring.handle` in
 src/ring.stet. Those about a whole attempt are in src/whole_attempt.stet, those about a whole class
-in src/whole_class.stet, and those about ranking in src/standings.stet.
+in src/whole_class.stet and src/signal_count.stet, and those about ranking in src/standings.stet.
 
 - **Times.** A finish sooner than the minimum time is ignored, and no result has a time below the
   minimum. That counts from the pulse that was taken as the start, or with none, from the call. A
@@ -153,14 +168,14 @@ in src/whole_class.stet, and those about ranking in src/standings.stet.
   tail's or a handler's length. A finish that came before the start is dropped, if the start follows
   it within the maximum time. By the time that no run is open, every pulse has been reported once:
   as ignored, or as the start or the finish of a run that's had its result or its request.
-- **Signals.** A signal counts once, against the run that the laptop is told, or else against none.
-  It goes by the time that it's stamped with. It's never for a run that was called after it, or
-  that's known to have ended more than `late` before it, or once a later dog had passed through the
-  start. Nor is it for a run whose finish was more than `late` before it, once the next dog was
-  called. Short of those, an open run gets every signal from when its dog passed through the start,
-  or from more than `late` after its call or restart, even if a beam missed it. An earlier signal
-  goes to the first dog that could have earned it, or is a stray if that attempt has been reported
-  or voided. All this is within the quota of 1,000 signals of a kind.
+- **Signals.** As it arrives, a signal counts once, against the run that the laptop is told, or else
+  against none. It goes by the time that it's stamped with. It's never for a run that was called
+  after it, or that's known to have ended more than `late` before it, or once a later dog had passed
+  through the start. Nor is it for a run whose finish was more than `late` before it, once the next
+  dog was called. Short of those, an open run gets every signal from when its dog passed through the
+  start, or from more than `late` after its call or restart, even if a beam missed it. An earlier
+  signal goes to the first dog that could have earned it, or is a stray if that attempt has been
+  reported or voided. All this is within the quota of 1,000 signals of a kind.
 - **Penalties** and eliminations follow the club's rules exactly, and an elimination's cause is
   true. A clean run within the standard time costs nothing, and a faster, cleaner run never costs
   more.
@@ -174,9 +189,13 @@ in src/whole_class.stet, and those about ranking in src/standings.stet.
   or waiting for a hand time. It's reported once the clock is more than `late` and `longest` past
   its end, or at `END`, and no sooner.
 - **Corrections.** A correction changes just what it names, in just the run that it names, and
-  nothing else changes a result. The run is then scored as any other with that time and those
-  signals. The only notice is the corrected result, and a correction only makes a run untimed if it
-  says `time=none`.
+  nothing else but `GIVE` changes a result. The run is then scored as any other with that time and
+  those signals. The only notice is the corrected result, and a correction only makes a run untimed
+  if it says `time=none`.
+- **Slow signals.** `GIVE` adds the last signal to the run that it names, which keeps its dog, its
+  time and its other signals, and is scored as any other. No other run changes, nor does the clock.
+  It's refused in just the cases that Slow signals above gives. However often it's sent, a class
+  never has more signals of a kind than the judge has sent and the secretary has typed.
 - **Standings.** Every dog that has a run is listed exactly once, by the run that Standings above
   says, as it stands now, and in that order. A scored dog's place is one more than the number of
   dogs that beat it, and no other dog has a place. So a dog is never placed behind one with a higher
@@ -195,7 +214,8 @@ a pulse of a dog's length was really the dog, or that a signal came in time.
 - Reading and writing lines, and so that what's printed is what was proved.
 - Which run and which reason an `IGNORED` line names, and when it's sent. Which `ERROR` is given.
 - The connection: its limits on a line's length and on silence, that laptops share nothing, and that
-  the fullest ring fits in its memory, even as all 1,000 runs are corrected and ranked.
+  the fullest ring fits in its memory, even as all 1,000 runs are corrected, given strays and
+  ranked.
 - That a full server answers a newcomer with `ERROR server_full` and keeps the laptops that it has,
   and that one that can't listen exits with 1.
 
