@@ -108,11 +108,12 @@ run is scored afresh, so an elimination may come, go or change its cause. It get
 4. `time_needed`: it would turn an eliminated run into an untimed one, and doesn't say `time=none`.
 
 ## Slow signals
-A signal that comes after its dog's result is a `STRAY`. `GIVE RUN` counts the last signal against
-that run: the `FAULT`, `REFUSAL` or `ELIMINATE` that was accepted most recently, whatever its time.
-A fault or a refusal adds one to the count as it stands, and an elimination works as
-`eliminate=yes`. The run is scored afresh, and the reply is its `CORRECTED` line. It doesn't move
-the clock, and works after `END` too. A refused line gets the first of these errors that fits:
+A signal that comes after its dog's result is a `STRAY`, unless the next dog could have earned it.
+`GIVE RUN` counts the last signal against that run: the `FAULT`, `REFUSAL` or `ELIMINATE` that was
+accepted most recently, whatever its time. A fault or a refusal adds one to the count as it stands,
+and an elimination works as `eliminate=yes`. The run is scored afresh, and the reply is its
+`CORRECTED` line. It doesn't move the clock, and works after `END` too. A refused line gets the
+first of these errors that fits:
 
 1. `bad_line`: anything but one run number.
 2. `no_result`: the run is open, is waiting for a hand time, or was never called.
