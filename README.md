@@ -170,13 +170,14 @@ in src/whole_class.stet and src/signal_count.stet, and those about ranking in sr
   it within the maximum time. By the time that no run is open, every pulse has been reported once:
   as ignored, or as the start or the finish of a run that's had its result or its request.
 - **Signals.** As it arrives, a signal counts once, against the run that the laptop is told, or else
-  against none. It goes by the time that it's stamped with. It's never for a run that was called
-  after it, or that's known to have ended more than `late` before it, or once a later dog had passed
-  through the start. Nor is it for a run whose finish was more than `late` before it, once the next
-  dog was called. Short of those, an open run gets every signal from when its dog passed through the
-  start, or from more than `late` after its call or restart, even if a beam missed it. An earlier
-  signal goes to the first dog that could have earned it, or is a stray if that attempt has been
-  reported or voided. All this is within the quota of 1,000 signals of a kind.
+  against none. Up to the quota of 1,000 of a kind, the time that it's stamped with decides which:
+  - A run never gets a signal from before its call, from more than `late` after it's known to have
+    ended, or from after a later dog passed through the start. Nor does it get one from after the
+    next call that's more than `late` after its finish, even if its start was missed.
+  - Otherwise, an open run gets every signal from when its dog passed through the start, or from
+    more than `late` after its call or restart, even if a beam missed it.
+  - A signal from sooner after the call or restart goes to the first dog that could have earned it.
+    It's a stray if that attempt has been reported or voided.
 - **Penalties** and eliminations follow the club's rules exactly, and an elimination's cause is
   true. A clean run within the standard time costs nothing, and a faster, cleaner run never costs
   more.
@@ -187,16 +188,18 @@ in src/whole_class.stet and src/signal_count.stet, and those about ranking in sr
   time, unless signals have eliminated the dog. No other run does. It's kept unchanged until that's
   answered, and its result has the time in the answer.
 - **One result.** Each call makes one run. That has had exactly one `RESULT`, unless it's still open
-  or waiting for a hand time. It's reported once the clock is more than `late` and `longest` past
-  its end, or at `END`, and no sooner.
+  or waiting for a hand time. It stays open until `END`, or until the clock is past its end by more
+  than `late` (or `longest`, if that's more), and then it's reported at once.
 - **Corrections.** A correction changes just what it names, in just the run that it names, and
   nothing else but `GIVE` changes a result. The run is then scored as any other with that time and
   those signals. The only notice is the corrected result, and a correction only makes a run untimed
   if it says `time=none`.
 - **Slow signals.** `GIVE` adds the last signal to the run that it names, which keeps its dog, its
   time and its other signals, and is scored as any other. No other run changes, nor does the clock.
-  It's refused in just the cases that Slow signals above gives. However often it's sent, a class
-  never has more signals of a kind than the judge has sent and the secretary has typed.
+  It's refused in just the cases that Slow signals above gives (Restarts, below, names one that's
+  only tested). However often it's sent, a class never has more signals of a kind than the judge has
+  sent, plus every count typed into `CORRECT`. So a stray that's both typed in and given can count
+  twice.
 - **Standings.** Every dog that has a run is listed exactly once, by the run that Standings above
   says, as it stands now, and in that order. A scored dog's place is one more than the number of
   dogs that beat it, and no other dog has a place. So a dog is never placed behind one with a higher
@@ -204,12 +207,15 @@ in src/whole_class.stet and src/signal_count.stet, and those about ranking in sr
   changes nothing.
 - **Restarts.** A restart leaves the dog no start, finish, signal or doubt, and nothing that's
   stamped earlier counts for it afterward. Nor does a signal from up to `late` after the restart,
-  unless the dog had passed through the start again by then.
+  unless the dog had passed through the start again by then. `GIVE` refuses those signals too, but
+  for a run that's already had a `CORRECT` or a `GIVE`, that's only tested.
 - **Refused events.** The ring refuses an event only in the cases that this page and NOTES.md give,
   and is then left as it was. It keeps within its quotas, and can't panic.
 
 The proofs begin with an event that's been read and end with the notices for it. They can't say that
-a pulse of a dog's length was really the dog, or that a signal came in time.
+a signal came in time, or that a pulse of a dog's length was really that dog. A handler may be taken
+for it, and so may the dog before: if that's still running and finishes at least `min` after the
+next dog has started, the next dog gets that finish, and too short a time.
 
 ## What's only tested
 - Reading and writing lines, and so that what's printed is what was proved.
