@@ -345,6 +345,72 @@ test "an eliminated dog's unsure run has no time, and needs none" with scenarios
     """)
 }
 
+test "a dog doesn't win with the finish of the dog before" with scenarios {
+  expect_dialogue("""
+    > CALL 10 1
+    {pulse("start", 15)}
+    > CALL 25 2
+    > BEAM 30 start broken
+    NEED_HAND_TIME run=1 dog=1 missed=finish
+    > BEAM 30.1 start clear
+    {pulse("finish", 52)}
+    > FAULT 60
+    NEED_HAND_TIME run=2 dog=2 missed=unsure start=30.000 finish=52.000
+    STRAY kind=fault at=60.000
+    {pulse("finish", 73)}
+    IGNORED gate=finish at=73.000 length=0.100 reason=no_run
+    > HAND 1 37
+    RESULT run=1 dog=1 status=scored time=37.00 timing=hand faults=0 refusals=0 course_penalty=0.00 time_penalty=0.00 penalty=0.00 start=15.000
+    > HAND 2 43
+    RESULT run=2 dog=2 status=scored time=43.00 timing=hand faults=0 refusals=0 course_penalty=0.00 time_penalty=3.00 penalty=3.00 start=30.000 finish=52.000
+    > GIVE 2
+    CORRECTED run=2 dog=2 status=scored time=43.00 timing=hand faults=1 refusals=0 course_penalty=5.00 time_penalty=3.00 penalty=8.00 start=30.000 finish=52.000
+    > STANDINGS
+    STANDING place=1 run=1 dog=1 status=scored time=37.00 penalty=0.00
+    STANDING place=2 run=2 dog=2 status=scored time=43.00 penalty=8.00
+    """)
+}
+
+test "a missed finish leaves a doubt until that dog's maximum time is up" with scenarios {
+  finish: Stamp = each(85, 85.001)
+  request = "NEED_HAND_TIME run=3 dog=2 missed=unsure"
+  timed = "RESULT run=3 dog=2 status=scored time=30.00 timing=beams faults=0 refusals=0"
+    + " course_penalty=0.00 time_penalty=0.00 penalty=0.00"
+  expect_dialogue("""
+    > CALL 10 1
+    {pulse("start", 15)}
+    > CALL 50 9
+    > CALL 51 2
+    > BEAM 55 start broken
+    NEED_HAND_TIME run=1 dog=1 missed=finish
+    NEED_HAND_TIME run=2 dog=9 missed=both
+    > BEAM 55.1 start clear
+    > HAND 1 33
+    RESULT run=1 dog=1 status=scored time=33.00 timing=hand faults=0 refusals=0 course_penalty=0.00 time_penalty=0.00 penalty=0.00 start=15.000
+    {pulse("finish", finish)}
+    > END
+    {if finish == 85 { request } else { timed }} start=55.000 finish={finish}
+    """)
+}
+
+test "an eliminated dog that never finished leaves no doubt" with scenarios {
+  expect_dialogue("""
+    > CALL 10 1
+    {pulse("start", 15)}
+    > ELIMINATE 20
+    SIGNAL run=1 dog=1 kind=elimination at=20.000
+    > CALL 50 9
+    > CALL 51 2
+    > BEAM 55 start broken
+    RESULT run=1 dog=1 status=eliminated cause=judge faults=0 refusals=0 start=15.000
+    NEED_HAND_TIME run=2 dog=9 missed=both
+    > BEAM 55.1 start clear
+    {pulse("finish", 85)}
+    > END
+    RESULT run=3 dog=2 status=scored time=30.00 timing=beams faults=0 refusals=0 course_penalty=0.00 time_penalty=0.00 penalty=0.00 start=55.000 finish=85.000
+    """)
+}
+
 test "a result that a handler has spoiled is put right" with scenarios {
   mended = "status=scored time=43.00 timing=hand faults=1 refusals=0 course_penalty=5.00"
     + " time_penalty=3.00 penalty=8.00 start=15.000 finish=37.000"
