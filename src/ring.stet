@@ -1,6 +1,6 @@
 // One ring: gives each of the laptop's events to the right run, and reports runs once they're over.
 // Its clock is the latest time that the laptop has sent.
-part promises, signal_count, whole_class
+part missed_finish, promises, signal_count, whole_class
 
 import ./beams { BeamState, Beams, Gate, Pulse }
 import ./notices { Correction, Ignored, Notice, Report, Score, Signaled, reports_in }
