@@ -31,6 +31,8 @@
     time. Equal dogs get the same place.
 12. After a `GIVE`, my dog has that one signal more, and keeps its time and all its other signals.
 13. A refused `GIVE` changes nothing, so I can put it right and send it again.
+14. My dog never gets a beam time if it finishes within `max` of the start of an earlier run whose
+    request said `missed=finish`.
 
 ## Other rules that a user would notice
 - Only a pulse's length, and whether a start or a finish is possible just then, tell a dog from a
@@ -40,7 +42,7 @@
   first start, though its run may then be unsure.
 - The start order comes one call at a time, stamped with the judge's go-ahead. If a call comes while
   the dog before is still running, that dog needs a hand time, and its faults from more than `late`
-  after the call go to the new dog.
+  after the call go to the new dog, whose run may be unsure.
 - The clock may jump far ahead, since a class may pause. So one mistyped time ends the open runs, and
   later lines get `clock_went_back` until the laptop reconnects and sends the class without it.
 - `per_second` is whole points, so `per_second=0.5` is refused.

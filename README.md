@@ -137,12 +137,15 @@ nothing, and may be sent at any time after `RULES`.
 - All other dogs follow in order of run number, with no `place`, `time` or `penalty`.
 
 ## Unsure runs
-The beams can't tell who broke them. A run that has both a start and a finish is *unsure* if either of
+The beams can't tell who broke them. A run that has both a start and a finish is *unsure* if any of
 these happened in its last attempt:
 
 - A pulse was ignored as `already_started` that began more than `longest` after the start began, and
   at least `min` before the finish began. One that's closer to the start is the dog's hind legs.
 - It had taken a finish, which was dropped because its start followed.
+- Its finish began at most `max` after the start began of any earlier run that got a request with
+  `missed=finish`, since that dog may still have been running. How the request was answered doesn't
+  matter.
 
 An unsure run gets no beam time, and a hand time is asked for. Its result keeps its signals, and
 shows the start and finish that it took. If signals have eliminated the dog, there's no request, and
@@ -153,6 +156,10 @@ This has its limits:
 - A handler with a dog's pulse length is still taken for the dog if it's the only possible start, or
   the first possible finish. So set `min` close to the fastest real time.
 - A course that passes the start beam again early on makes every run unsure.
+- After a missed finish, a prompt next dog needs a hand time too, though the finish was its own.
+- An earlier dog with no `missed=finish` request can still give away its finish, and too short a
+  time. That's one that signals have eliminated, one whose start was missed, or one whose run took
+  somebody else's pulse as its finish, even if it's unsure.
 - After a forgotten call, the next dog's signals count for the dog before. If both beams missed the
   dog before, it gets the next dog's time too.
 
@@ -214,8 +221,7 @@ in src/whole_class.stet and src/signal_count.stet, and those about ranking in sr
 
 The proofs begin with an event that's been read and end with the notices for it. They can't say that
 a signal came in time, or that a pulse of a dog's length was really that dog. A handler may be taken
-for it, and so may the dog before: if that's still running and finishes at least `min` after the
-next dog has started, the next dog gets that finish, and too short a time.
+for it, and so may an earlier dog, within the limits that Unsure runs gives.
 
 ## What's only tested
 - Reading and writing lines, and so that what's printed is what was proved.

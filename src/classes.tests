@@ -89,8 +89,13 @@ fn Turn.counts_last_bar(self, rules: Rules) -> Bool {
 }
 
 // What the laptop sends, with times in milliseconds. For the dogs `in_doubt`, the same pulses could
-// have come from a run with another start.
-type Tape { events: List<(Int, Event)> = [], decoys: Int = 0, in_doubt: Set<Dog> = Set() }
+// have come from a run with another start, or from an earlier dog that was still running.
+type Tape {
+  events: List<(Int, Event)> = [],
+  decoys: Int = 0,
+  in_doubt: Set<Dog> = Set(),
+  unfinished_starts: List<Int> = [],
+}
 
 fn Tape.pulse(edit self, gate: Gate, at: Int, length: Int) {
   @events.push((at, :beam(ms(at), gate, :broken)))
@@ -143,7 +148,13 @@ fn Tape.record(edit self, rules: Rules, turn: Turn, dog: Dog, called_at: Int) ->
 
   for i in 0..turn.faults { @signal(start + 2000 + i, :fault) }
   for i in 0..turn.refusals { @signal(start + 9000 + i, :refusal) }
-  if turn.misses != :finish { @pulse(:finish, finish, body) }
+  if @unfinished_starts.any(earlier => finish - earlier <= longest_run) { @in_doubt.add(dog) }
+  if turn.misses == :finish {
+    @unfinished_starts.push(start)
+  } else {
+    @pulse(:finish, finish, body)
+  }
+
   if turn.has_tails { @decoy(:finish, finish + handler + 99, tail) }
   if turn.last_bar is some(delay) { @signal(finish + between(0, late, delay), :fault) }
   next_call = finish + 1 + between(0, max(late, 3000), turn.next_call)

@@ -8,9 +8,7 @@ spec fn may_have_neighbours_finish(run: Run, told: [Notice]) -> Bool {
   run.finish is some(finish) and any notice in told {
     notice is :need_hand_time(earlier)
       and earlier.id.number < run.id.number
-      and earlier.start is some(start)
-      and earlier.finish is none
-      and finish.at.units - start.at.units <= 10 * run.rules.max_time.units
+      and could_finish(earlier, finish.at)
   }
 }
 

@@ -30,6 +30,7 @@ type Entry {
   signals: List<Text> = [],
   ignored: List<Text> = [],
   stage: Stage = :open,
+  missed: Text = "",  // what its request said, if it had one
   time: Int? = none,  // its result's, in hundredths
   timing: Text = "beams",
   voided_until: Int = -1,          // the last moment for a signal about the attempt before
@@ -82,10 +83,16 @@ fn Entry.is_over(self, club: Club, at: Int) -> Bool {
   at - @end(club) > club.late and at - @end(club) > club.longest
 }
 
-fn Entry.is_unsure(self, club: Club) -> Bool {
+fn Entry.is_unsure(self, club: Club, earlier: [Entry]) -> Bool {
   start = @start else return false
   finish = @finish else return false
   if @dropped_finish is not none { return true }
+  for other in earlier {
+    if other.missed == "finish" and other.start is some(its) and finish.at - its.at <= club.max {
+      return true
+    }
+  }
+
   @later_starts.any(
     later => later.at - start.at > club.longest and finish.at - later.at >= club.min
   )
@@ -147,7 +154,8 @@ fn Model.report(edit self, i: Int) {
   if entry.stage is not :open { return }
   @said += entry.ignored
   @entries[i].stage = :done
-  if entry.start is some(start) and entry.finish is some(finish) and not entry.is_unsure(@club) {
+  is_unsure = entry.is_unsure(@club, @entries[..i])
+  if entry.start is some(start) and entry.finish is some(finish) and not is_unsure {
     @entries[i].time = (finish.at - start.at) / 10
     @said.push(@entries[i].result_line(@club))
   } else if entry.elimination(@club) is not none {
@@ -162,6 +170,7 @@ fn Model.report(edit self, i: Int) {
 
     @said.push("NEED_HAND_TIME {entry.name()} missed={missed}")
     @entries[i].stage = :asked
+    @entries[i].missed = missed
   }
 }
 

@@ -54,15 +54,51 @@ spec fn Ring.is_untimed(self, number: Int) -> Bool {
   @report(number) is some(:result(score)) and score.verdict is :untimed
 }
 
-// Since `before`, the oldest open runs have been reported as they stood, each once and in order,
-// and nothing else has. Their reports are kept, and the earlier ones are as they were.
+// Since `before`, the oldest open runs have been reported, each once and in order, and nothing else
+// has. Their reports are kept, and the earlier ones are as they were.
 spec fn Ring.has_reported_since(self, before: Ring, earlier: [Notice], out: [Notice]) -> Bool {
   count = @reported() - before.reported()
-  0 <= count <= before.open.size
-    and reports_in(out)
-      == reports_in(earlier) + before.open[..count].map(run => notices.conclusion(run).notice())
-    and @reports == before.reports + before.open[..count].map(run => notices.conclusion(run))
+  if not 0 <= count <= before.open.size { return false }
+  runs = as_reported(before.open[..count], before.finishes_from)
+  reports_in(out) == reports_in(earlier) + runs.map(run => notices.conclusion(run).notice())
+    and @reports == before.reports + runs.map(run => notices.conclusion(run))
     and @has_moved_signals_from(before, before.open[..count].last())
+    and @finishes_from == finishes_from_after(before.open[..count], before.finishes_from)
+}
+
+// A run is reported as it stood, but for any doubt that the runs before it leave about its finish.
+spec fn as_reported(runs: [Run], from: Seconds) -> [Run] {
+  claim result.size == runs.size
+  claim every i, run in runs {
+    result[i] == run.with_finishes_from(finishes_from_after(runs[..i], from))
+  }
+
+  last = runs.last() else return []
+  others = runs[..runs.size - 1]
+  as_reported(others, from) + [last.with_finishes_from(finishes_from_after(others, from))]
+}
+
+spec fn finishes_from_after(runs: [Run], from: Seconds) -> Seconds {
+  claim result == from or runs.any(run => run.on_course_until() == result)
+  claim every at: Stamp {
+    (at < result)
+      == (at < from or any run in runs { run.needs_hand_time() and could_finish(run, at) })
+  }
+
+  last = runs.last() else return from
+  so_far = finishes_from_after(runs[..runs.size - 1], from)
+  if last.needs_hand_time() and last.on_course_until() is some(until) and until > so_far {
+    until
+  } else {
+    so_far
+  }
+}
+
+// Its dog started and wasn't seen to finish, and that time isn't past its maximum.
+spec fn could_finish(run: Run, at: Stamp) -> Bool {
+  run.start is some(start)
+    and run.finish is none
+    and at.units - start.at.units <= 10 * run.rules.max_time.units
 }
 
 // Signals are turned away for just as long as the last run to be reported could have had them.

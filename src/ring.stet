@@ -46,6 +46,7 @@ pub type Ring {
   open: List<Run> = [],           // Not yet reported, oldest first. All but the last are cut off.
   held: List<Ignored> = [],       // The open runs' ignored pulses.
   signals_from: Seconds = 0,      // Any earlier signal may be about a run that's been reported.
+  finishes_from: Seconds = 0,     // Any earlier finish may be one that a request said was missed.
   last_signal: Signaled? = none,  // With the run that it last went to, if any.
 }
   claim @beams.is_all_before(@now)
@@ -447,11 +448,16 @@ fn Ring.report_oldest(edit self, count: Size, edit out: List<Notice>) {
     invariant @has_same_pulses(old self, old out, out)
     invariant @has_reported_since(old self, old out, out)
 
-    run = @open.remove(0)
+    // Only now is it known which of the earlier runs have had a request.
+    run = @open.remove(0).with_finishes_from(@finishes_from)
     until = run.signals_until() else panic("a run is reported only once it has an end")
     @signals_from = max(@signals_from, until)
     release_held(edit @held, run.id, edit out)
     report = notices.conclusion(run)
+    if report is :need_hand_time(_) and run.on_course_until() is some(latest) {
+      @finishes_from = max(@finishes_from, latest)
+    }
+
     out.push(report.notice())
     @reports.push(report)
   }

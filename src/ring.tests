@@ -30,14 +30,59 @@ test "a pulse outside any run is reported at once" {
   expect ring.pulse(:start, 5) is [:ignored(Ignored { run: none, reason: :no_run, .. })]
 }
 
-test "a missed finish asks for a hand time, and the next dog keeps its own time" {
+test "a missed finish asks for a hand time, and a dog that finishes long after keeps its time" {
   var ring = Ring(course)
   _ = ring.handle(:call(10, 17))
   _ = ring.pulse(:start, 15)
   _ = ring.handle(:call(55, 4))
   expect ring.pulse(:start, 60) is [:need_hand_time(run)] and run.id.dog == 17
-  _ = ring.pulse(:finish, 84)
-  expect ring.handle(:end) is [:result(score)] and score.run.id.dog == 4 and score.time == 24
+  _ = ring.pulse(:finish, 86)
+  expect ring.handle(:end) is [:result(score)] and score.run.id.dog == 4 and score.time == 26
+}
+
+// Dog 17 starts at 15, and dog 4 is called before it has finished. Dog 4 starts at 30.
+fn with_two_on_the_course(club: Rules = course) -> Ring {
+  var ring = Ring(club)
+  _ = ring.handle(:call(10, 17))
+  _ = ring.pulse(:start, 15)
+  _ = ring.handle(:call(25, 4))
+  _ = ring.pulse(:start, 30)
+  ring
+}
+
+test "a missed finish leaves a doubt however its request is answered, for each dog in reach" {
+  var ring = with_two_on_the_course()
+  answer: List<Event> = each(
+    [],
+    [:hand_time(1, none)],
+    [:hand_time(1, 20)],
+    [:hand_time(1, 20), :correct(1, Correction { is_eliminated: true })],
+  )
+  for event in answer { _ = ring.handle(event) }
+  _ = ring.pulse(:finish, 52)
+  expect ring.handle(:call(60, 9)) is [:need_hand_time(run)] and run.is_unsure()
+  _ = ring.pulse(:start, 61)
+  _ = ring.pulse(:finish, 85)
+  expect ring.handle(:end) is [:need_hand_time(run)] and run.is_unsure()
+}
+
+test "a request that comes after the next dog's finish leaves a doubt too" {
+  var ring = with_two_on_the_course(Rules { ..course, late: 60 })
+  expect ring.pulse(:finish, 52) == []
+  if each(false, true) {
+    _ = ring.handle(:signal(20, :elimination))
+    expect ring.handle(:end) is [:result(_), :result(score)] and score.time == 22
+  } else {
+    expect ring.handle(:end) is [:need_hand_time(_), :need_hand_time(run)] and run.is_unsure()
+  }
+}
+
+test "an eliminated dog isn't timed by a finish that may be its neighbour's" {
+  var ring = with_two_on_the_course()
+  _ = ring.handle(:signal(40, :elimination))
+  _ = ring.pulse(:finish, 52)
+  expect ring.handle(:end) is [:result(score)] and score.time is none
+  expect ring.handle(:correct(2, Correction { is_eliminated: false })) fails :time_needed
 }
 
 test "a call while a dog is in the finish beam doesn't cost it its time" {

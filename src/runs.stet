@@ -26,6 +26,7 @@ pub type Run {
   pub readonly first_set_off: Seconds? = none,  // when a voided attempt first got past the start
   pub readonly second_start: Stamp? = none,  // the first that's too late to be the dog's hind legs
   pub readonly has_dropped_finish: Bool = false,
+  pub readonly has_disputed_finish: Bool = false,  // An earlier dog may have made it.
 }
   // **The minimum time.** If the start was missed, it counts from the call.
   claim if @finish is some(finish) {
@@ -49,7 +50,7 @@ pub type Run {
 pub spec fn Run.is_fresh(self, called_at: Stamp) -> Bool {
   @called_at == called_at
     and (@start is none and @finish is none and @cut_at is none)
-    and (@second_start is none and not @has_dropped_finish)
+    and (@second_start is none and not @has_dropped_finish and not @has_disputed_finish)
     and @tally.faults + @tally.refusals + @tally.eliminations == 0
 }
 
@@ -285,11 +286,23 @@ pub fn Run.amended(self, dog: Dog, tally: Tally) -> Run {
   Run { ..self, id: RunId { number: @id.number, dog }, tally }
 }
 
-// Whether it has a start and a finish, but the start may not be the dog's.
+// The same run, given that a finish before that time may be an earlier dog's.
+pub fn Run.with_finishes_from(self, from: Seconds) -> Run {
+  Run { ..self, has_disputed_finish: @finish is some(finish) and finish.at < from }
+}
+
+// If the dog started and wasn't seen to finish, the first moment at which it's too late to.
+pub fn Run.on_course_until(self) -> Seconds? {
+  if @finish is not none { return none }
+  (try @start).at + in_seconds(@rules.max_time) + 0.001
+}
+
+// Whether it has a start and a finish, but one of them may not be the dog's.
 pub fn Run.is_unsure(self) -> Bool {
   finish = @finish else return false
   if @start is none { return false }
   @has_dropped_finish
+    or @has_disputed_finish
     or (@second_start is some(second) and finish.at - second >= in_seconds(@rules.min_time))
 }
 

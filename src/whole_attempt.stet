@@ -5,7 +5,8 @@ part of runs
 // `Ring.handle` claims that nothing else changes a run between its call or restart and its report.
 type Step = offer(Pulse) | count(Signal) | cut_off(Stamp)
 
-// The run, with all that it ignored as `already_started` and any finish that it dropped.
+// The run as it's reported, with all that it ignored as `already_started`, and any finish that it
+// dropped.
 data Attempt { run: Run, later_starts: List<Pulse>, dropped: List<Pulse> }
 
 spec fn could_be_start(pulse: Pulse, start: Pulse, finish: Pulse, club: Rules) -> Bool {
@@ -13,21 +14,25 @@ spec fn could_be_start(pulse: Pulse, start: Pulse, finish: Pulse, club: Rules) -
     and finish.at.units - pulse.at.units >= 10 * club.min_time.units
 }
 
-// The rule as README.md gives it, which doesn't depend on what the run has noted.
-spec fn Attempt.is_in_doubt(self) -> Bool {
+// The rule as README.md gives it, which doesn't depend on what the run has noted. A finish before
+// `finishes_from` may be an earlier dog's, as missed_finish.stet shows.
+spec fn Attempt.is_in_doubt(self, finishes_from: Seconds) -> Bool {
   @run.start is some(start)
     and @run.finish is some(finish)
     and (not @dropped.is_empty()
+      or finish.at < finishes_from
       or @later_starts.any(pulse => could_be_start(pulse, start, finish, @run.rules)))
 }
 
-fn play(fresh: Run, steps: [Step]) -> Attempt {
+fn play(fresh: Run, steps: [Step], finishes_from: Seconds) -> Attempt {
   proved require fresh.is_fresh(fresh.called_at)
-  claim result.run.is_unsure() == result.is_in_doubt()
+  claim result.run.is_unsure() == result.is_in_doubt(finishes_from)
 
   // **An unsure run has no beam time,** and any other with a start and a finish keeps it.
   claim (result.run.time() is not none)
-    == (result.run.start is not none and result.run.finish is not none and not result.is_in_doubt())
+    == (result.run.start is not none
+      and result.run.finish is not none
+      and not result.is_in_doubt(finishes_from))
 
   var run = fresh, later_starts = List<Pulse>(), dropped = List<Pulse>()
   for step in steps {
@@ -55,5 +60,5 @@ fn play(fresh: Run, steps: [Step]) -> Attempt {
     }
   }
 
-  Attempt { run, later_starts, dropped }
+  Attempt { run: run.with_finishes_from(finishes_from), later_starts, dropped }
 }
