@@ -708,6 +708,33 @@ test "a refused GIVE gets the first error that fits, and can be sent again" with
     """)
 }
 
+test "a dog isn't eliminated by a signal that another dog's restart has wiped" with scenarios {
+  expect_dialogue("""
+    {first_run()}
+    > REFUSAL 55
+    {clean_result(15)}
+    STRAY kind=refusal at=55.000
+    > CALL 60 2
+    {pulse("start", 65)}
+    > ELIMINATE 70
+    SIGNAL run=2 dog=2 kind=elimination at=70.000
+    > RESTART 72
+    VOID run=2 dog=2 faults=0 refusals=0
+    > GIVE 1
+    ERROR no_signal
+    {pulse("start", 80)}
+    {pulse("finish", 110)}
+    > END
+    IGNORED run=2 dog=2 gate=start at=65.000 length=0.100 reason=restarted
+    RESULT run=2 dog=2 status=scored time=30.00 timing=beams faults=0 refusals=0 course_penalty=0.00 time_penalty=0.00 penalty=0.00 start=80.000 finish=110.000
+    > GIVE 1
+    ERROR no_signal
+    > STANDINGS
+    STANDING place=1 run=2 dog=2 status=scored time=30.00 penalty=0.00
+    STANDING place=2 run=1 dog=1 status=scored time=35.00 penalty=0.00
+    """)
+}
+
 test "a bad line is refused, and the class goes on" with scenarios {
   expect_dialogue("""
     > CALL 10 17
