@@ -6,9 +6,6 @@
   it off the other dog would change a run that the line doesn't name. Taken here: it's `no_signal`,
   and so is a second `GIVE` of one signal, even to the same run. So if a slow signal went to the next
   dog, and not astray, both runs still need `CORRECT`.
-- **Should `GIVE` put a voided attempt's signal into the run that was restarted?** That would break
-  rule 6. Taken here: it's `no_signal`. As elsewhere, the voided attempt's signals include those up
-  to `late` after the restart, unless the dog had passed through the start again.
 
 ## Rules that must always hold
 1. A finish sooner than the course's minimum time never ends my dog's run.
@@ -33,6 +30,7 @@
 13. A refused `GIVE` changes nothing, so I can put it right and send it again.
 14. My dog never gets a beam time if it finishes within `max` of the start of an earlier run whose
     request said `missed=finish`.
+15. `GIVE` never brings back a signal that a restart has wiped.
 
 ## Other rules that a user would notice
 - Only a pulse's length, and whether a start or a finish is possible just then, tell a dog from a
@@ -78,8 +76,10 @@
   run isn't in the standings.
 - `GIVE` never reaches back past the last signal, even if that can't be given and an earlier one was
   a stray. A signal that got an `ERROR` isn't the last.
-- A signal that went to a run can be given once that run has none of its kind left, after a restart
-  or a correction. If any are left, a count doesn't say which was taken off, so it can't.
+- A signal that went to a run can be given once a correction has left that run with none of its
+  kind. If any are left, a count doesn't say which was taken off, so it can't.
+- A restarted run can't be given a stray that's stamped before its restart, or up to `late` after
+  it, unless the dog had passed through the start again by then. Any other run can.
 - `CORRECT` doesn't use up a stray. One that's been typed into a count can still be given.
 - A dog's latest run is the one with the highest number, whenever it was timed or corrected.
 - Runs that are still open when the connection closes aren't reported.

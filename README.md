@@ -117,9 +117,11 @@ first of these errors that fits:
 
 1. `bad_line`: anything but one run number.
 2. `no_result`: the run is open, is waiting for a hand time, or was never called.
-3. `no_signal`: there's been no signal, or the last one can't be given. That's if it went to a run,
-   by a `SIGNAL` or a `GIVE`, and that run still has any of its kind. It's also if the named run was
-   restarted, and the signal is about the voided attempt. `CORRECT` can still set the counts.
+3. `no_signal`: there's been no signal, or the last one can't be given. `CORRECT` can still set the
+   counts. It can't be given if:
+   - It went to a run, by a `SIGNAL` or a `GIVE`, and that run still has any of its kind.
+   - It counted against a run, and a restart then wiped it.
+   - The named run was restarted, and the signal is about the voided attempt.
 4. `too_many_signals`: the run would have over 1,000 faults, or over 1,000 refusals.
 
 ## Standings

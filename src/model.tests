@@ -38,7 +38,7 @@ type Entry {
 }
 
 // A signal that was accepted, with the number of the run that it last went to.
-type Heard { kind: Text, at: Int, went_to: Int? = none }
+type Heard { kind: Text, at: Int, went_to: Int? = none, is_wiped: Bool = false }
 
 // Each of its public methods takes one line, and either adds notices to `said` or fails.
 pub type Model {
@@ -208,6 +208,10 @@ pub fn Model.restart(edit self, at: Int) {
   @tick(at)
   var was = @entries.pop() else panic("a dog is in the ring")
   @said.push("VOID {was.name()} {was.tally()}")
+  for edit signal in @heard {
+    if signal.went_to == was.number { signal.is_wiped = true }
+  }
+
   if was.start is some(start) { was.ignore("start", start, "restarted") }
   if was.finish is some(finish) { was.ignore("finish", finish, "restarted") }
   @entries.push(Entry {
@@ -306,7 +310,7 @@ pub fn Model.give(edit self, number: Int) {
   if @entries.get(number - 1)?.stage != :done { fail Refused { reason: "no_result" } }
   last = @heard.last() else fail Refused { reason: "no_signal" }
   is_spent = last.went_to is some(holder) and @entries[holder - 1].signals.has(last.kind)
-  if is_spent or last.at <= @entries[number - 1].voided_until {
+  if is_spent or last.is_wiped or last.at <= @entries[number - 1].voided_until {
     fail Refused { reason: "no_signal" }
   }
 

@@ -154,6 +154,8 @@ spec fn Ring.has_restarted(self, before: Ring, at: Stamp, out: [Notice]) -> Bool
   @calls() == before.calls()
     and before.open.last() is some(attempt)
     and out.last() == :voided(attempt)
+    and @last_signal
+      == (if before.last_signal?.run == attempt.id { none } else { before.last_signal })
     and @open.last() is some(last)
     and last.is_fresh(at)
     and last.id == attempt.id

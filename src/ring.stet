@@ -47,7 +47,7 @@ pub type Ring {
   held: List<Ignored> = [],       // The open runs' ignored pulses.
   signals_from: Seconds = 0,      // Any earlier signal may be about a run that's been reported.
   finishes_from: Seconds = 0,     // Any earlier finish may be one that a request said was missed.
-  last_signal: Signaled? = none,  // With the run that it last went to, if any.
+  last_signal: Signaled? = none,  // With the run that it last went to. None once it's been wiped.
 }
   claim @beams.is_all_before(@now)
 
@@ -164,8 +164,8 @@ pub fn Ring.handle(edit self, event: Event) -> List<Notice> fails Rejection {
 
   claim if event is not :beam(_, _, _) { @beams == old @beams }
 
-  // The last signal is the latest to be accepted, whatever has come since.
-  claim if event is not :signal(_, _) | :give(_) { @last_signal == old @last_signal }
+  // The last signal is the latest to be accepted, unless a restart has wiped it.
+  claim if event is not :signal(_, _) | :give(_) | :restart(_) { @last_signal == old @last_signal }
 
   claim if succeeds {
     match event {
@@ -255,6 +255,7 @@ fn Ring.restart(edit self, at: Stamp, edit out: List<Notice>) {
 
   attempt = @open.pop() else panic("the dog in the ring has an open run")
   @open.push(attempt.restarted(at))
+  if @last_signal?.run == attempt.id { @last_signal = none }
   @take_back(attempt.id, attempt.start, :restarted, edit out)
   @take_back(attempt.id, attempt.finish, :restarted, edit out)
   out.push(:voided(attempt))
@@ -413,8 +414,8 @@ fn Ring.give(edit self, run_number: Int) -> Score {
   score
 }
 
-// Whether the signal may be among a run's. It isn't once a restart or a correction has left the run
-// that it went to with none of its kind.
+// Whether the signal may be among a run's. It isn't once a correction has left the run that it went
+// to with none of its kind.
 fn Ring.still_counts(self, signaled: Signaled) -> Bool {
   signaled.run is some(id) and @tally(id.number) is some(tally) and tally.count(signaled.signal) > 0
 }

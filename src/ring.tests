@@ -328,11 +328,20 @@ test "a signal that was given to the wrong run can be given again once it's been
   expect ring.handle(:give(2)) fails :no_signal
 }
 
-test "a signal that the next dog's restart has wiped out can be given to the dog before" {
+test "a signal that the next dog's restart has wiped out isn't given to the dog before" {
   var ring = after_a_finish()
   _ = ring.handle(:call(52, 4))
   expect ring.fault(55) == 4
   _ = ring.handle(:restart(56))
+  expect ring.handle(:give(1)) fails :no_signal
+}
+
+test "a stray can still be given after the next dog's restart" {
+  var ring = after_a_finish()
+  expect ring.fault(55) is none
+  _ = ring.handle(:call(56, 4))
+  _ = ring.handle(:restart(57))
+  if each(false, true) { expect ring.fault(58) is none }
   expect ring.tally_once_given(1) == Tally { faults: 1 }
 }
 
