@@ -735,6 +735,86 @@ test "a dog isn't eliminated by a signal that another dog's restart has wiped" w
     """)
 }
 
+// After dog 1's run, dog 2 gets a fault at 54 while it's on the line, and then starts at 56.
+fn fault_on_the_line() -> Text {
+  """
+    {first_run()}
+    > CALL 52 2
+    > FAULT 54
+    {clean_result(15)}
+    SIGNAL run=2 dog=2 kind=fault at=54.000
+    {pulse("start", 56)}
+    """
+}
+
+// The reply to a GIVE that moves dog 2's fault to dog 1.
+fn moved_fault(at: Stamp) -> Text {
+  "TAKEN run=2 dog=2 kind=fault at={at}\n"
+    + "CORRECTED run=1 dog=1 status=scored time=35.00 timing=beams faults=1 refusals=0"
+    + " course_penalty=5.00 time_penalty=0.00 penalty=5.00 start=15.000 finish=50.000"
+}
+
+// Dog 2 finishes at 86, with that many faults.
+fn second_finish(faults: Int) -> Text {
+  "{pulse("finish", 86)}\n> END\n"
+    + "RESULT run=2 dog=2 status=scored time=30.00 timing=beams faults={faults} refusals=0"
+    + " course_penalty={5 * faults}.00 time_penalty=0.00 penalty={5 * faults}.00"
+    + " start=56.000 finish=86.000"
+}
+
+test "GIVE moves a slow fault off the dog that was on the line, and only once" with scenarios {
+  expect_dialogue("""
+    {fault_on_the_line()}
+    > GIVE 1
+    {moved_fault(54)}
+    > GIVE 1
+    ERROR no_signal
+    {second_finish(faults: 0)}
+    """)
+}
+
+test "just the last signal is moved, if it's from before the start beam cleared" with scenarios {
+  at: Stamp = each(56.099, 56.1)
+  is_moved = at == 56.099
+  expect_dialogue("""
+    {fault_on_the_line()}
+    > FAULT {at}
+    SIGNAL run=2 dog=2 kind=fault at={at}
+    > GIVE 1
+    {if is_moved { moved_fault(at) } else { "ERROR no_signal" }}
+    {second_finish(faults: if is_moved { 1 } else { 2 })}
+    """)
+}
+
+test "a signal isn't moved off a run that's been reported" with scenarios {
+  expect_dialogue("""
+    {fault_on_the_line()}
+    > FAULT 56.099
+    SIGNAL run=2 dog=2 kind=fault at=56.099
+    {second_finish(faults: 2)}
+    > GIVE 1
+    ERROR no_signal
+    > STANDINGS
+    STANDING place=1 run=1 dog=1 status=scored time=35.00 penalty=0.00
+    STANDING place=2 run=2 dog=2 status=scored time=30.00 penalty=10.00
+    """)
+}
+
+test "a refused GIVE takes nothing off the next dog" with scenarios {
+  expect_dialogue("""
+    {fault_on_the_line()}
+    > FAULT 56.099
+    SIGNAL run=2 dog=2 kind=fault at=56.099
+    > CORRECT 1 faults=1000
+    CORRECTED run=1 dog=1 status=scored time=35.00 timing=beams faults=1000 refusals=0 course_penalty=5000.00 time_penalty=0.00 penalty=5000.00 start=15.000 finish=50.000
+    > GIVE 1
+    ERROR too_many_signals
+    > GIVE 2
+    ERROR no_result
+    {second_finish(faults: 2)}
+    """)
+}
+
 test "a bad line is refused, and the class goes on" with scenarios {
   expect_dialogue("""
     > CALL 10 17
