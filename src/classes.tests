@@ -5,7 +5,7 @@ import ./notices { Notice, Score }
 import ./ring { Event, Ring }
 import ./rules { Rules }
 import ./samples { course }
-import ./scoring { Signal }
+import ./scoring { Signal, Tally }
 import ./units { Count, Dog, Hundredths, Points, Seconds }
 
 fn ms(count: Int) -> Seconds { Seconds.units(count) }
@@ -201,6 +201,70 @@ fn expect_true_results(rules: Rules, turns: [Turn]) {
       and score.verdict is :scored(penalties)
       and penalties.total.units == penalty
   }
+}
+
+// ## A slow judge
+
+// When the judge signals, and how long the line takes to arrive.
+type SlowSignal { signal: Signal, pressed: Share, delay: Share }
+type SlowSignals = List<SlowSignal> where it.size <= 8
+
+// What happens between one dog's finish and the next dog's start.
+type Changeover { wait: Share, call: Share, mistaken_call: Share?, restart: Share? }
+
+test "GIVE gets each slow signal to its dog, if the next dog hadn't set off" (
+  club: Club,
+  changeover: Changeover,
+  slow: SlowSignals,
+  next_dogs_faults: Few,
+) {
+  rules = club.rules()
+  body = rules.longest_dog.units
+  run_ms = 10 * rules.min_time.units
+  reported = run_ms + max(rules.late.units, body) + 1
+  start = reported + between(0, 60_000, changeover.wait)
+  called = between(run_ms + 1, start, changeover.call)
+
+  var tape = Tape { events: [(0, :call(0, 1))] }
+  tape.pulse(:start, 0, body)
+  tape.pulse(:finish, run_ms, body)
+  if changeover.mistaken_call is some(share) {
+    at = between(run_ms + 1, called, share)
+    tape.events.push((at, :call(ms(at), 9)))
+  }
+
+  tape.events.push((called, :call(ms(called), 2)))
+  if changeover.restart is some(share) {
+    at = between(called, start, share)
+    tape.events.push((at, :restart(ms(at))))
+  }
+
+  tape.pulse(:start, start, body)
+  for i in 0..next_dogs_faults { tape.signal(start + body + i, :fault) }
+  tape.pulse(:finish, start + run_ms, body)
+
+  var earned = Tally {}
+  for each in slow {
+    at = between(reported, start + body - 1, each.pressed)
+    arrives = at + between(0, run_ms, each.delay)
+    tape.events += [(arrives, :signal(ms(at), each.signal)), (arrives, :give(1))]
+    if each.signal is :elimination { earned.eliminations = 1 } else { earned.add(each.signal) }
+  }
+
+  tape.events.sort_by(((at, _)) => at)
+  var this_ring = Ring(rules), all = List<Notice>()
+  for (_, event) in tape.events { all += this_ring.handle(event) }
+  all += this_ring.handle(:end)
+
+  var tallies = Map<Dog, Tally>()
+  for notice in all {
+    if notice is :result(score) | :corrected(score) { tallies[score.run.id.dog] = score.run.tally }
+    if notice is :need_hand_time(run) { tallies[run.id.dog] = run.tally }
+  }
+
+  expect tallies[1] == earned
+  expect tallies[2] == Tally { faults: next_dogs_faults }
+  if changeover.mistaken_call is not none { expect tallies[9] == Tally {} }
 }
 
 // ## Any events at all
