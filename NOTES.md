@@ -1,16 +1,12 @@
 # Notes
 
 ## Open questions about the spec
-- **Should `GIVE` move a signal that already counts against a run?** The ticket gives the last
-  signal whatever became of it, but then it could count against two dogs, which breaks rule 2. Taking
-  it off the other dog would change a run that the line doesn't name. Taken here: it's `no_signal`,
-  and so is a second `GIVE` of one signal, even to the same run. So if a slow signal went to the next
-  dog, and not astray, both runs still need `CORRECT`.
+None.
 
 ## Rules that must always hold
 1. A finish sooner than the course's minimum time never ends my dog's run.
-2. Each of the judge's signals counts against one dog at most, and a slightly late one goes to the
-   dog that earned it.
+2. Each of the judge's signals counts against one dog at most, moved or not, and a slightly late one
+   goes to the dog that earned it.
 3. My dog's penalties are exact to the hundredth.
 4. If a beam misses my dog, we're asked for a hand time. A time is never made up.
 5. A pulse of a tail's or a handler's length never starts or stops the clock, and every ignored pulse
@@ -76,8 +72,10 @@
   run isn't in the standings.
 - `GIVE` never reaches back past the last signal, even if that can't be given and an earlier one was
   a stray. A signal that got an `ERROR` isn't the last.
-- A signal that went to a run can be given once a correction has left that run with none of its
-  kind. If any are left, a count doesn't say which was taken off, so it can't.
+- A signal that went to a reported run can be given once a correction has left that run with none of
+  its kind. If any are left, a count doesn't say which was taken off, so it can't. So a second `GIVE`
+  of one signal is refused, even to the same run.
+- A dog has passed through the start once the pulse that's taken as its start has cleared.
 - A restarted run can't be given a stray that's stamped before its restart, or up to `late` after
   it, unless the dog had passed through the start again by then. Any other run can.
 - `CORRECT` doesn't use up a stray. One that's been typed into a count can still be given.

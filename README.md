@@ -80,6 +80,7 @@ go back, except in a signal.
 | `NEED_HAND_TIME` | It has `missed=start`, `finish` or `both`, and usually comes `late` after the next call. For an unsure run it has `missed=unsure` and the `start` and `finish` that were taken, and comes when the result would have. The class can go on meanwhile |
 | `IGNORED` | A pulse that's neither a start nor a finish, sent just before its run's result or request. Its `reason` is `tail`, `handler`, `too_soon`, `already_started`, `run_over` or `restarted`. One with `no_run` is sent at once |
 | `SIGNAL`, `STRAY` | Which run a signal counts against, or that it counts against none |
+| `TAKEN` | The run that a `GIVE` has taken the signal off |
 | `VOID` | What a restart has wiped out |
 
 After these errors the class goes on, as if the line hadn't been sent: `bad_line`,
@@ -112,14 +113,26 @@ A signal that comes after its dog's result is a `STRAY`, unless the next dog cou
 `GIVE RUN` counts the last signal against that run: the `FAULT`, `REFUSAL` or `ELIMINATE` that was
 accepted most recently, whatever its time. A fault or a refusal adds one to the count as it stands,
 and an elimination works as `eliminate=yes`. The run is scored afresh, and the reply is its
-`CORRECTED` line. It doesn't move the clock, and works after `END` too. A refused line gets the
-first of these errors that fits:
+`CORRECTED` line. It doesn't move the clock, and works after `END` too.
+
+Once the next dog has been called, a slow signal usually counts against that dog. `GIVE` moves it, if
+the run that has it is still open, and its dog hadn't passed through the start, in any attempt, by
+the time that the signal is stamped with. That run loses just that signal, and the reply has this
+before the `CORRECTED` line:
+
+    TAKEN run=2 dog=2 kind=fault at=54.000
+
+Only the start beam says whether a dog had set off. So a handler's leg that's taken for the start
+prevents the move, and a missed start allows it all through the run.
+
+A refused line takes nothing off, and gets the first of these errors that fits:
 
 1. `bad_line`: anything but one run number.
 2. `no_result`: the run is open, is waiting for a hand time, or was never called.
 3. `no_signal`: there's been no signal, or the last one can't be given. `CORRECT` can still set the
    counts. It can't be given if:
-   - It went to a run, by a `SIGNAL` or a `GIVE`, and that run still has any of its kind.
+   - It went to a run, by a `SIGNAL` or a `GIVE`, that still has any of its kind, and it can't be
+     moved.
    - It counted against a run, and a restart then wiped it.
    - The named run was restarted, and the signal is about the voided attempt.
 4. `too_many_signals`: the run would have over 1,000 faults, or over 1,000 refusals.

@@ -34,6 +34,7 @@ type Entry {
   time: Int? = none,  // its result's, in hundredths
   timing: Text = "beams",
   voided_until: Int = -1,          // the last moment for a signal about the attempt before
+  set_off_at: Int = never_ends,    // when it first got past the start, in any attempt
   overtaken_at: Int = never_ends,  // when a later dog first got past the start
 }
 
@@ -219,6 +220,7 @@ pub fn Model.restart(edit self, at: Int) {
     dog: was.dog,
     called: at,
     ignored: was.ignored,
+    set_off_at: was.set_off_at,
     voided_until: at + @club.late,
   })
 }
@@ -250,6 +252,7 @@ pub fn Model.beam(edit self, at: Int, gate: Str, is_broken: Bool) {
     entry.later_starts.push(pulse)
   } else {
     entry.start = pulse
+    entry.set_off_at = min(entry.set_off_at, at)
     entry.voided_until = min(entry.voided_until, at - 1)
     entry.dropped_finish = entry.finish.take()
     if entry.dropped_finish is some(early) { entry.ignore("finish", early, "too_soon") }
@@ -309,9 +312,18 @@ pub fn Model.correct(edit self, number: Int, fix: Fix) {
 pub fn Model.give(edit self, number: Int) {
   if @entries.get(number - 1)?.stage != :done { fail Refused { reason: "no_result" } }
   last = @heard.last() else fail Refused { reason: "no_signal" }
-  is_spent = last.went_to is some(holder) and @entries[holder - 1].signals.has(last.kind)
-  if is_spent or last.is_wiped or last.at <= @entries[number - 1].voided_until {
+  if last.is_wiped or last.at <= @entries[number - 1].voided_until {
     fail Refused { reason: "no_signal" }
+  }
+
+  if last.went_to is some(went_to) and @entries[went_to - 1].signals.has(last.kind) {
+    edit holder = @entries[went_to - 1]
+    if holder.stage is not :open or holder.set_off_at <= last.at {
+      fail Refused { reason: "no_signal" }
+    }
+
+    holder.recount(last.kind, holder.count(last.kind) - 1)
+    @said.push("TAKEN {holder.name()} kind={last.kind} at={thousandths(last.at)}")
   }
 
   @entries[number - 1].signals.push(last.kind)

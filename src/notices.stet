@@ -31,6 +31,7 @@ pub type Notice =
   | voided(Run)
   | result(Score)
   | need_hand_time(Run)
+  | taken_off(run: RunId, signal: Signal, at: Stamp)
   | corrected(Score)
   | standing(Standing)
 

@@ -37,7 +37,8 @@ spec fn Ring.is_ready_for(self, event: Event) -> Bool {
         or correction.time is some(:no_time))
     :give(number) => @report(number) is some(:result(was))
       and @last_signal is some(last)
-      and not (last.run is some(id) and @count_in(id.number, last.signal) > 0)
+      and (@on_the_line_with(last) is not none
+        or not (last.run is some(id) and @count_in(id.number, last.signal) > 0))
       and is_past_restart(was.run, last.at)
       and (last.signal is :elimination or was.run.tally.count(last.signal) < 1000)
   }
@@ -218,7 +219,7 @@ spec fn times_told(out: [Notice], pulse: Pulse) -> Int {
     :ignored(ignored) => Int(ignored.pulse == pulse)
     :need_hand_time(run) => times_used(run, pulse)
     :result(score) => if score.run.needs_hand_time() { 0 } else { times_used(score.run, pulse) }
-    :signaled(_) | :voided(_) | :corrected(_) | :standing(_) => 0
+    :signaled(_) | :voided(_) | :taken_off(_, _, _) | :corrected(_) | :standing(_) => 0
   })
 }
 
@@ -276,14 +277,38 @@ spec fn Ring.has_attached(self, before: Ring, at: Stamp, signal: Signal, out: [N
     }
 }
 
-// That run has the last signal now, with that result, and nothing else in the ring has changed.
-spec fn Ring.has_given(self, before: Ring, number: Int, score: Score) -> Bool {
-  before.last_signal is some(last)
+// That run has the last signal now, and the laptop has its result. Apart from the open runs,
+// nothing else in the ring has changed.
+spec fn Ring.has_given(self, before: Ring, number: Int, out: [Notice]) -> Bool {
+  out.last() is some(:corrected(score))
+    and score.run.id.number == number
+    and before.last_signal is some(last)
     and before.report(number) is some(:result(was))
     and was.given(last.signal) == score
     and @has_rescored(
-      Ring { ..before, last_signal: Signaled { ..last, run: score.run.id } },
+      Ring { ..before, open: @open, last_signal: Signaled { ..last, run: score.run.id } },
       number,
       score,
     )
+}
+
+// The open run that the signal counts against, if its dog hadn't passed through the start by then.
+spec fn Ring.on_the_line_with(self, signaled: Signaled) -> Run? {
+  run = try @open_run((try signaled.run).number)
+  has_it = signaled.run == run.id and run.tally.count(signaled.signal) > 0
+  if has_it and not had_set_off(run, signaled.at) { run } else { none }
+}
+
+// A dog that was on the line has lost just the last signal, and the laptop is told so before the
+// result. No other open run has changed.
+spec fn Ring.has_taken_off(self, before: Ring, out: [Notice]) -> Bool {
+  last = before.last_signal else return false
+  loser = before.on_the_line_with(last) else return out.size == 1 and @has_left_alone(before)
+  out is [:taken_off(id, signal, at), _]
+    and (id == loser.id and signal == last.signal and at == last.at)
+    and @calls() == before.calls()
+    and every run in @open {
+      before.open_run(run.id.number) is some(was)
+        and if run.id == loser.id { was.has_counted(run, signal) } else { run == was }
+    }
 }

@@ -1,8 +1,9 @@
 // Writes each notice as a line for the laptop.
 import ./notices { Ignored, Notice, Score, Signaled }
 import ./runs { Run, RunId }
-import ./scoring { Tally }
+import ./scoring { Signal, Tally }
 import ./standings { Standing }
+import ./units { Stamp }
 
 pub fn line(notice: Notice) -> Text {
   match notice {
@@ -11,6 +12,7 @@ pub fn line(notice: Notice) -> Text {
     :voided(run) => "VOID {id_fields(run.id)} {tally_fields(run.tally)}"
     :result(score) => "RESULT {score_fields(score)}"
     :need_hand_time(run) => request_line(run)
+    :taken_off(run, signal, at) => "TAKEN {id_fields(run)} {signal_fields(signal, at)}"
     :corrected(score) => "CORRECTED {score_fields(score)}"
     :standing(standing) => standing_line(standing)
   }
@@ -43,8 +45,10 @@ fn ignored_line(ignored: Ignored) -> Text {
   text + " gate={pulse.gate.name} at={pulse.at} length={pulse.length} reason={ignored.reason.name}"
 }
 
+fn signal_fields(signal: Signal, at: Stamp) -> Text { "kind={signal.name} at={at}" }
+
 fn signal_line(signaled: Signaled) -> Text {
-  fields = "kind={signaled.signal.name} at={signaled.at}"
+  fields = signal_fields(signaled.signal, signaled.at)
   if signaled.run is some(id) { "SIGNAL {id_fields(id)} {fields}" } else { "STRAY {fields}" }
 }
 

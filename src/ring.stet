@@ -111,9 +111,7 @@ pub fn Ring.handle(edit self, event: Event) -> List<Notice> fails Rejection {
         and (old self).report(number) is some(:result(was))
         and was.corrected(correction) == score
         and @has_rescored(old self, number, score)
-      :give(number) => result is [:corrected(score)]
-        and score.run.id.number == number
-        and @has_given(old self, number, score)
+      :give(number) => @has_given(old self, number, result)
       :standings => identical(self, old self)
         and result == standings.rank(@entries()).map(standing => Notice.standing(standing))
       :end => @open.is_empty() and @has_reported_since((old self).closed(), [], result)
@@ -173,8 +171,8 @@ pub fn Ring.handle(edit self, event: Event) -> List<Notice> fails Rejection {
       :restart(at) => @has_restarted(old self, at, result)
       :signal(at, signal) => @has_attached(old self, at, signal, result)
       :beam(at, gate, _) => @has_changed_beam(old self, at, gate)
-      :hand_time(_, _) | :tick(_) | :end | :correct(_, _) | :give(_) | :standings =>
-        @has_left_alone(old self)
+      :give(_) => @has_taken_off(old self, result)
+      :hand_time(_, _) | :tick(_) | :end | :correct(_, _) | :standings => @has_left_alone(old self)
     }
   }
 
@@ -191,7 +189,7 @@ pub fn Ring.handle(edit self, event: Event) -> List<Notice> fails Rejection {
       @report_oldest(@open.size, edit out)
     }
     :correct(run_number, correction) => out.push(:corrected(@correct(run_number, correction)))
-    :give(run_number) => out.push(:corrected(@give(run_number)))
+    :give(run_number) => @give(run_number, edit out)
     :standings => out = standings.rank(@entries()).map(standing => :standing(standing))
   }
 
@@ -349,7 +347,7 @@ fn Ring.owner(self, at: Stamp) -> Size? {
   }
 
   // Once a dog has set off, the judge is watching it, and has finished with those before.
-  watched = @open.find_last_where(run => run.set_off_at() is some(since) and since <= at)
+  watched = @open.find_last_where(run => run.has_set_off_by(at))
   if watched is none and at < @signals_from { return none }
   first = watched else 0
   index = first + try @open[first..].find_where(run => run.covers(at))
@@ -401,17 +399,27 @@ fn Ring.attach(edit self, at: Stamp, signal: Signal, edit out: List<Notice>) {
 }
 
 // Counts the last signal against a run that has had its result.
-fn Ring.give(edit self, run_number: Int) -> Score {
+fn Ring.give(edit self, run_number: Int, edit out: List<Notice>) {
   :result(was) = @report(run_number) else fail Rejection.no_result
   last = @last_signal else fail Rejection.no_signal
+  if was.run.is_about_voided(last.at) { fail Rejection.no_signal }
 
-  // A signal never counts twice, nor in a run whose restart has voided it.
-  if @still_counts(last) or was.run.is_about_voided(last.at) { fail Rejection.no_signal }
+  // A signal never counts twice, and only comes off an open run whose dog hadn't set off.
+  var loser: Size? = none
+  if @still_counts(last) {
+    loser = @open.find_where(run => last.run == run.id and not run.has_set_off_by(last.at))
+      else fail Rejection.no_signal
+  }
 
   score = was.given(last.signal) else fail Rejection.too_many_signals
+  if loser is some(index) {
+    @open[index].take_off(last.signal)
+    out.push(:taken_off(@open[index].id, last.signal, last.at))
+  }
+
   @reports[run_number - 1] = :result(score)
   @last_signal = Signaled { ..last, run: score.run.id }
-  score
+  out.push(:corrected(score))
 }
 
 // Whether the signal may be among a run's. It isn't once a correction has left the run that it went

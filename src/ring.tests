@@ -305,13 +305,61 @@ test "a signal that counts against one dog isn't given to another, nor is an ear
   var ring = after_a_finish()
   expect ring.fault(55) is none
   _ = ring.handle(:call(56, 4))
-  _ = ring.handle(:signal(57, each(Signal.all)))
 
-  // Dog 4's run is open, or else it has its result or its request.
-  if each(false, true) { _ = ring.handle(:end) }
+  // Dog 4 had set off, or its run has had its result or its request, or both.
+  (has_set_off, is_reported) = each((true, false), (false, true), (true, true))
+  if has_set_off { _ = ring.pulse(:start, 56.5) }
+  _ = ring.handle(:signal(57, each(Signal.all)))
+  if is_reported { _ = ring.handle(:end) }
   before = ring
   expect ring.handle(:give(1)) fails :no_signal
   expect ring == before
+}
+
+test "a signal isn't moved off a restarted dog that had set off in its voided attempt" {
+  var ring = after_a_finish()
+  has_set_off = each(false, true)
+  _ = ring.handle(:call(60, 4))
+  if has_set_off { _ = ring.pulse(:start, 65) }
+  _ = ring.handle(:restart(70))
+  expect ring.fault(74) == 4
+  if has_set_off {
+    expect ring.handle(:give(1)) fails :no_signal
+  } else {
+    expect ring.handle(:give(1)) is [:taken_off(_, :fault, _), :corrected(_)]
+  }
+}
+
+test "a signal is moved off an open run that has lost the ring" {
+  var ring = after_a_finish()
+  _ = ring.handle(:call(60, 9))
+  expect ring.fault(61) == 9
+  _ = ring.handle(:call(62, 4))
+  _ = ring.handle(:restart(63))
+  expect ring.handle(:give(1)) is [:taken_off(from, :fault, _), :corrected(_)] and from.dog == 9
+  expect ring.handle(:end) is [:need_hand_time(run), _] and run.tally == Tally {}
+}
+
+test "a signal that's been moved isn't wiped by a restart of the run that lost it" {
+  var ring = after_a_finish()
+  _ = ring.handle(:call(60, 4))
+  expect ring.fault(61) == 4
+  _ = ring.handle(:give(1))
+  expect ring.handle(:restart(62)) is [:voided(attempt)] and attempt.tally == Tally {}
+  _ = ring.handle(:correct(1, Correction { faults: 0 }))
+  expect ring.tally_once_given(1) == Tally { faults: 1 }
+}
+
+test "a restarted run is given a signal only from more than `late` after its restart" {
+  var ring = after_a_finish()
+  events: List<Event> = [:restart(51), :call(51, 4)]
+  for event in events { _ = ring.handle(event) }
+  _ = ring.handle(:tick(55))
+  _ = ring.handle(:hand_time(1, 30))
+  expect ring.fault(54) is none
+  expect ring.handle(:give(1)) fails :no_signal
+  expect ring.fault(54.001) == 4
+  expect ring.handle(:give(1)) is [:taken_off(_, :fault, _), :corrected(_)]
 }
 
 test "a signal that was given to the wrong run can be given again once it's been taken off" {

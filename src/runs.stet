@@ -77,6 +77,8 @@ pub fn Run.set_off_at(self) -> Seconds? {
   @first_set_off else @start.map(start => start.at + start.length)
 }
 
+pub fn Run.has_set_off_by(self, at: Stamp) -> Bool { @set_off_at() is some(since) and since <= at }
+
 // The finish of a run that has started. Otherwise, the last moment at which the beam that it lacks
 // could see the dog. That's none while the dog waits on the line, which it may do for as long as it
 // likes.
@@ -279,6 +281,12 @@ pub fn Run.count(edit self, signal: Signal) {
   require @tally.count(signal) < max_count
 
   @tally.add(signal)
+}
+
+pub fn Run.take_off(edit self, signal: Signal) {
+  require @tally.count(signal) > 0
+
+  @tally.remove(signal)
 }
 
 // The same run, for that dog and with those signals.

@@ -30,6 +30,16 @@ pub fn Tally.add(edit self, signal: Signal) {
   }
 }
 
+pub fn Tally.remove(edit self, signal: Signal) {
+  require @count(signal) > 0
+
+  match signal {
+    :fault => @faults -= 1
+    :refusal => @refusals -= 1
+    :elimination => @eliminations -= 1
+  }
+}
+
 pub data Penalties { course: Hundredths, time: Hundredths, total: Hundredths }
 pub type Cause = judge | refusals | max_time
 pub type Verdict = scored(Penalties) | eliminated(Cause) | untimed

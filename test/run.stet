@@ -144,6 +144,28 @@ fn longest_reply(edit connection: listener.Connection, is_unsure: Bool) {
   reverse_class(edit connection)
 }
 
+// Every dog but the last has a slow fault, which is moved off the next dog. Then each is given
+// another from the last dog, while that's on the line.
+fn slow_judge(edit connection: listener.Connection) {
+  var lines: Text = rules
+  for dog in 1..=1000 {
+    at = dog * 60
+    lines.add("CALL {at} {dog}\n")
+    if dog > 1 { lines.add("FAULT {at + 1}\nGIVE {dog - 1}\n") }
+    if dog < 1000 {
+      lines.add("{pulse("start", at + 5)}{pulse("finish", at + 40)}")
+    }
+  }
+
+  for run in 1..1000 { lines.add("FAULT 60002\nGIVE {run}\n") }
+  lines.add("{pulse("start", 60_005)}{pulse("finish", 60_040)}END\n")
+  check_count(exchange(edit connection, lines), "TAKEN", 2 * 999)
+
+  standings = exchange(edit connection, "STANDINGS\n")
+  check_count(standings, "place=1 run=1000 dog=1000 status=scored time=35.00 penalty=0.00", 1)
+  check_count(standings, "penalty=10.00", 999)
+}
+
 fn main() {
   program = Env.get("PROGRAM") else panic("PROGRAM isn't set")
   port = settings.port("PORT") else panic("PORT isn't set")
@@ -152,14 +174,15 @@ fn main() {
     else panic("the server didn't start")
   if Exec.stream(server, :output)?.next() is none { panic("the server didn't start") }
 
-  _ = tasks.map_index(50, laptop => {
+  _ = tasks.map_index(60, laptop => {
     socket = net.connect("127.0.0.1", port)
     var connection = listener.wrap_outgoing(socket.id(), 30s)
-    match laptop % 5 {
+    match laptop % 6 {
       0 => long_day(edit connection)
       1 => fullest_ring(edit connection)
       2 => full_class(edit connection)
-      3 => longest_reply(edit connection, is_unsure: false)
+      3 => slow_judge(edit connection)
+      4 => longest_reply(edit connection, is_unsure: false)
       else => longest_reply(edit connection, is_unsure: true)
     }
 
