@@ -199,6 +199,42 @@ test "after a restart, only the new attempt counts" with scenarios {
     """)
 }
 
+test "a restart that's half a second late still wipes the attempt" with scenarios {
+  expect_dialogue("""
+    > CALL 10 1
+    {pulse("start", 15)}
+    > FAULT 20
+    SIGNAL run=1 dog=1 kind=fault at=20.000
+    > TICK 26
+    > RESTART 25.5
+    VOID run=1 dog=1 faults=1 refusals=0
+    > FAULT 29
+    STRAY kind=fault at=29.000
+    {pulse("start", 40)}
+    {pulse("finish", 75)}
+    > END
+    IGNORED run=1 dog=1 gate=start at=15.000 length=0.100 reason=restarted
+    {clean_result(40)}
+    """)
+}
+
+test "a restart may be only so late, and not from before the dog's go-ahead" with scenarios {
+  expect_dialogue("""
+    > CALL 10 1
+    {pulse("start", 15)}
+    > TICK 26
+    > RESTART 22.999
+    ERROR clock_went_back
+    > RESTART 23
+    VOID run=1 dog=1 faults=0 refusals=0
+    > RESTART 25
+    ERROR clock_went_back
+    > CALL 30 2
+    > RESTART 29.5
+    ERROR clock_went_back
+    """)
+}
+
 test "a lead-out with a dog's length brings a request for a hand time" with scenarios {
   expect_dialogue("""
     > CALL 10 1
