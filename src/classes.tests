@@ -1,5 +1,5 @@
-// Whole classes, generated. The first tests know what really happened in the ring, and the last
-// checks what has to hold of any stream of events, however senseless.
+// Whole classes, generated. The first tests know what really happened in the ring, and the last two
+// check what has to hold of any stream of events, however senseless.
 import ./beams { BeamState, Gate, Pulse }
 import ./notices { Notice, Score }
 import ./ring { Event, Ring }
@@ -351,4 +351,35 @@ test "no call, pulse or signal is lost or used twice" (steps: List<(Gap, Action)
       expect score.run.tally.count(signal) == counted.count(each => each == signal)
     }
   }
+}
+
+test "whatever came before, none of the judge's lines is lost by being slightly late" (
+  club: Club,
+  steps: List<(Gap, Action)>,
+  delay: Share,
+) {
+  rules = club.rules()
+  var this_ring = Ring(rules), go_ahead = 0
+  for (now, event) in events_of([(Gap.instant, Action.call(0))] + steps) {
+    _ = this_ring.handle(:tick(ms(now)))
+
+    // Try each line here, as it's been overtaken by that TICK.
+    stamp = ms(max(now - between(0, rules.late.units, delay), go_ahead))
+    for signal in Signal.all {
+      var late = copy this_ring
+      expect late.handle(:signal(stamp, signal)) succeeds
+    }
+
+    var late = copy this_ring, prompt = copy this_ring
+    expect restart(edit late, stamp) == restart(edit prompt, ms(now))
+    expect late == prompt
+
+    _ = this_ring.handle(event) catch _ { continue }
+    if event is :call(_, _) | :restart(_) { go_ahead = now }
+  }
+}
+
+// Returns none if nobody is in the ring.
+fn restart(edit this_ring: Ring, at: Seconds) -> List<Notice>? {
+  this_ring.handle(:restart(at)) catch :nobody_in_ring { return none }
 }
