@@ -63,6 +63,8 @@ None.
 - A pulse is for the dog that had the ring when it began, and one that begins at the very moment of
   a call or a restart is for the new attempt. If that run is reported or restarted before the beam
   clears, the pulse is ignored as `no_run`.
+- A late restart counts from the clock's time, so it also wipes any start or signal that came between
+  its stamp and then.
 - A dog can be restarted until its run is reported or another dog is called. After that, call it
   again, which makes a new run with its own result.
 - A correction never brings a request for a hand time. So one that would leave an eliminated run

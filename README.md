@@ -57,14 +57,14 @@ The first line is `RULES`, with these as `name=value`. If it's refused, the conn
 | `shortest` (default 0.04), `longest` (default 0.5) | For how long a dog breaks a beam. Shorter is a tail, and longer is a handler |
 
 In the lines after that, TIME is the laptop's clock, in seconds with up to three decimals. It may not
-go back, except in a signal.
+go back, except in a signal or a slightly late `RESTART`.
 
 | Line | Meaning |
 |-|-|
 | `CALL TIME DOG` | The next dog in the start order, by its number, has the judge's go-ahead. This ends the run before. Runs are numbered from 1 |
 | `BEAM TIME start\|finish broken\|clear` | A beam has changed |
 | `FAULT TIME`, `REFUSAL TIME`, `ELIMINATE TIME` | The judge's signals |
-| `RESTART TIME` | The judge voids the attempt of the dog that was called last, and it starts again |
+| `RESTART TIME` | The judge voids the attempt of the dog that was called last, and it starts again. One that's stamped up to `late` before the clock counts as at the clock's time, unless it's from before that dog's call or its last restart |
 | `HAND RUN SECONDS`, `HAND RUN none` | The answer to a request for a hand time |
 | `TICK TIME` | Time has passed. Send one every second or so, since a result waits for `late` to be over |
 | `END` | Report every run now |

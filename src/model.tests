@@ -204,8 +204,13 @@ pub fn Model.call(edit self, at: Int, dog: Int) {
   @entries.push(Entry { number: @entries.size + 1, dog, called: at })
 }
 
-pub fn Model.restart(edit self, at: Int) {
+pub fn Model.restart(edit self, stamp: Int) {
+  at = max(stamp, @now)
   if @dog_in_ring(at) is none { fail Refused { reason: "nobody_in_ring" } }
+  if stamp < @now - @club.late or @entries.any(entry => stamp < entry.called) {
+    fail Refused { reason: "clock_went_back" }
+  }
+
   @tick(at)
   var was = @entries.pop() else panic("a dog is in the ring")
   @said.push("VOID {was.name()} {was.tally()}")

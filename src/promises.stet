@@ -12,8 +12,8 @@ spec fn Ring.has_left_alone(self, before: Ring) -> Bool {
 
 spec fn Ring.time_after(self, event: Event) -> Stamp {
   match event {
-    :call(at, _) | :restart(at) | :beam(at, _, _) | :tick(at) => at
-    :signal(at, _) => if at > @now { at } else { @now }
+    :call(at, _) | :beam(at, _, _) | :tick(at) => at
+    :signal(at, _) | :restart(at) => if at > @now { at } else { @now }
     :hand_time(_, _) | :end | :correct(_, _) | :give(_) | :standings => @now
   }
 }
@@ -23,7 +23,10 @@ spec fn Ring.is_ready_for(self, event: Event) -> Bool {
     :call(at, dog) => at >= @now
       and @calls() < 1000
       and not (@open.last() is some(run) and run.id.dog == dog and not run.is_settled(at))
-    :restart(at) => at >= @now and @open.last() is some(run) and not run.is_settled(at)
+    :restart(at) => @now.units - at.units <= @rules.late.units
+      and @open.last() is some(run)
+      and at >= run.called_at
+      and not run.is_settled(@time_after(event))
     :beam(at, gate, state) => at >= @now and @beams.state(gate) != state
     :signal(at, signal) => not (@owner(at) is some(i) and @open[i].tally.count(signal) == 1000)
     :hand_time(number, time) =>

@@ -168,7 +168,7 @@ pub fn Ring.handle(edit self, event: Event) -> List<Notice> fails Rejection {
   claim if succeeds {
     match event {
       :call(at, dog) => @has_called(old self, at, dog)
-      :restart(at) => @has_restarted(old self, at, result)
+      :restart(_) => @has_restarted(old self, @now, result)
       :signal(at, signal) => @has_attached(old self, at, signal, result)
       :beam(at, gate, _) => @has_changed_beam(old self, at, gate)
       :give(_) => @has_taken_off(old self, result)
@@ -179,7 +179,7 @@ pub fn Ring.handle(edit self, event: Event) -> List<Notice> fails Rejection {
   var out = List<Notice>()
   match event {
     :call(at, dog) => @call(at, dog, edit out)
-    :restart(at) => @restart(at, edit out)
+    :restart(at) => @restart(@restart_time(at), edit out)
     :beam(at, gate, state) => @change_beam(at, gate, state, edit out)
     :signal(at, signal) => @attach(at, signal, edit out)
     :hand_time(run_number, time) => out.push(:result(@score_by_hand(run_number, time)))
@@ -239,6 +239,16 @@ fn Ring.call(edit self, at: Stamp, dog: Dog, edit out: List<Notice>) {
 
   @cut_off_last()
   @open.push(Run(@rules, RunId { number: @calls() + 1, dog }, at))
+}
+
+// A restart that's slightly late counts from now, unless it's about an earlier attempt.
+fn Ring.restart_time(self, stamp: Stamp) -> Stamp {
+  is_slightly_late = stamp < @now <= stamp + @rules.late
+  if is_slightly_late and @open.last() is some(run) and run.called_at <= stamp {
+    @now
+  } else {
+    stamp
+  }
 }
 
 // Voids the attempt of the dog in the ring, and gives it the go-ahead again.
@@ -384,7 +394,7 @@ spec fn signals_of(run: Run) -> Int {
   run.tally.faults + run.tally.refusals + run.tally.eliminations
 }
 
-// Unlike other events, a signal may be stamped earlier than the clock, having been slow to arrive.
+// A signal may be stamped any time before the clock, having been slow to arrive.
 fn Ring.attach(edit self, at: Stamp, signal: Signal, edit out: List<Notice>) {
   claim @has_reported_since(old self, old out, out)
   claim if (old self).is_at_rest() { @is_at_rest() }

@@ -73,6 +73,7 @@ fn Change.fix(self, beat: Int) -> Fix {
 type Action =
   | call(dog: Few)
   | restart
+  | late_restart(delay: Beats)
   | beam(Gate, is_broken: Bool)
   | dog_passes(Gate)
   | dog_runs(Beats)
@@ -107,6 +108,10 @@ fn Pair.beam(edit self, at: Int, gate: Gate, is_broken: Bool) {
 fn Pair.pulse(edit self, at: Int, gate: Gate, length: Int) {
   @beam(at, gate, true)
   @beam(at + length, gate, false)
+}
+
+fn Pair.restart(edit self, at: Int) {
+  @send("RESTART {thousandths(at)}", (edit plain) => plain.restart(at))
 }
 
 fn Pair.hand(edit self, number: Int, time: Int?) {
@@ -159,7 +164,8 @@ test "every reply is the same as a plain ring's" (
         pair.send("CALL {thousandths(at)} {dog}", (edit plain) => plain.call(at, dog))
         calls += 1
       }
-      :restart => pair.send("RESTART {thousandths(at)}", (edit plain) => plain.restart(at))
+      :restart => pair.restart(at)
+      :late_restart(delay) => pair.restart(max(at - delay * beat / 2, 0))
       :beam(gate, is_broken) => pair.beam(at, gate, is_broken)
       :dog_passes(gate) => {
         pair.pulse(at, gate, club.longest)
