@@ -16,9 +16,9 @@ fn send(connection: Str, text: Str) -> Text {
 
 // Plays a dialogue on a new connection. The laptop sends the lines that begin with "> ", and the
 // server has to answer each with the lines below it. A closing OK is left out.
-fn expect_dialogue(dialogue: Str) {
+fn expect_dialogue(dialogue: Str, rules: Str = rules_line) {
   with_server(() => {
-    expect send("laptop", rules_line) == "OK\n"
+    expect send("laptop", rules) == "OK\n"
     for exchange in "\n{dialogue}".split_text("\n> ").list()[1..] {
       lines = exchange.lines()
       var expected = ""
@@ -849,6 +849,37 @@ test "a refused GIVE takes nothing off the next dog" with scenarios {
     ERROR no_result
     {second_finish(faults: 2)}
     """)
+}
+
+test "whole numbers may have zeros after their point, and are printed without" with scenarios {
+  dialogue = """
+    > CALL 10 1
+    {pulse("start", 15)}
+    > CALL 50 2.0
+    > END
+    NEED_HAND_TIME run=1 dog=1 missed=finish
+    NEED_HAND_TIME run=2 dog=2 missed=both
+    > HAND 1.0 42
+    RESULT run=1 dog=1 status=scored time=42.00 timing=hand faults=0 refusals=0 course_penalty=0.00 time_penalty=2.00 penalty=2.00 start=15.000
+    > FAULT 60
+    STRAY kind=fault at=60.000
+    > CORRECT 1.00 dog=7.0 faults=1.0 refusals=2.000
+    CORRECTED run=1 dog=7 status=scored time=42.00 timing=hand faults=1 refusals=2 course_penalty=15.00 time_penalty=2.00 penalty=17.00 start=15.000
+    > GIVE 1.0
+    CORRECTED run=1 dog=7 status=scored time=42.00 timing=hand faults=2 refusals=2 course_penalty=20.00 time_penalty=2.00 penalty=22.00 start=15.000
+    > GIVE 1.5
+    ERROR bad_line
+    > GIVE 1.
+    ERROR bad_line
+    > CORRECT 1 faults=0.5
+    ERROR bad_line
+    > CORRECT 1 dog=2 dog=2.0
+    ERROR bad_line
+    > CORRECT 1 dog=2 dog=3
+    ERROR bad_line
+    """
+  rules = "RULES min=20 standard=40 max=70 fault=5 refusal=5 refusals=3.0 per_second=1.00\n"
+  expect_dialogue(dialogue, rules)
 }
 
 test "a bad line is refused, and the class goes on" with scenarios {
