@@ -122,6 +122,46 @@ test "one bad word spoils a correction" {
   expect event("CORRECT 3 refusals=1 {word}") is none
 }
 
+// Each line that has numbers, with a # in the place of each.
+const forms: List<Text> = [
+  "RULES min=# standard=# max=# fault=# refusal=# refusals=# per_second=# late=# shortest=# longest=#",
+  "CALL # #",
+  "RESTART #",
+  "BEAM # start broken",
+  "FAULT #",
+  "REFUSAL #",
+  "ELIMINATE #",
+  "HAND # #",
+  "HAND # none",
+  "TICK #",
+  "CORRECT # time=# faults=# refusals=# dog=#",
+  "GIVE #",
+]
+
+// What the line is read as, or why it's refused.
+fn meaning(line: Str) -> (Rules?, Text, Event?) {
+  rules = read_rules(line) catch e { return (none, e.reason(), event(line)) }
+  (rules, "accepted", none)
+}
+
+type Zeros = Int where 1 <= it <= 200
+
+test "any number in any line means the same with zeros after its point" (
+  number: u64,
+  zeros: Zeros,
+) {
+  for whole in ["{number}", "{number % 1002}"] {
+    for form in forms {
+      plain = meaning(form.replace("#", whole))
+      for at, byte in form.bytes {
+        if byte != '#' { continue }
+        line = "{form[..at]}#.{"0".repeat(zeros)}{form[at + 1..]}".replace("#", whole)
+        expect (line, meaning(line)) == (line, plain)
+      }
+    }
+  }
+}
+
 test "a line that isn't UTF-8 is refused" {
   expect read_rules(concat(["RULES {times} {penalties} ", [0xff]])) fails :rules_expected
   expect read_event(concat(["END ", [0xff]])) is none
