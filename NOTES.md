@@ -27,6 +27,7 @@ None.
 14. My dog never gets a beam time if it finishes within `max` of the start of an earlier run whose
     request said `missed=finish`.
 15. `GIVE` never brings back a signal that a restart has wiped.
+16. A whole number means the same with zeros after its point.
 
 ## Other rules that a user would notice
 - Only a pulse's length, and whether a start or a finish is possible just then, tell a dog from a
@@ -42,7 +43,7 @@ None.
 - `per_second` is whole points, so `per_second=0.5` is refused.
 - No sign-in is needed.
 - Numbers with more decimals than their field has are refused, not rounded, unless the extra ones
-  are all zeros.
+  are all zeros. A whole number needs a digit on each side of any point, so `1.` and `.0` are refused.
 - A run's time goes from the moment that one beam is broken to the moment that the other is, and its
   thousandths are dropped.
 - If the start was missed, the minimum time counts from the call.

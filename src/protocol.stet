@@ -12,12 +12,22 @@ fn read_decimal<D: Decimal>(word: Str) -> D? {
   if word.bytes.all(byte => byte.is_digit() or byte == '.') { D.read(word) } else { none }
 }
 
+// Digits, which may be followed by a point and one or more zeros.
+fn read_whole(word: Str) -> Int? {
+  (digits, fraction) = word.cut('.')
+  if fraction is some(zeros) and (zeros.is_empty() or zeros.bytes.any(byte => byte != '0')) {
+    return none
+  }
+
+  digits.parse_digits(10)
+}
+
 fn read_run_time(word: Str) -> RunTime? { RunTime.of(try read_decimal<Hundredths>(word)) }
 fn read_points(word: Str) -> Points? { Points.of(try read_decimal<Hundredths>(word)) }
 fn read_span(word: Str) -> Span? { Span.of(try read_decimal<Seconds>(word)) }
 fn read_stamp(word: Str) -> Stamp? { Stamp.of(try read_decimal<Seconds>(word)) }
-fn read_dog(word: Str) -> Dog? { Dog.of(try word.parse_digits(10)) }
-fn read_count(word: Str) -> Count? { Count.of(try word.parse_digits(10)) }
+fn read_dog(word: Str) -> Dog? { Dog.of(try read_whole(word)) }
+fn read_count(word: Str) -> Count? { Count.of(try read_whole(word)) }
 
 // ## The RULES line
 
@@ -111,13 +121,13 @@ pub fn read_event(line: [u8]) -> Event? {
     ["FAULT", at] => :signal(try read_stamp(at), :fault)
     ["REFUSAL", at] => :signal(try read_stamp(at), :refusal)
     ["ELIMINATE", at] => :signal(try read_stamp(at), :elimination)
-    ["HAND", run, "none"] => :hand_time(try run.parse_digits(10), none)
-    ["HAND", run, time] => :hand_time(try run.parse_digits(10), try read_run_time(time))
+    ["HAND", run, "none"] => :hand_time(try read_whole(run), none)
+    ["HAND", run, time] => :hand_time(try read_whole(run), try read_run_time(time))
     ["TICK", at] => :tick(try read_stamp(at))
     ["END"] => :end
     ["STANDINGS"] => :standings
-    ["CORRECT", run, _, ..] => :correct(try run.parse_digits(10), try read_correction(words[2..]))
-    ["GIVE", run] => :give(try run.parse_digits(10))
+    ["CORRECT", run, _, ..] => :correct(try read_whole(run), try read_correction(words[2..]))
+    ["GIVE", run] => :give(try read_whole(run))
     else => none
   }
 }

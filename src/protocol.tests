@@ -61,6 +61,11 @@ test event {
   ""                                    => none
   "STANDINGS"                           => :standings
   "GIVE 3"                              => :give(3)
+  "GIVE 3.000"                          => :give(3)
+  "GIVE 3."                             => none
+  "GIVE 3.01"                           => none
+  "GIVE 3.0.0"                          => none
+  "GIVE .0"                             => none
   "GIVE -3"                             => none
   "GIVE 3 4"                            => none
   "GIVE 99999999999999999999"           => none
