@@ -73,9 +73,9 @@ fn Score.status(self) -> standings.Status {
   }
 }
 
-// The results, and the requests for hand times.
+// The results, corrected or not, and the requests for hand times.
 pub spec fn reports_in(all: [Notice]) -> [Notice] {
-  all.filter(notice => notice is :result(_) | :need_hand_time(_))
+  all.filter(notice => notice is :result(_) | :corrected(_) | :need_hand_time(_))
 }
 
 // What to say of a run once nothing more can happen to it.
@@ -131,6 +131,7 @@ pub fn Score.corrected(self, correction: Correction) -> Score? {
     score.run.rules == @run.rules
       and score.run.id.number == @run.id.number
       and (score.run.start == @run.start and score.run.finish == @run.finish)
+      and score.run.has_disputed_finish == @run.has_disputed_finish
       and score.run.id.dog == (correction.dog else @run.id.dog)
       and score.run.tally.faults == (correction.faults else @run.tally.faults)
       and score.run.tally.refusals == (correction.refusals else @run.tally.refusals)
@@ -172,6 +173,7 @@ pub fn Score.given(self, signal: Signal) -> Score? {
   claim if result is some(score) {
     (score.run.id == @run.id and score.run.rules == @run.rules)
       and (score.run.start == @run.start and score.run.finish == @run.finish)
+      and score.run.has_disputed_finish == @run.has_disputed_finish
       and (score.time == @time and score.timing == @timing)
       and score.run.tally.faults == @run.tally.faults + Int(signal is :fault)
       and score.run.tally.refusals == @run.tally.refusals + Int(signal is :refusal)

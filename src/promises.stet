@@ -72,6 +72,7 @@ spec fn Ring.has_reported_since(self, before: Ring, earlier: [Notice], out: [Not
 
 // A run is reported as it stood, but for any doubt that the runs before it leave about its finish.
 spec fn as_reported(runs: [Run], from: Seconds) -> [Run] {
+  require Int.min_value() <= from.units <= Int.max_value()
   claim result.size == runs.size
   claim every i, run in runs {
     result[i] == run.with_finishes_from(finishes_from_after(runs[..i], from))
@@ -83,7 +84,7 @@ spec fn as_reported(runs: [Run], from: Seconds) -> [Run] {
 }
 
 spec fn finishes_from_after(runs: [Run], from: Seconds) -> Seconds {
-  claim result == from or runs.any(run => run.on_course_until() == result)
+  claim from.units <= result.units <= max(from.units, Int.max_value())
   claim every at: Stamp {
     (at < result)
       == (at < from or any run in runs { run.needs_hand_time() and could_finish(run, at) })

@@ -181,7 +181,10 @@ pub fn Ring.handle(edit self, event: Event) -> List<Notice> fails Rejection {
     :call(at, dog) => @call(at, dog, edit out)
     :restart(at) => @restart(@restart_time(at), edit out)
     :beam(at, gate, state) => @change_beam(at, gate, state, edit out)
-    :signal(at, signal) => @attach(at, signal, edit out)
+    :signal(at, signal) => {
+      proof running_dog_owns(self, at)
+      @attach(at, signal, edit out)
+    }
     :hand_time(run_number, time) => out.push(:result(@score_by_hand(run_number, time)))
     :tick(at) => @advance(at, edit out)
     :end => {
@@ -364,6 +367,16 @@ fn Ring.owner(self, at: Stamp) -> Size? {
   if @open[index].is_about_voided(at) { none } else { index }
 }
 
+proof fn running_dog_owns(ring: Ring, at: Stamp) {
+  claim every i, run in ring.open {
+    if is_in_time_for(run, at)
+        and is_under_way(run, at)
+        and (had_ring(run, at) or not ring.had_moved_on_from(run, at)) {
+      ring.owner(at) == i
+    }
+  }
+}
+
 // Counts the signal against its run, if it has one.
 fn Ring.count(edit self, at: Stamp, signal: Signal) -> RunId? {
   // **One dog at most.** The signal is counted once, for the run that's named, and no other
@@ -410,6 +423,14 @@ fn Ring.attach(edit self, at: Stamp, signal: Signal, edit out: List<Notice>) {
 
 // Counts the last signal against a run that has had its result.
 fn Ring.give(edit self, run_number: Int, edit out: List<Notice>) {
+  proved require out.is_empty()
+  claim if succeeds {
+    @has_given(old self, run_number, out) and @has_taken_off(old self, out)
+  }
+
+  claim if (old self).is_at_rest() { @is_at_rest() }
+  claim @has_same_pulses(old self, [], out)
+
   :result(was) = @report(run_number) else fail Rejection.no_result
   last = @last_signal else fail Rejection.no_signal
   if was.run.is_about_voided(last.at) { fail Rejection.no_signal }
@@ -458,12 +479,12 @@ fn Ring.tally(self, run_number: Int) -> Tally? {
 fn Ring.report_oldest(edit self, count: Size, edit out: List<Notice>) {
   require count <= @open.size
   proved require every run in @open[..count] { run.end() is some(end) and end <= @now }
-  claim @open == (old @open)[count..]
+  claim @open == (old @open)[count..] and @calls() == (old self).calls()
   claim @has_same_pulses(old self, old out, out)
   claim @has_reported_since(old self, old out, out)
 
   for done in 0..count {
-    invariant @open == (old @open)[done..]
+    invariant @open == (old @open)[done..] and @calls() == (old self).calls()
     invariant @has_same_pulses(old self, old out, out)
     invariant @has_reported_since(old self, old out, out)
 

@@ -44,6 +44,9 @@ fn gives_wiped_signal(club: Rules, events: [Event]) -> Bool {
 
   var ring = Ring(club), counts_against: RunId? = none, is_wiped = false
   for event in events {
+    invariant ring.last_signal?.run == if is_wiped { none } else { counts_against }
+    invariant if is_wiped { ring.last_signal is none }
+
     out = ring.handle(event) catch _ { continue }
     match event {
       :signal(_, _) => if out.last() is some(:signaled(told)) {
@@ -64,7 +67,7 @@ fn gives_wiped_signal(club: Rules, events: [Event]) -> Bool {
   false
 }
 
-// ## The proof: GIVE only uses a signal that's to spare
+// ## The proof: GIVE only uses a signal that's to spare, or one that it takes off
 
 spec fn Ring.has_spare(self, kind: Signal) -> Bool {
   @last_signal is some(last) and last.signal == kind and not @still_counts(last)
@@ -80,7 +83,7 @@ fn after_event(before: Ring, event: Event, kind: Signal) -> Ring {
     <= before.counted(kind, 1000) + Int(before.has_spare(kind)) + brought_by(event, kind)
 
   var ring = copy before
-  _ = ring.handle(event) catch _ { return before }
+  out = ring.handle(event) catch _ { return before }
   proof {
     match event {
       :signal(_, signal) => {
@@ -88,17 +91,44 @@ fn after_event(before: Ring, event: Event, kind: Signal) -> Ring {
         counted_grows(before, ring, kind, 1000, ring.holder(), gain, 0)
       }
       :give(number) => {
-        counted_grows(before, ring, kind, 1000, number, Int(before.has_spare(kind)), 0)
+        is_of_kind = before.last_signal?.signal == kind
+        loser = if is_of_kind and not before.has_spare(kind) { before.holder() } else { 0 }
+        counted_grows(before, ring, kind, 1000, number, Int(is_of_kind), loser)
       }
-      else => {
-        named = if event is :correct(number, _) { number } else { 0 }
+      :correct(number, _) => {
         freed = if ring.has_spare(kind) and not before.has_spare(kind) { ring.holder() } else { 0 }
-        counted_grows(before, ring, kind, 1000, named, brought_by(event, kind), freed)
+        counted_grows(before, ring, kind, 1000, number, brought_by(event, kind), freed)
+      }
+      :hand_time(_, _) | :standings => counted_grows(before, ring, kind, 1000, 0, 0, 0)
+      else => {
+        reporting_keeps_counts(
+          if event is :end { before.closed() } else { before },
+          ring,
+          out,
+          kind,
+        )
+        prove every run in ring.open {
+          run.tally.count(kind) <= before.count_in(run.id.number, kind)
+        }
+
+        prove every number in 1..=1000 {
+          ring.count_in(number, kind) <= before.count_in(number, kind)
+        }
+
+        freed = if ring.has_spare(kind) and not before.has_spare(kind) { ring.holder() } else { 0 }
+        counted_grows(before, ring, kind, 1000, 0, 0, freed)
       }
     }
   }
 
   ring
+}
+
+proof fn reporting_keeps_counts(before: Ring, after: Ring, out: [Notice], kind: Signal) {
+  require after.has_reported_since(before, [], out)
+  claim every number in 1..=after.reported() {
+    after.count_in(number, kind) == before.count_in(number, kind)
+  }
 }
 
 proof fn none_at_first(ring: Ring, kind: Signal, runs: Int) {
