@@ -35,7 +35,6 @@ fn play_telling(club: Rules, events: [Event]) -> List<Notice> {
       match event {
         :hand_time(number, _) | :correct(number, _) | :give(number) =>
           remembers_rescoring(before, ring, told, out, number)
-        :standings => only_reports_matter(told, told + out, ring.reports, ring.finishes_from)
         :end => remembers_reporting(before.closed(), ring, told, out)
         else => remembers_reporting(before, ring, told, out)
       }
@@ -47,6 +46,7 @@ fn play_telling(club: Rules, events: [Event]) -> List<Notice> {
   told
 }
 
+// The run that a result or a request is about.
 spec fn run_in(notice: Notice) -> Run? {
   match notice {
     :result(score) | :corrected(score) => score.run
@@ -75,6 +75,7 @@ spec fn sums_up(told: [Notice], finishes_from: Seconds) -> Bool {
   }
 }
 
+// It's about a run that's been reported, so no later request can change the doubt about its finish.
 spec fn is_final(notice: Notice, told: [Notice], reported: Int) -> Bool {
   (run_in(notice)?.id.number else 0) <= reported and is_judged_rightly(notice, told)
 }
@@ -83,10 +84,7 @@ proof fn only_reports_matter(told: [Notice], other: [Notice], reports: [Report],
   require remembers(told, reports, from), reports_in(other) == reports_in(told)
   claim remembers(other, reports, from)
 
-  prove every notice in told { run_in(notice) is none or reports_in(told).has(notice) }
-  prove every notice in other { run_in(notice) is none or reports_in(other).has(notice) }
   prove every notice in told { run_in(notice) is none or other.has(notice) }
-  prove every notice in other { run_in(notice) is none or told.has(notice) }
   prove every run: Run {
     may_have_neighbours_finish(run, other) == may_have_neighbours_finish(run, told)
   }
@@ -161,13 +159,5 @@ proof fn remembers_one(told: [Notice], reports: [Report], from: Seconds, run: Ru
   spec report = notices.conclusion(run)
   claim remembers(told + [report.notice()], reports + [report], next)
 
-  prove every each: Run {
-    if each.id.number <= run.id.number {
-      may_have_neighbours_finish(each, told + [report.notice()])
-        == may_have_neighbours_finish(each, told)
-    }
-  }
-
   prove run.has_disputed_finish == may_have_neighbours_finish(run, told)
-  prove sums_up(told + [report.notice()], next)
 }

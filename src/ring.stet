@@ -367,6 +367,7 @@ fn Ring.owner(self, at: Stamp) -> Size? {
   if @open[index].is_about_voided(at) { none } else { index }
 }
 
+// A signal during a dog's run is that dog's, unless a later one had set off.
 proof fn running_dog_owns(ring: Ring, at: Stamp) {
   claim every i, run in ring.open {
     if is_in_time_for(run, at)

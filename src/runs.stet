@@ -296,6 +296,8 @@ pub fn Run.amended(self, dog: Dog, tally: Tally) -> Run {
 
 // The same run, given that a finish before that time may be an earlier dog's.
 pub fn Run.with_finishes_from(self, from: Seconds) -> Run {
+  claim result == Run { ..self, has_disputed_finish: result.has_disputed_finish }
+
   Run { ..self, has_disputed_finish: @finish is some(finish) and finish.at < from }
 }
 

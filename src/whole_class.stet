@@ -97,6 +97,12 @@ proof fn answer_adds_up(before: Ring, after: Ring, told: [Notice], out: [Notice]
     and before.report(answered) == :need_hand_time(score.run)
     and after.has_rescored(before, answered, score)
   claim every number: Int { stays_right(before, told, after, told + out, number) }
+
+  // These keep the search short.
+  prove reports_in(told + out) == reports_in(told) + out
+  prove every number: Int {
+    after.is_waiting(number) == (before.is_waiting(number) and number != answered)
+  }
 }
 
 proof fn reports_add_up(before: Ring, after: Ring, told: [Notice], out: [Notice], number: Int) {
@@ -106,6 +112,18 @@ proof fn reports_add_up(before: Ring, after: Ring, told: [Notice], out: [Notice]
   runs = as_reported(before.open[..after.reported() - before.reported()], before.finishes_from)
   each_is_result_or_request(runs, number)
   numbered_in_order(runs, before.reported(), number)
+
+  // These keep the search short.
+  prove if not before.reported() < number <= after.reported() {
+    after.is_waiting(number) == before.is_waiting(number)
+  }
+
+  prove if before.reported() < number <= after.reported() {
+    after.is_waiting(number) == runs[number - before.reported() - 1].needs_hand_time()
+  }
+
+  prove numbered(runs.filter(run => run.needs_hand_time()), number)
+    == Int(after.is_waiting(number) and number > before.reported())
   prove reports_in(told + out)
     == reports_in(told) + runs.map(run => notices.conclusion(run).notice())
 }
