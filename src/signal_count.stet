@@ -103,13 +103,10 @@ fn after_event(before: Ring, event: Event, kind: Signal) -> Ring {
       else => {
         start = if event is :end { before.closed() } else { before }
         reporting_keeps_counts(start, ring, out, kind)
-        if event is :beam(at, gate, _) { pulse_keeps_signals(before, ring, at, gate) }
 
         // These keep the search short.
         prove every run in ring.open {
           run.tally.count(kind) == 0 or before.open_run(run.id.number)?.tally == run.tally
-        } by {
-          cases event
         }
 
         prove every run in ring.open {
@@ -134,11 +131,6 @@ proof fn reporting_keeps_counts(before: Ring, after: Ring, out: [Notice], kind: 
   claim every number in 1..=after.reported() {
     after.count_in(number, kind) == before.count_in(number, kind)
   }
-}
-
-proof fn pulse_keeps_signals(before: Ring, after: Ring, at: Stamp, gate: Gate) {
-  require after.has_changed_beam(before, at, gate), after.reported() >= before.reported()
-  claim every run in after.open { before.open_run(run.id.number)?.tally == run.tally }
 }
 
 proof fn none_at_first(ring: Ring, kind: Signal, runs: Int) {
