@@ -43,7 +43,8 @@ None.
 - `per_second` is whole points, so `per_second=0.5` is refused.
 - No sign-in is needed.
 - Numbers with more decimals than their field has are refused, not rounded, unless the extra ones
-  are all zeros. A whole number needs a digit on each side of any point, so `1.` and `.0` are refused.
+  are all zeros. A whole number needs a digit on each side of any point, so `1.` and `.0` are
+  refused.
 - A run's time goes from the moment that one beam is broken to the moment that the other is, and its
   thousandths are dropped.
 - If the start was missed, the minimum time counts from the call.
@@ -64,8 +65,8 @@ None.
 - A pulse is for the dog that had the ring when it began, and one that begins at the very moment of
   a call or a restart is for the new attempt. If that run is reported or restarted before the beam
   clears, the pulse is ignored as `no_run`.
-- A late restart counts from the clock's time, so it also wipes any start or signal that came between
-  its stamp and then.
+- A late restart counts from the clock's time, so it also wipes any start or signal that came
+  between its stamp and then.
 - A dog can be restarted until its run is reported or another dog is called. After that, call it
   again, which makes a new run with its own result.
 - A correction never brings a request for a hand time. So one that would leave an eliminated run
@@ -76,8 +77,8 @@ None.
 - `GIVE` never reaches back past the last signal, even if that can't be given and an earlier one was
   a stray. A signal that got an `ERROR` isn't the last.
 - A signal that went to a reported run can be given once a correction has left that run with none of
-  its kind. If any are left, a count doesn't say which was taken off, so it can't. So a second `GIVE`
-  of one signal is refused, even to the same run.
+  its kind. If any are left, a count doesn't say which was taken off, so it can't. So a second
+  `GIVE` of one signal is refused, even to the same run.
 - A dog has passed through the start once the pulse that's taken as its start has cleared.
 - A restarted run can't be given a stray that's stamped before its restart, or up to `late` after
   it, unless the dog had passed through the start again by then. Any other run can.

@@ -115,9 +115,9 @@ accepted most recently, whatever its time. A fault or a refusal adds one to the 
 and an elimination works as `eliminate=yes`. The run is scored afresh, and the reply is its
 `CORRECTED` line. It doesn't move the clock, and works after `END` too.
 
-Once the next dog has been called, a slow signal usually counts against that dog. `GIVE` moves it, if
-the run that has it is still open, and its dog hadn't passed through the start, in any attempt, by
-the time that the signal is stamped with. That run loses just that signal, and the reply has this
+Once the next dog has been called, a slow signal usually counts against that dog. `GIVE` moves it,
+if the run that has it is still open, and its dog hadn't passed through the start, in any attempt,
+by the time that the signal is stamped with. That run loses just that signal, and the reply has this
 before the `CORRECTED` line:
 
     TAKEN run=2 dog=2 kind=fault at=54.000
@@ -181,7 +181,8 @@ This has its limits:
 ## What's proved
 These hold under any club's rules, for any events in any order. Most are claims on `Ring.handle` in
 src/ring.stet. Those about a whole attempt are in src/whole_attempt.stet, those about a whole class
-in src/whole_class.stet and src/signal_count.stet, and those about ranking in src/standings.stet.
+in src/whole_class.stet, src/signal_count.stet and src/missed_finish.stet, and those about ranking
+in src/standings.stet.
 
 - **Times.** A finish sooner than the minimum time is ignored, and no result has a time below the
   minimum. That counts from the pulse that was taken as the start, or with none, from the call. A
@@ -203,9 +204,10 @@ in src/whole_class.stet and src/signal_count.stet, and those about ranking in sr
 - **Penalties** and eliminations follow the club's rules exactly, and an elimination's cause is
   true. A clean run within the standard time costs nothing, and a faster, cleaner run never costs
   more.
-- **Unsure runs.** A run is unsure in just the two cases above, and then it never has a beam time.
+- **Unsure runs.** A run is unsure in just the three cases above, and then it never has a beam time.
   Any other run with a start and a finish has one in its `RESULT`, whatever other pulses came with
-  it.
+  it. So a dog that finishes within `max` of the start of an earlier run whose request said
+  `missed=finish` has no beam time in any result, corrected or not.
 - **Hand times.** A run that lacks a start or a finish, or is unsure, brings one request for a hand
   time, unless signals have eliminated the dog. No other run does. It's kept unchanged until that's
   answered, and its result has the time in the answer.
@@ -217,7 +219,8 @@ in src/whole_class.stet and src/signal_count.stet, and those about ranking in sr
   those signals. The only notice is the corrected result, and a correction only makes a run untimed
   if it says `time=none`.
 - **Slow signals.** `GIVE` adds the last signal to the run that it names, which keeps its dog, its
-  time and its other signals, and is scored as any other. No other run changes, nor does the clock.
+  time and its other signals, and is scored as any other. If the signal is moved, the run that had
+  it loses just that one, and the laptop is told so first. No other run changes, nor does the clock.
   It's refused in just the cases that Slow signals above gives (Restarts, below, names one that's
   only tested). However often it's sent, a class never has more signals of a kind than the judge has
   sent, plus every count typed into `CORRECT`. So a stray that's both typed in and given can count
@@ -229,8 +232,9 @@ in src/whole_class.stet and src/signal_count.stet, and those about ranking in sr
   changes nothing.
 - **Restarts.** A restart leaves the dog no start, finish, signal or doubt, and nothing that's
   stamped earlier counts for it afterward. Nor does a signal from up to `late` after the restart,
-  unless the dog had passed through the start again by then. `GIVE` refuses those signals too, but
-  for a run that's already had a `CORRECT` or a `GIVE`, that's only tested.
+  unless the dog had passed through the start again by then. `GIVE` refuses that run those signals
+  too, but if it's already had a `CORRECT` or a `GIVE`, that's only tested. A signal that a restart
+  has wiped is never given to any run. A slightly late restart counts from the clock's time.
 - **Refused events.** The ring refuses an event only in the cases that this page and NOTES.md give,
   and is then left as it was. It keeps within its quotas, and can't panic.
 
@@ -239,7 +243,8 @@ a signal came in time, or that a pulse of a dog's length was really that dog. A 
 for it, and so may an earlier dog, within the limits that Unsure runs gives.
 
 ## What's only tested
-- Reading and writing lines, and so that what's printed is what was proved.
+- Reading and writing lines, and so that what's printed is what was proved, and that a whole number
+  means the same with zeros after its point.
 - Which run and which reason an `IGNORED` line names, and when it's sent. Which `ERROR` is given.
 - The connection: its limits on a line's length and on silence, that laptops share nothing, and that
   the fullest ring fits in its memory, even as all 1,000 runs are corrected, given strays and
