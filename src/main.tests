@@ -851,6 +851,167 @@ test "a refused GIVE takes nothing off the next dog" with scenarios {
     """)
 }
 
+test "GIVE moves an elimination off the dog on the line, which then needs a time" with scenarios {
+  expect_dialogue("""
+    {first_run()}
+    > CALL 52 2
+    > ELIMINATE 54
+    {clean_result(15)}
+    SIGNAL run=2 dog=2 kind=elimination at=54.000
+    > GIVE 1
+    TAKEN run=2 dog=2 kind=elimination at=54.000
+    CORRECTED run=1 dog=1 status=eliminated cause=judge time=35.00 timing=beams faults=0 refusals=0 start=15.000 finish=50.000
+    > END
+    NEED_HAND_TIME run=2 dog=2 missed=both
+    """)
+}
+
+test "GIVE moves a signal all through a run whose start was missed" with scenarios {
+  expect_dialogue("""
+    {first_run()}
+    > CALL 52 2
+    > FAULT 80
+    {clean_result(15)}
+    SIGNAL run=2 dog=2 kind=fault at=80.000
+    > GIVE 1
+    {moved_fault(80)}
+    {pulse("finish", 90)}
+    > END
+    NEED_HAND_TIME run=2 dog=2 missed=start
+    > HAND 2 33
+    RESULT run=2 dog=2 status=scored time=33.00 timing=hand faults=0 refusals=0 course_penalty=0.00 time_penalty=0.00 penalty=0.00 finish=90.000
+    """)
+}
+
+test "a late restart also wipes what came between its stamp and the clock" with scenarios {
+  expect_dialogue("""
+    > CALL 10 1
+    {pulse("start", 15)}
+    {pulse("start", 26)}
+    > FAULT 26.5
+    SIGNAL run=1 dog=1 kind=fault at=26.500
+    > RESTART 25.5
+    VOID run=1 dog=1 faults=1 refusals=0
+    {pulse("finish", 60)}
+    > END
+    IGNORED run=1 dog=1 gate=start at=26.000 length=0.100 reason=already_started
+    IGNORED run=1 dog=1 gate=start at=15.000 length=0.100 reason=restarted
+    NEED_HAND_TIME run=1 dog=1 missed=start
+    """)
+}
+
+test "a corrected run still isn't given a stray about its voided attempt" with scenarios {
+  expect_dialogue("""
+    > CALL 10 1
+    {pulse("start", 15)}
+    > RESTART 30
+    VOID run=1 dog=1 faults=0 refusals=0
+    {pulse("start", 40)}
+    {pulse("finish", 75)}
+    > END
+    IGNORED run=1 dog=1 gate=start at=15.000 length=0.100 reason=restarted
+    {clean_result(40)}
+    > CORRECT 1 dog=7
+    CORRECTED run=1 dog=7 status=scored time=35.00 timing=beams faults=0 refusals=0 course_penalty=0.00 time_penalty=0.00 penalty=0.00 start=40.000 finish=75.000
+    > FAULT 33
+    STRAY kind=fault at=33.000
+    > GIVE 1
+    ERROR no_signal
+    > FAULT 33.001
+    STRAY kind=fault at=33.001
+    > GIVE 1
+    CORRECTED run=1 dog=7 status=scored time=35.00 timing=beams faults=1 refusals=0 course_penalty=5.00 time_penalty=0.00 penalty=5.00 start=40.000 finish=75.000
+    > FAULT 20
+    STRAY kind=fault at=20.000
+    > GIVE 1
+    ERROR no_signal
+    """)
+}
+
+test "a signal that's sent twice counts twice, until the count is corrected" with scenarios {
+  expect_dialogue("""
+    > CALL 10 1
+    {pulse("start", 15)}
+    > REFUSAL 20
+    SIGNAL run=1 dog=1 kind=refusal at=20.000
+    > REFUSAL 20
+    SIGNAL run=1 dog=1 kind=refusal at=20.000
+    > REFUSAL 30
+    SIGNAL run=1 dog=1 kind=refusal at=30.000
+    {pulse("finish", 50)}
+    > END
+    RESULT run=1 dog=1 status=eliminated cause=refusals time=35.00 timing=beams faults=0 refusals=3 start=15.000 finish=50.000
+    > CORRECT 1 refusals=2
+    CORRECTED run=1 dog=1 status=scored time=35.00 timing=beams faults=0 refusals=2 course_penalty=10.00 time_penalty=0.00 penalty=10.00 start=15.000 finish=50.000
+    """)
+}
+
+test "an untimed rerun brings back the earlier run, until that's untimed too" with scenarios {
+  expect_dialogue("""
+    > CALL 10 1
+    {pulse("start", 15)}
+    {pulse("finish", 45)}
+    > CALL 60 1
+    RESULT run=1 dog=1 status=scored time=30.00 timing=beams faults=0 refusals=0 course_penalty=0.00 time_penalty=0.00 penalty=0.00 start=15.000 finish=45.000
+    {pulse("start", 65)}
+    > FAULT 70
+    SIGNAL run=2 dog=1 kind=fault at=70.000
+    > END
+    NEED_HAND_TIME run=2 dog=1 missed=finish
+    > HAND 2 none
+    RESULT run=2 dog=1 status=untimed faults=1 refusals=0 start=65.000
+    > STANDINGS
+    STANDING place=1 run=1 dog=1 status=scored time=30.00 penalty=0.00
+    > CORRECT 1 time=none
+    CORRECTED run=1 dog=1 status=untimed faults=0 refusals=0 start=15.000 finish=45.000
+    > STANDINGS
+    STANDING run=2 dog=1 status=untimed
+    """)
+}
+
+test "a mistaken call in mid-run splits the dog's faults, until they're corrected" with scenarios {
+  expect_dialogue("""
+    > CALL 10 1
+    {pulse("start", 15)}
+    > FAULT 18
+    SIGNAL run=1 dog=1 kind=fault at=18.000
+    > CALL 20 2
+    > CALL 21 1
+    > FAULT 30
+    NEED_HAND_TIME run=1 dog=1 missed=finish
+    NEED_HAND_TIME run=2 dog=2 missed=both
+    SIGNAL run=3 dog=1 kind=fault at=30.000
+    {pulse("finish", 55)}
+    > END
+    NEED_HAND_TIME run=3 dog=1 missed=start
+    > HAND 1 none
+    RESULT run=1 dog=1 status=untimed faults=1 refusals=0 start=15.000
+    > HAND 2 none
+    RESULT run=2 dog=2 status=untimed faults=0 refusals=0
+    > HAND 3 40
+    RESULT run=3 dog=1 status=scored time=40.00 timing=hand faults=1 refusals=0 course_penalty=5.00 time_penalty=0.00 penalty=5.00 finish=55.000
+    > CORRECT 3 faults=2
+    CORRECTED run=3 dog=1 status=scored time=40.00 timing=hand faults=2 refusals=0 course_penalty=10.00 time_penalty=0.00 penalty=10.00 finish=55.000
+    > STANDINGS
+    STANDING place=1 run=3 dog=1 status=scored time=40.00 penalty=10.00
+    STANDING run=2 dog=2 status=untimed
+    """)
+}
+
+test "if the dog's finish is too long, whoever passes next is timed" with scenarios {
+  expect_dialogue("""
+    > CALL 10 1
+    {pulse("start", 15)}
+    {pulse("finish", 50, 0.6)}
+    {pulse("finish", 58)}
+    > END
+    IGNORED run=1 dog=1 gate=finish at=50.000 length=0.600 reason=handler
+    RESULT run=1 dog=1 status=scored time=43.00 timing=beams faults=0 refusals=0 course_penalty=0.00 time_penalty=3.00 penalty=3.00 start=15.000 finish=58.000
+    > CORRECT 1 time=35
+    CORRECTED run=1 dog=1 status=scored time=35.00 timing=hand faults=0 refusals=0 course_penalty=0.00 time_penalty=0.00 penalty=0.00 start=15.000 finish=58.000
+    """)
+}
+
 test "whole numbers may have zeros after their point, and are printed without" with scenarios {
   dialogue = """
     > CALL 10 1
