@@ -316,3 +316,16 @@ spec fn Ring.has_taken_off(self, before: Ring, out: [Notice]) -> Bool {
         and if run.id == loser.id { was.has_counted(run, signal) } else { run == was }
     }
 }
+
+// ## A lemma that keeps the proof of `Ring.handle` quick
+
+// A signal during a dog's run is that dog's, unless a later one had set off.
+proof fn running_dog_owns(ring: Ring, at: Stamp) {
+  claim every i, run in ring.open {
+    if is_in_time_for(run, at)
+        and is_under_way(run, at)
+        and (had_ring(run, at) or not ring.had_moved_on_from(run, at)) {
+      ring.owner(at) == i
+    }
+  }
+}

@@ -1,0 +1,55 @@
+// GIVE, by which the secretary gets a slow signal to a dog that has had its result.
+part of ring
+
+// Counts the last signal against a run that has had its result.
+fn Ring.give(edit self, run_number: Int, edit out: List<Notice>) {
+  proved require out.is_empty()
+  claim if succeeds {
+    @has_given(old self, run_number, out) and @has_taken_off(old self, out)
+  }
+
+  claim if (old self).is_at_rest() { @is_at_rest() }
+  claim @has_same_pulses(old self, [], out)
+
+  :result(was) = @report(run_number) else fail Rejection.no_result
+  last = @last_signal else fail Rejection.no_signal
+  if was.run.is_about_voided(last.at) { fail Rejection.no_signal }
+
+  // A signal never counts twice, and only comes off an open run whose dog hadn't set off.
+  var loser: Size? = none
+  if @still_counts(last) {
+    loser = @open.find_where(run => last.run == run.id and not run.has_set_off_by(last.at))
+      else fail Rejection.no_signal
+  }
+
+  score = was.given(last.signal) else fail Rejection.too_many_signals
+  if loser is some(index) {
+    @open[index].take_off(last.signal)
+    out.push(:taken_off(@open[index].id, last.signal, last.at))
+  }
+
+  @reports[run_number - 1] = :result(score)
+  @last_signal = Signaled { ..last, run: score.run.id }
+  out.push(:corrected(score))
+}
+
+// Whether the signal may be among a run's. It isn't once a correction has left the run that it went
+// to with none of its kind.
+fn Ring.still_counts(self, signaled: Signaled) -> Bool {
+  signaled.run is some(id) and @tally(id.number) is some(tally) and tally.count(signaled.signal) > 0
+}
+
+// The signals that a run has now, whether it's open or reported.
+fn Ring.tally(self, run_number: Int) -> Tally? {
+  claim if @report(run_number) is some(:result(score)) { result == score.run.tally }
+  claim if @report(run_number) is some(:need_hand_time(run)) { result == run.tally }
+  claim every run in @open {
+    if run.id.number == run_number { result == run.tally }
+  }
+
+  match @report(run_number) {
+    some(:result(score)) => score.run.tally
+    some(:need_hand_time(run)) => run.tally
+    none => @open.first_where(run => run.id.number == run_number)?.tally
+  }
+}
