@@ -98,7 +98,7 @@ proof fn remembers_rescoring(
   number: Int,
 ) {
   require remembers(told, before.reports, before.finishes_from)
-  require out is [:result(score)] | [:corrected(score)] | [:taken_off(_, _, _), :corrected(score)]
+  require out is [:result(score)] | [:corrected(score)] | [:taken_off(_), :corrected(score)]
     and before.report(number) is some(report)
     and run_in(report.notice()) is some(was)
     and (score.run.id.number == was.id.number and score.run.finish == was.finish)

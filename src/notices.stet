@@ -8,6 +8,8 @@ import ./standings { Entry, Mark, Standing }
 import ./units { Count, Dog, RunTime, Stamp }
 
 pub data Ignored { run: RunId?, pulse: Pulse, reason: Reason }
+
+// One of the judge's signals, and the run that it went to. A stray has none.
 pub data Signaled { run: RunId?, signal: Signal, at: Stamp }
 
 pub type Timing = beams | hand
@@ -31,7 +33,7 @@ pub type Notice =
   | voided(Run)
   | result(Score)
   | need_hand_time(Run)
-  | taken_off(run: RunId, signal: Signal, at: Stamp)
+  | taken_off(Signaled)
   | corrected(Score)
   | standing(Standing)
 

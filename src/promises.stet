@@ -223,7 +223,7 @@ spec fn times_told(out: [Notice], pulse: Pulse) -> Int {
     :ignored(ignored) => Int(ignored.pulse == pulse)
     :need_hand_time(run) => times_used(run, pulse)
     :result(score) => if score.run.needs_hand_time() { 0 } else { times_used(score.run, pulse) }
-    :signaled(_) | :voided(_) | :taken_off(_, _, _) | :corrected(_) | :standing(_) => 0
+    :signaled(_) | :voided(_) | :taken_off(_) | :corrected(_) | :standing(_) => 0
   })
 }
 
@@ -308,12 +308,12 @@ spec fn Ring.on_the_line_with(self, signaled: Signaled) -> Run? {
 spec fn Ring.has_taken_off(self, before: Ring, out: [Notice]) -> Bool {
   last = before.last_signal else return false
   loser = before.on_the_line_with(last) else return out.size == 1 and @has_left_alone(before)
-  out is [:taken_off(id, signal, at), _]
-    and (id == loser.id and signal == last.signal and at == last.at)
+  out is [:taken_off(taken), _]
+    and taken == Signaled { ..last, run: loser.id }
     and @calls() == before.calls()
     and every run in @open {
       before.open_run(run.id.number) is some(was)
-        and if run.id == loser.id { was.has_counted(run, signal) } else { run == was }
+        and if run.id == loser.id { was.has_counted(run, last.signal) } else { run == was }
     }
 }
 

@@ -1,18 +1,18 @@
 // Writes each notice as a line for the laptop.
 import ./notices { Ignored, Notice, Score, Signaled }
 import ./runs { Run, RunId }
-import ./scoring { Signal, Tally }
+import ./scoring { Tally }
 import ./standings { Standing }
-import ./units { Stamp }
 
 pub fn line(notice: Notice) -> Text {
   match notice {
     :ignored(ignored) => ignored_line(ignored)
-    :signaled(signaled) => signal_line(signaled)
+    :signaled(signaled) if signaled.run is none => signal_line("STRAY", signaled)
+    :signaled(signaled) => signal_line("SIGNAL", signaled)
     :voided(run) => "VOID {id_fields(run.id)} {tally_fields(run.tally)}"
     :result(score) => "RESULT {score_fields(score)}"
     :need_hand_time(run) => request_line(run)
-    :taken_off(run, signal, at) => "TAKEN {id_fields(run)} {signal_fields(signal, at)}"
+    :taken_off(signaled) => signal_line("TAKEN", signaled)
     :corrected(score) => "CORRECTED {score_fields(score)}"
     :standing(standing) => standing_line(standing)
   }
@@ -45,11 +45,9 @@ fn ignored_line(ignored: Ignored) -> Text {
   text + " gate={pulse.gate.name} at={pulse.at} length={pulse.length} reason={ignored.reason.name}"
 }
 
-fn signal_fields(signal: Signal, at: Stamp) -> Text { "kind={signal.name} at={at}" }
-
-fn signal_line(signaled: Signaled) -> Text {
-  fields = signal_fields(signaled.signal, signaled.at)
-  if signaled.run is some(id) { "SIGNAL {id_fields(id)} {fields}" } else { "STRAY {fields}" }
+fn signal_line(keyword: Str, signaled: Signaled) -> Text {
+  fields = "kind={signaled.signal.name} at={signaled.at}"
+  if signaled.run is some(id) { "{keyword} {id_fields(id)} {fields}" } else { "{keyword} {fields}" }
 }
 
 fn score_fields(score: Score) -> Text {

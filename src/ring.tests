@@ -326,7 +326,7 @@ test "a signal isn't moved off a restarted dog that had set off in its voided at
   if has_set_off {
     expect ring.handle(:give(1)) fails :no_signal
   } else {
-    expect ring.handle(:give(1)) is [:taken_off(_, :fault, _), :corrected(_)]
+    expect ring.handle(:give(1)) is [:taken_off(Signaled { signal: :fault, .. }), :corrected(_)]
   }
 }
 
@@ -336,7 +336,9 @@ test "a signal is moved off an open run that has lost the ring" {
   expect ring.fault(61) == 9
   _ = ring.handle(:call(62, 4))
   _ = ring.handle(:restart(63))
-  expect ring.handle(:give(1)) is [:taken_off(from, :fault, _), :corrected(_)] and from.dog == 9
+  expect ring.handle(:give(1)) is [:taken_off(taken), :corrected(_)]
+    and taken.signal is :fault
+    and taken.run?.dog == 9
   expect ring.handle(:end) is [:need_hand_time(run), _] and run.tally == Tally {}
 }
 
@@ -359,7 +361,7 @@ test "a restarted run is given a signal only from more than `late` after its res
   expect ring.fault(54) is none
   expect ring.handle(:give(1)) fails :no_signal
   expect ring.fault(54.001) == 4
-  expect ring.handle(:give(1)) is [:taken_off(_, :fault, _), :corrected(_)]
+  expect ring.handle(:give(1)) is [:taken_off(Signaled { signal: :fault, .. }), :corrected(_)]
 }
 
 test "a signal that was given to the wrong run can be given again once it's been taken off" {

@@ -1,6 +1,9 @@
 // GIVE, by which the secretary gets a slow signal to a dog that has had its result.
 part of ring
 
+// Where a signal that's given comes from. It's spare if it counts against no run.
+type Source = spare | open_run(index: Size)
+
 // Counts the last signal against a run that has had its result.
 fn Ring.give(edit self, run_number: Int, edit out: List<Notice>) {
   proved require out.is_empty()
@@ -13,24 +16,26 @@ fn Ring.give(edit self, run_number: Int, edit out: List<Notice>) {
 
   :result(was) = @report(run_number) else fail Rejection.no_result
   last = @last_signal else fail Rejection.no_signal
-  if was.run.is_about_voided(last.at) { fail Rejection.no_signal }
-
-  // A signal never counts twice, and only comes off an open run whose dog hadn't set off.
-  var loser: Size? = none
-  if @still_counts(last) {
-    loser = @open.find_where(run => last.run == run.id and not run.has_set_off_by(last.at))
-      else fail Rejection.no_signal
-  }
-
+  source = @source_of(last, given_to: was.run) else fail Rejection.no_signal
   score = was.given(last.signal) else fail Rejection.too_many_signals
-  if loser is some(index) {
+
+  if source is :open_run(index) {
     @open[index].take_off(last.signal)
-    out.push(:taken_off(@open[index].id, last.signal, last.at))
+    out.push(:taken_off(last))
   }
 
   @reports[run_number - 1] = :result(score)
   @last_signal = Signaled { ..last, run: score.run.id }
   out.push(:corrected(score))
+}
+
+// Returns none if the signal can't be given to that run. It never counts twice, and only comes off
+// an open run whose dog hadn't set off.
+fn Ring.source_of(self, signaled: Signaled, given_to: Run) -> Source? {
+  if given_to.is_about_voided(signaled.at) { return none }
+  if not @still_counts(signaled) { return :spare }
+  index = try @open.find_where(run => signaled.run == run.id)
+  if @open[index].has_set_off_by(signaled.at) { none } else { :open_run(index) }
 }
 
 // Whether the signal may be among a run's. It isn't once a correction has left the run that it went
