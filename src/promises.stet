@@ -277,7 +277,7 @@ spec fn Ring.has_attached(self, before: Ring, at: Stamp, signal: Signal, out: [N
     and (told.run is none or @open.any(run => told.run == run.id))
     and every run in @open {
       before.open_run(run.id.number) is some(was)
-        and if told.run == run.id { run.has_counted(was, signal) } else { run == was }
+        and if told.run == run.id { run.has_one_more(was, signal) } else { run == was }
     }
 }
 
@@ -313,7 +313,7 @@ spec fn Ring.has_taken_off(self, before: Ring, out: [Notice]) -> Bool {
     and @calls() == before.calls()
     and every run in @open {
       before.open_run(run.id.number) is some(was)
-        and if run.id == loser.id { was.has_counted(run, last.signal) } else { run == was }
+        and if run.id == loser.id { was.has_one_more(run, last.signal) } else { run == was }
     }
 }
 

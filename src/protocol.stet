@@ -63,31 +63,31 @@ pub fn BadRules.reason(self) -> Text {
 }
 
 // The values on a RULES line, as they were written.
-type Given { values: Map<RuleName, Text> = Map() }
+type RuleValues { by_rule: Map<RuleName, Text> = Map() }
 
-fn Given.value<T: Plain>(self, rule: RuleName, read: fn(Str) -> T?, default: T? = none) -> T {
-  word = @values.get(rule) else return default else fail BadRules.missing_rule(rule)
-  read(word) else fail BadRules.bad_rule(rule)
+fn RuleValues.read<T: Plain>(self, rule: RuleName, parse: fn(Str) -> T?, default: T? = none) -> T {
+  word = @by_rule.get(rule) else return default else fail BadRules.missing_rule(rule)
+  parse(word) else fail BadRules.bad_rule(rule)
 }
 
 pub fn read_rules(line: [u8]) -> Rules {
   words = (line.utf8() else fail BadRules.rules_expected).words().list()
   if words is not ["RULES", ..] { fail BadRules.rules_expected }
 
-  var given = Given {}
+  var values = RuleValues {}
   for word in words[1..] {
     (name, value) = word.cut('=')
     rule = RuleName.from_name(name) else fail BadRules.unknown_rule
-    if given.values.has(rule) { fail BadRules.repeated_rule(rule) }
-    given.values[rule] = value else fail BadRules.bad_rule(rule)
+    if values.by_rule.has(rule) { fail BadRules.repeated_rule(rule) }
+    values.by_rule[rule] = value else fail BadRules.bad_rule(rule)
   }
 
-  min_time = given.value(:min, read_run_time)
-  standard_time = given.value(:standard, read_run_time)
-  max_time = given.value(:max, read_run_time)
-  eliminating_refusals = given.value(:refusals, read_count)
-  shortest_dog = given.value(:shortest, read_span, default_shortest_dog)
-  longest_dog = given.value(:longest, read_span, default_longest_dog)
+  min_time = values.read(:min, read_run_time)
+  standard_time = values.read(:standard, read_run_time)
+  max_time = values.read(:max, read_run_time)
+  eliminating_refusals = values.read(:refusals, read_count)
+  shortest_dog = values.read(:shortest, read_span, default_shortest_dog)
+  longest_dog = values.read(:longest, read_span, default_longest_dog)
   if min_time == 0 { fail BadRules.bad_rule(:min) }
   if eliminating_refusals == 0 { fail BadRules.bad_rule(:refusals) }
   if not (min_time <= standard_time <= max_time and shortest_dog <= longest_dog) {
@@ -98,11 +98,11 @@ pub fn read_rules(line: [u8]) -> Rules {
     min_time,
     standard_time,
     max_time,
-    fault_points: given.value(:fault, read_points),
-    refusal_points: given.value(:refusal, read_points),
+    fault_points: values.read(:fault, read_points),
+    refusal_points: values.read(:refusal, read_points),
     eliminating_refusals,
-    points_per_second: given.value(:per_second, read_count),
-    late: given.value(:late, read_span, default_late),
+    points_per_second: values.read(:per_second, read_count),
+    late: values.read(:late, read_span, default_late),
     shortest_dog,
     longest_dog,
   }

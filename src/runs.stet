@@ -270,20 +270,20 @@ pub fn Run.is_about_voided(self, at: Stamp) -> Bool {
 }
 
 // It's the same run, with one more signal of that kind.
-pub spec fn Run.has_counted(self, before: Run, signal: Signal) -> Bool {
+pub spec fn Run.has_one_more(self, before: Run, signal: Signal) -> Bool {
   self == Run { ..before, tally: @tally }
     and @tally.faults == before.tally.faults + Int(signal is :fault)
     and @tally.refusals == before.tally.refusals + Int(signal is :refusal)
     and @tally.eliminations == before.tally.eliminations + Int(signal is :elimination)
 }
 
-pub fn Run.count(edit self, signal: Signal) {
+pub fn Run.add_signal(edit self, signal: Signal) {
   require @tally.count(signal) < max_count
 
   @tally.add(signal)
 }
 
-pub fn Run.take_off(edit self, signal: Signal) {
+pub fn Run.remove_signal(edit self, signal: Signal) {
   require @tally.count(signal) > 0
 
   @tally.remove(signal)

@@ -3,7 +3,7 @@
 part of runs
 
 // `Ring.handle` claims that nothing else changes a run between its call or restart and its report.
-type Step = offer(Pulse) | count(Signal) | cut_off(Stamp)
+type Step = offer(Pulse) | add_signal(Signal) | cut_off(Stamp)
 
 // The run as it's reported, with all that it ignored as `already_started`, and any finish that it
 // dropped.
@@ -54,9 +54,9 @@ fn play(fresh: Run, steps: [Step], finishes_from: Seconds) -> Attempt {
         if run.offer(pulse) is :already_started { later_starts.push(pulse) }
         if earlier_finish is some(finish) and run.finish != finish { dropped.push(finish) }
       }
-      :count(signal) if run.tally.count(signal) < max_count => run.count(signal)
+      :add_signal(signal) if run.tally.count(signal) < max_count => run.add_signal(signal)
       :cut_off(at) => run.cut_off(at)
-      :offer(_) | :count(_) => {}
+      :offer(_) | :add_signal(_) => {}
     }
   }
 

@@ -20,7 +20,7 @@ fn Ring.give(edit self, run_number: Int, edit out: List<Notice>) {
   score = was.given(last.signal) else fail Rejection.too_many_signals
 
   if source is :open_run(index) {
-    @open[index].take_off(last.signal)
+    @open[index].remove_signal(last.signal)
     out.push(:taken_off(last))
   }
 

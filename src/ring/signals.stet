@@ -32,8 +32,8 @@ fn Ring.owner(self, at: Stamp) -> Size? {
   if @open[index].is_about_voided(at) { none } else { index }
 }
 
-// Counts the signal against its run, if it has one.
-fn Ring.count(edit self, at: Stamp, signal: Signal) -> RunId? {
+// Adds the signal to the run that owns it, and returns that run. Returns none for a stray.
+fn Ring.add_to_owner(edit self, at: Stamp, signal: Signal) -> RunId? {
   // **One dog at most.** The signal is counted once, for the run that's named, and no other
   // changes.
   claim @open.size == old @open.size and @reports == old @reports
@@ -54,7 +54,7 @@ fn Ring.count(edit self, at: Stamp, signal: Signal) -> RunId? {
 
   index = try @owner(at)
   if @open[index].tally.count(signal) >= max_count { fail Rejection.too_many_signals }
-  @open[index].count(signal)
+  @open[index].add_signal(signal)
   @open[index].id
 }
 
@@ -69,7 +69,7 @@ fn Ring.attach(edit self, at: Stamp, signal: Signal, edit out: List<Notice>) {
   claim if succeeds { @has_attached(old self, at, signal, out) }
   claim @has_same_pulses(old self, old out, out)
 
-  run = @count(at, signal)
+  run = @add_to_owner(at, signal)
   if at > @now { @advance(at, edit out) }
   signaled = Signaled { run, signal, at }
   @last_signal = signaled
