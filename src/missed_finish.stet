@@ -27,7 +27,7 @@ fn play_telling(club: Rules, events: [Event]) -> List<Notice> {
 
   var ring = Ring(club), told = List<Notice>()
   for event in events {
-    invariant remembers(told, ring.reports, ring.finishes_from)
+    invariant remembers(told, ring.reports, ring.finishes_disputed_until)
 
     spec before = ring
     out = ring.handle(event) catch _ { continue }
@@ -60,17 +60,17 @@ spec fn is_judged_rightly(notice: Notice, told: [Notice]) -> Bool {
   run.has_disputed_finish == may_have_neighbours_finish(run, told)
 }
 
-// ## The proof: `finishes_from` sums up the requests so far, and later ones are for later runs
+// ## The proof: the ring's one time sums up the requests so far, and later ones are for later runs
 
-spec fn remembers(told: [Notice], reports: [Report], finishes_from: Seconds) -> Bool {
-  sums_up(told, finishes_from)
+spec fn remembers(told: [Notice], reports: [Report], disputed_until: Seconds) -> Bool {
+  sums_up(told, disputed_until)
     and (every notice in told { is_final(notice, told, reports.size) })
     and every report in reports { is_final(report.notice(), told, reports.size) }
 }
 
-spec fn sums_up(told: [Notice], finishes_from: Seconds) -> Bool {
+spec fn sums_up(told: [Notice], disputed_until: Seconds) -> Bool {
   every at: Stamp {
-    (at < finishes_from)
+    (at < disputed_until)
       == any notice in told { notice is :need_hand_time(run) and could_finish(run, at) }
   }
 }
@@ -80,9 +80,14 @@ spec fn is_final(notice: Notice, told: [Notice], reported: Int) -> Bool {
   (run_in(notice)?.id.number else 0) <= reported and is_judged_rightly(notice, told)
 }
 
-proof fn only_reports_matter(told: [Notice], other: [Notice], reports: [Report], from: Seconds) {
-  require remembers(told, reports, from), reports_in(other) == reports_in(told)
-  claim remembers(other, reports, from)
+proof fn only_reports_matter(
+  told: [Notice],
+  other: [Notice],
+  reports: [Report],
+  disputed_until: Seconds,
+) {
+  require remembers(told, reports, disputed_until), reports_in(other) == reports_in(told)
+  claim remembers(other, reports, disputed_until)
 
   prove every notice in told { run_in(notice) is none or other.has(notice) }
   prove every run: Run {
@@ -97,7 +102,7 @@ proof fn remembers_rescoring(
   out: [Notice],
   number: Int,
 ) {
-  require remembers(told, before.reports, before.finishes_from)
+  require remembers(told, before.reports, before.finishes_disputed_until)
   require out is [:result(score)] | [:corrected(score)] | [:taken_off(_), :corrected(score)]
     and before.report(number) is some(report)
     and run_in(report.notice()) is some(was)
@@ -108,7 +113,7 @@ proof fn remembers_rescoring(
       each == if i + 1 == number { :result(score) } else { before.reports[i] }
     }
 
-  claim remembers(told + out, after.reports, before.finishes_from)
+  claim remembers(told + out, after.reports, before.finishes_disputed_until)
 
   prove every run: Run {
     may_have_neighbours_finish(run, told + out) == may_have_neighbours_finish(run, told)
@@ -116,44 +121,52 @@ proof fn remembers_rescoring(
 }
 
 proof fn remembers_reporting(before: Ring, after: Ring, told: [Notice], out: [Notice]) {
-  require remembers(told, before.reports, before.finishes_from)
+  require remembers(told, before.reports, before.finishes_disputed_until)
   require after.has_reported_since(before, [], out)
-  claim remembers(told + out, after.reports, after.finishes_from)
+  claim remembers(told + out, after.reports, after.finishes_disputed_until)
 
   runs = before.open[..after.reported() - before.reported()]
-  remembers_all(told, before.reports, before.finishes_from, runs)
-  reports = as_reported(runs, before.finishes_from).map(run => notices.conclusion(run).notice())
+  remembers_all(told, before.reports, before.finishes_disputed_until, runs)
+  reports =
+    as_reported(runs, before.finishes_disputed_until).map(run => notices.conclusion(run).notice())
   prove reports_in(reports) == reports
-  only_reports_matter(told + reports, told + out, after.reports, after.finishes_from)
+  only_reports_matter(told + reports, told + out, after.reports, after.finishes_disputed_until)
 }
 
-proof fn remembers_all(told: [Notice], reports: [Report], from: Seconds, runs: [Run]) {
-  require remembers(told, reports, from), Int.min_value() <= from.units <= Int.max_value()
+proof fn remembers_all(told: [Notice], reports: [Report], disputed_until: Seconds, runs: [Run]) {
+  require remembers(told, reports, disputed_until),
+    Int.min_value() <= disputed_until.units <= Int.max_value()
   require every i, run in runs { run.id.number == reports.size + 1 + i }
   claim remembers(
-    told + as_reported(runs, from).map(run => notices.conclusion(run).notice()),
-    reports + as_reported(runs, from).map(run => notices.conclusion(run)),
-    finishes_from_after(runs, from),
+    told + as_reported(runs, disputed_until).map(run => notices.conclusion(run).notice()),
+    reports + as_reported(runs, disputed_until).map(run => notices.conclusion(run)),
+    disputed_until_after(runs, disputed_until),
   )
 
   if runs.last() is some(last) {
     others = runs[..runs.size - 1]
-    remembers_all(told, reports, from, others)
+    remembers_all(told, reports, disputed_until, others)
     remembers_one(
-      told + as_reported(others, from).map(run => notices.conclusion(run).notice()),
-      reports + as_reported(others, from).map(run => notices.conclusion(run)),
-      finishes_from_after(others, from),
-      last.with_finishes_from(finishes_from_after(others, from)),
-      finishes_from_after(runs, from),
+      told + as_reported(others, disputed_until).map(run => notices.conclusion(run).notice()),
+      reports + as_reported(others, disputed_until).map(run => notices.conclusion(run)),
+      disputed_until_after(others, disputed_until),
+      last.with_finish_judged(disputed_until_after(others, disputed_until)),
+      disputed_until_after(runs, disputed_until),
     )
   }
 }
 
-proof fn remembers_one(told: [Notice], reports: [Report], from: Seconds, run: Run, next: Seconds) {
-  require remembers(told, reports, from), run.id.number == reports.size + 1
-  require run.has_disputed_finish == (run.finish is some(finish) and finish.at < from)
+proof fn remembers_one(
+  told: [Notice],
+  reports: [Report],
+  disputed_until: Seconds,
+  run: Run,
+  next: Seconds,
+) {
+  require remembers(told, reports, disputed_until), run.id.number == reports.size + 1
+  require run.has_disputed_finish == (run.finish is some(finish) and finish.at < disputed_until)
   require every at: Stamp {
-    (at < next) == (at < from or (run.needs_hand_time() and could_finish(run, at)))
+    (at < next) == (at < disputed_until or (run.needs_hand_time() and could_finish(run, at)))
   }
 
   spec report = notices.conclusion(run)

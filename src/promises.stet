@@ -25,7 +25,7 @@ spec fn Ring.is_ready_for(self, event: Event) -> Bool {
       and not (@open.last() is some(run) and run.id.dog == dog and not run.is_settled(at))
     :restart(at) => @now.units - at.units <= @rules.late.units
       and @open.last() is some(run)
-      and at >= run.called_at
+      and at >= run.go_ahead_at
       and not run.is_settled(@time_after(event))
     :beam(at, gate, state) => at >= @now and @beams.state(gate) != state
     :signal(at, signal) => not (@owner(at) is some(i) and @open[i].tally.count(signal) == 1000)
@@ -63,35 +63,38 @@ spec fn Ring.is_untimed(self, number: Int) -> Bool {
 spec fn Ring.has_reported_since(self, before: Ring, earlier: [Notice], out: [Notice]) -> Bool {
   count = @reported() - before.reported()
   if not 0 <= count <= before.open.size { return false }
-  runs = as_reported(before.open[..count], before.finishes_from)
+  runs = as_reported(before.open[..count], before.finishes_disputed_until)
   reports_in(out) == reports_in(earlier) + runs.map(run => notices.conclusion(run).notice())
     and @reports == before.reports + runs.map(run => notices.conclusion(run))
-    and @has_moved_signals_from(before, before.open[..count].last())
-    and @finishes_from == finishes_from_after(before.open[..count], before.finishes_from)
+    and @has_noted_signals_until(before, before.open[..count].last())
+    and @finishes_disputed_until
+      == disputed_until_after(before.open[..count], before.finishes_disputed_until)
 }
 
 // A run is reported as it stood, but for any doubt that the runs before it leave about its finish.
-spec fn as_reported(runs: [Run], from: Seconds) -> [Run] {
-  require Int.min_value() <= from.units <= Int.max_value()
+spec fn as_reported(runs: [Run], disputed_until: Seconds) -> [Run] {
+  require Int.min_value() <= disputed_until.units <= Int.max_value()
   claim result.size == runs.size
   claim every i, run in runs {
-    result[i] == run.with_finishes_from(finishes_from_after(runs[..i], from))
+    result[i] == run.with_finish_judged(disputed_until_after(runs[..i], disputed_until))
   }
 
   last = runs.last() else return []
   others = runs[..runs.size - 1]
-  as_reported(others, from) + [last.with_finishes_from(finishes_from_after(others, from))]
+  as_reported(others, disputed_until)
+    + [last.with_finish_judged(disputed_until_after(others, disputed_until))]
 }
 
-spec fn finishes_from_after(runs: [Run], from: Seconds) -> Seconds {
-  claim from.units <= result.units <= max(from.units, Int.max_value())
+spec fn disputed_until_after(runs: [Run], disputed_until: Seconds) -> Seconds {
+  claim disputed_until.units <= result.units <= max(disputed_until.units, Int.max_value())
   claim every at: Stamp {
     (at < result)
-      == (at < from or any run in runs { run.needs_hand_time() and could_finish(run, at) })
+      == (at < disputed_until
+        or any run in runs { run.needs_hand_time() and could_finish(run, at) })
   }
 
-  last = runs.last() else return from
-  so_far = finishes_from_after(runs[..runs.size - 1], from)
+  last = runs.last() else return disputed_until
+  so_far = disputed_until_after(runs[..runs.size - 1], disputed_until)
   if last.needs_hand_time() and last.on_course_until() is some(until) and until > so_far {
     until
   } else {
@@ -107,9 +110,9 @@ spec fn could_finish(run: Run, at: Stamp) -> Bool {
 }
 
 // Signals are turned away for just as long as the last run to be reported could have had them.
-spec fn Ring.has_moved_signals_from(self, before: Ring, last: Run?) -> Bool {
-  run = last else return @signals_from == before.signals_from
-  @signals_from == run.signals_until()
+spec fn Ring.has_noted_signals_until(self, before: Ring, last: Run?) -> Bool {
+  run = last else return @reported_signals_until == before.reported_signals_until
+  @reported_signals_until == run.signals_until()
 }
 
 // That run has that result now, and nothing else in the ring has changed.
@@ -146,7 +149,7 @@ spec fn Ring.has_called(self, before: Ring, at: Stamp, dog: Dog) -> Bool {
     and @open.last() is some(last)
     and last.is_fresh(at)
     and not last.is_restarted
-    and last.first_set_off is none
+    and last.voided_set_off_at is none
     and last.id.dog == dog
     and every run in @open[..@open.size - 1] {
       before.open_run(run.id.number) is some(was) and run.is_cut_off_from(was, at)
@@ -165,8 +168,8 @@ spec fn Ring.has_restarted(self, before: Ring, at: Stamp, out: [Notice]) -> Bool
     and last.is_fresh(at)
     and last.id == attempt.id
     and last.is_restarted
-    and last.first_set_off?.units
-      == (attempt.first_set_off?.units else attempt.start.map(cleared_at))
+    and last.voided_set_off_at?.units
+      == (attempt.voided_set_off_at?.units else attempt.start.map(cleared_at))
     and every run in @open[..@open.size - 1] { before.open_run(run.id.number) == run }
 }
 
@@ -183,7 +186,7 @@ spec fn Ring.has_changed_beam(self, before: Ring, at: Stamp, gate: Gate) -> Bool
 
 // From the very moment of its call or restart, until just before the next call.
 spec fn had_ring(run: Run, at: Stamp) -> Bool {
-  run.called_at <= at and (run.cut_at is none or at < (run.cut_at else at))
+  run.go_ahead_at <= at and (run.cut_at is none or at < (run.cut_at else at))
 }
 
 // The pulse has been offered to the run that had the ring when it began, unless that's settled, and
@@ -237,14 +240,14 @@ spec fn Ring.count_in(self, number: Int, kind: Signal) -> Int {
 // after its finish, even if its start was missed.
 spec fn is_in_time_for(run: Run, at: Stamp) -> Bool {
   late = run.rules.late.units
-  at >= run.called_at
+  at >= run.go_ahead_at
     and not (run.end() is some(end) and at.units - end.units > late)
     and (had_ring(run, at) or at.units - (run.finish?.at else at).units <= late)
 }
 
 // The dog had passed through the start by then, in this attempt or a voided one.
 spec fn had_set_off(run: Run, at: Stamp) -> Bool {
-  (run.first_set_off?.units else run.start.map(cleared_at)) is some(since) and since <= at.units
+  (run.voided_set_off_at?.units else run.start.map(cleared_at)) is some(since) and since <= at.units
 }
 
 spec fn Ring.had_moved_on_from(self, run: Run, at: Stamp) -> Bool {
@@ -253,14 +256,14 @@ spec fn Ring.had_moved_on_from(self, run: Run, at: Stamp) -> Bool {
 
 // No run that's been reported can have earned a signal at that time.
 spec fn Ring.is_past_reported_runs(self, at: Stamp) -> Bool {
-  at >= @signals_from or @open.any(run => had_set_off(run, at))
+  at >= @reported_signals_until or @open.any(run => had_set_off(run, at))
 }
 
 // No earlier attempt can have earned a signal at that time: this one had passed through the start,
 // or had had the go-ahead more than `late` before.
 spec fn is_under_way(run: Run, at: Stamp) -> Bool {
   (run.start is some(start) and at.units >= cleared_at(start))
-    or at.units - run.called_at.units > run.rules.late.units
+    or at.units - run.go_ahead_at.units > run.rules.late.units
 }
 
 spec fn is_past_restart(run: Run, at: Stamp) -> Bool {

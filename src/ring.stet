@@ -9,7 +9,7 @@ import ./rules { Rules }
 import ./runs { Reason, Run, RunId }
 import ./scoring { Signal, Tally }
 import ./standings { Entry }
-import ./units { Dog, RunTime, Seconds, Stamp, max_count }
+import ./units { Dog, RunTime, Seconds, Stamp, clock_step, max_count }
 
 const max_runs = 1000
 const max_held_pulses = 1000
@@ -46,9 +46,14 @@ pub type Ring {
   reports: List<Report> = [],     // The runs that have been reported, in order from run 1.
   open: List<Run> = [],           // Not yet reported, oldest first. All but the last are cut off.
   held: List<Ignored> = [],       // The open runs' ignored pulses.
-  signals_from: Seconds = 0,      // Any earlier signal may be about a run that's been reported.
-  finishes_from: Seconds = 0,     // Any earlier finish may be one that a request said was missed.
   last_signal: Signaled? = none,  // With the run that it last went to. None once it's been wiped.
+
+  // A signal that's stamped before this may be about a run that's been reported. So it's a stray,
+  // unless an open run's dog had set off by then.
+  reported_signals_until: Seconds = 0,
+
+  // A finish before this is disputed: a dog whose request said `missed=finish` may have made it.
+  finishes_disputed_until: Seconds = 0,
 }
   claim @beams.is_all_before(@now)
 
@@ -60,14 +65,19 @@ pub type Ring {
   claim every i, run in @open {
     every j in i + 1..@open.size {
       run.cut_at is some(cut_at)
-        and cut_at <= @open[j].called_at
-        and cut_at <= (@open[j].first_set_off else cut_at)
+        and cut_at <= @open[j].go_ahead_at
+        and cut_at <= (@open[j].voided_set_off_at else cut_at)
     }
   }
 
+  // A finish is only disputed as its run is reported.
+  claim every run in @open { not run.has_disputed_finish }
+
   // No signal is turned away once the dog before can no longer have earned it.
-  claim @signals_from <= @now + @rules.late + 0.001
-  claim every run in @open { @signals_from <= run.called_at + @rules.late + 0.001 }
+  claim @reported_signals_until <= @now + @rules.late + clock_step
+  claim every run in @open {
+    @reported_signals_until <= run.go_ahead_at + @rules.late + clock_step
+  }
 
   // A reported run is kept under its own number. If it waits for a hand time, it lacks the beams'.
   claim every i, report in @reports {
@@ -248,7 +258,7 @@ fn Ring.call(edit self, at: Stamp, dog: Dog, edit out: List<Notice>) {
 // A restart that's slightly late counts from now, unless it's about an earlier attempt.
 fn Ring.restart_time(self, stamp: Stamp) -> Stamp {
   is_slightly_late = stamp < @now <= stamp + @rules.late
-  if is_slightly_late and @open.last() is some(run) and run.called_at <= stamp {
+  if is_slightly_late and @open.last() is some(run) and run.go_ahead_at <= stamp {
     @now
   } else {
     stamp

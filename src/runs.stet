@@ -6,7 +6,7 @@ part whole_attempt
 import ./beams { Pulse }
 import ./rules { Rules }
 import ./scoring { Signal, Tally }
-import ./units { Dog, Hundredths, RunTime, Seconds, Stamp, in_seconds, max_count }
+import ./units { Dog, Hundredths, RunTime, Seconds, Stamp, clock_step, in_seconds, max_count }
 
 // Why a pulse is neither a start nor a finish.
 pub type Reason = tail | handler | already_started | too_soon | run_over | restarted | no_run
@@ -17,38 +17,43 @@ pub data RunId { number: Int, dog: Dog }
 pub type Run {
   pub readonly rules: Rules,
   pub readonly id: RunId,
-  pub readonly called_at: Stamp,
+  pub readonly go_ahead_at: Stamp,  // its call, or else its last restart
   pub readonly start: Pulse? = none,
   pub readonly finish: Pulse? = none,
   pub readonly cut_at: Stamp? = none,  // when the ring was given to another dog, or closed
   pub readonly tally: Tally = Tally {},
   pub readonly is_restarted: Bool = false,
-  pub readonly first_set_off: Seconds? = none,  // when a voided attempt first got past the start
+
+  // When the dog first got past the start in a voided attempt. `set_off_at` covers this one too.
+  pub readonly voided_set_off_at: Seconds? = none,
   pub readonly second_start: Stamp? = none,  // the first that's too late to be the dog's hind legs
   pub readonly has_dropped_finish: Bool = false,
-  pub readonly has_disputed_finish: Bool = false,  // An earlier dog may have made it.
+
+  // Whether an earlier dog may have made its finish. That depends on the earlier runs' requests, so
+  // it's false on every open run, and `with_finish_judged` sets it as the run is reported.
+  pub readonly has_disputed_finish: Bool = false,
 }
-  // **The minimum time.** If the start was missed, it counts from the call.
+  // **The minimum time.** If the start was missed, it counts from the go-ahead.
   claim if @finish is some(finish) {
-    finish.at.units - (@start?.at else @called_at).units >= 10 * @rules.min_time.units
+    finish.at.units - (@start?.at else @go_ahead_at).units >= 10 * @rules.min_time.units
   }
 
   claim if @start is some(start) and @finish is some(finish) {
     finish.at.units - start.at.units <= 10 * @rules.max_time.units
   }
 
-  claim if @first_set_off is some(since) { since <= @called_at }
+  claim if @voided_set_off_at is some(since) { since <= @go_ahead_at }
 
   // **Nothing from before the call,** or the restart, counts.
-  claim if @start is some(start) { start.at >= @called_at }
-  claim if @finish is some(finish) { finish.at >= @called_at }
+  claim if @start is some(start) { start.at >= @go_ahead_at }
+  claim if @finish is some(finish) { finish.at >= @go_ahead_at }
 
   // **Tails and handlers** neither start nor stop the clock.
   claim if @start is some(start) { start.gate is :start and start.shape(@rules) is :dog }
   claim if @finish is some(finish) { finish.gate is :finish and finish.shape(@rules) is :dog }
 
-pub spec fn Run.is_fresh(self, called_at: Stamp) -> Bool {
-  @called_at == called_at
+pub spec fn Run.is_fresh(self, go_ahead_at: Stamp) -> Bool {
+  @go_ahead_at == go_ahead_at
     and (@start is none and @finish is none and @cut_at is none)
     and (@second_start is none and not @has_dropped_finish and not @has_disputed_finish)
     and @tally.faults + @tally.refusals + @tally.eliminations == 0
@@ -57,24 +62,32 @@ pub spec fn Run.is_fresh(self, called_at: Stamp) -> Bool {
 // Nothing that has happened in the run is later than `now`.
 pub spec fn Run.is_all_before(self, now: Stamp) -> Bool {
   last = @cut_at else now
-  @called_at <= last <= now
+  @go_ahead_at <= last <= now
     and (@set_off_at() else now) <= now
     and (@start?.at else last) <= last
     and (@finish?.at else last) <= last
 }
 
-pub fn Run.new(rules: Rules, id: RunId, called_at: Stamp) -> Run { Run { rules, id, called_at } }
+pub fn Run.new(rules: Rules, id: RunId, go_ahead_at: Stamp) -> Run {
+  Run { rules, id, go_ahead_at }
+}
 
 // A fresh attempt, with the go-ahead at that time.
 pub fn Run.restarted(self, at: Stamp) -> Run {
   proved require (@set_off_at() else at) <= at
 
-  Run { rules: @rules, id: @id, called_at: at, is_restarted: true, first_set_off: @set_off_at() }
+  Run {
+    rules: @rules,
+    id: @id,
+    go_ahead_at: at,
+    is_restarted: true,
+    voided_set_off_at: @set_off_at(),
+  }
 }
 
 // When the dog first got past the start beam, in any attempt.
 pub fn Run.set_off_at(self) -> Seconds? {
-  @first_set_off else @start.map(start => start.at + start.length)
+  @voided_set_off_at else @start.map(start => start.at + start.length)
 }
 
 pub fn Run.has_set_off_by(self, at: Stamp) -> Bool { @set_off_at() is some(since) and since <= at }
@@ -102,7 +115,7 @@ pub fn Run.end(self) -> Seconds? {
 
 // The first moment at which a signal is too late for the run.
 pub fn Run.signals_until(self) -> Seconds? {
-  grace = @rules.late + 0.001
+  grace = @rules.late + clock_step
   until = (try @end()) + grace
 
   // If the ring is given up with no start seen, the finish was the dog's after all.
@@ -143,15 +156,15 @@ pub fn Run.cut_off(edit self, at: Stamp) {
   if @cut_at is none { @cut_at = at }
 }
 
-// From its call, and up to the next. The very moment of a call belongs to the dog that's called.
+// From its go-ahead, and up to the next call. The very moment of a call is the new dog's.
 pub fn Run.has_ring_at(self, at: Stamp) -> Bool {
-  @called_at <= at and not (@cut_at is some(cut_at) and cut_at <= at)
+  @go_ahead_at <= at and not (@cut_at is some(cut_at) and cut_at <= at)
 }
 
 // Takes the pulse as the start or the finish, or else returns why not. A start drops any finish
 // that came before it, though either of the two may have been the dog's.
 pub fn Run.offer(edit self, pulse: Pulse) -> Reason? {
-  proved require pulse.at >= @called_at
+  proved require pulse.at >= @go_ahead_at
 
   // An ignored pulse changes nothing, except that a second start is noted.
   claim if result is :already_started {
@@ -179,7 +192,7 @@ pub fn Run.offer(edit self, pulse: Pulse) -> Reason? {
   }
 
   // A finish that comes too soon is ignored.
-  spec since_start = pulse.at.units - (old @start?.at else old @called_at).units
+  spec since_start = pulse.at.units - (old @start?.at else old @go_ahead_at).units
   claim if pulse.gate is :finish and since_start < 10 * @rules.min_time.units { result is not none }
 
   // **The dog's start isn't lost** to whatever passed the finish while it was on the line.
@@ -229,7 +242,7 @@ pub fn Run.offer(edit self, pulse: Pulse) -> Reason? {
 }
 
 pub spec fn Run.offered(self, pulse: Pulse) -> Run {
-  require pulse.at >= @called_at
+  require pulse.at >= @go_ahead_at
 
   var run = self
   _ = run.offer(pulse)
@@ -245,7 +258,7 @@ fn Run.reason_to_ignore(self, pulse: Pulse) -> Reason? {
 
   if @end() is some(end) and pulse.at > end { return :run_over }
   if @finish is not none and (@start is not none or pulse.gate is :finish) { return :run_over }
-  earliest_finish = (@start?.at else @called_at) + in_seconds(@rules.min_time)
+  earliest_finish = (@start?.at else @go_ahead_at) + in_seconds(@rules.min_time)
   match pulse.gate {
     :start if @start is not none => :already_started
     :finish if pulse.at < earliest_finish => :too_soon
@@ -259,13 +272,13 @@ fn Run.is_hind_legs(self, pulse: Pulse) -> Bool {
 
 // Whether a signal at that time is early and late enough to be about this run.
 pub fn Run.covers(self, at: Stamp) -> Bool {
-  at >= @called_at and not (@signals_until() is some(until) and at >= until)
+  at >= @go_ahead_at and not (@signals_until() is some(until) and at >= until)
 }
 
 // Whether a signal at that time is a late one for the attempt that this one replaced.
 pub fn Run.is_about_voided(self, at: Stamp) -> Bool {
   @is_restarted
-    and at <= @called_at + @rules.late
+    and at <= @go_ahead_at + @rules.late
     and not (@start is some(start) and start.at + start.length <= at)
 }
 
@@ -294,20 +307,23 @@ pub fn Run.amended(self, dog: Dog, tally: Tally) -> Run {
   Run { ..self, id: RunId { number: @id.number, dog }, tally }
 }
 
-// The same run, given that a finish before that time may be an earlier dog's.
-pub fn Run.with_finishes_from(self, from: Seconds) -> Run {
+// The run as it's reported. Its finish is disputed if it's before that time, until which an earlier
+// dog may still have been running.
+pub fn Run.with_finish_judged(self, disputed_until: Seconds) -> Run {
   claim result == Run { ..self, has_disputed_finish: result.has_disputed_finish }
 
-  Run { ..self, has_disputed_finish: @finish is some(finish) and finish.at < from }
+  Run { ..self, has_disputed_finish: @finish is some(finish) and finish.at < disputed_until }
 }
 
 // If the dog started and wasn't seen to finish, the first moment at which it's too late to.
 pub fn Run.on_course_until(self) -> Seconds? {
   if @finish is not none { return none }
-  (try @start).at + in_seconds(@rules.max_time) + 0.001
+  (try @start).at + in_seconds(@rules.max_time) + clock_step
 }
 
-// Whether it has a start and a finish, but one of them may not be the dog's.
+// Whether it has a start and a finish, but one of them may not be the dog's. Only a reported run's
+// answer is final: an open run that isn't unsure becomes so at its report if its finish is
+// disputed.
 pub fn Run.is_unsure(self) -> Bool {
   finish = @finish else return false
   if @start is none { return false }
@@ -323,7 +339,8 @@ pub spec fn Run.needs_hand_time(self) -> Bool {
     and @tally.refusals < @rules.eliminating_refusals
 }
 
-// The time between the beams, without its thousandths. An unsure run has none.
+// The time between the beams, without its thousandths. An unsure run has none, so an open run may
+// have a time here that it loses at its report (see `is_unsure`).
 pub fn Run.time(self) -> RunTime? {
   // **No time is made up.**
   claim (result is not none) == (@start is not none and @finish is not none and not @is_unsure())
@@ -363,7 +380,7 @@ pub proof fn neighbour_is_not_timed(
 ) {
   require run.start is none, run.has_ring_at(finish.at)
   require finish.gate is :finish, finish.shape(run.rules) is :dog
-  require finish.at.units - run.called_at.units >= 10 * run.rules.min_time.units
+  require finish.at.units - run.go_ahead_at.units >= 10 * run.rules.min_time.units
   require next_start.at >= finish.at, next_finish.at >= finish.at
   claim run.offered(finish).offered(next_start).offered(next_finish).time() is none
 }

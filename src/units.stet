@@ -6,6 +6,10 @@ pub type Seconds = Decimal(3)
 // A reading of the laptop's clock, which may count from any moment, even from 1970.
 pub type Stamp = Seconds where 0 <= it <= 100_000_000_000
 
+// From one reading of the clock to the next. Adding it to the last moment that's in time for
+// something gives the first that's too late.
+pub const clock_step: Seconds = 0.001
+
 // A short length of time, such as a pulse's.
 pub type Span = Seconds where 0 <= it <= 3600
 

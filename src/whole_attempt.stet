@@ -15,24 +15,24 @@ spec fn could_be_start(pulse: Pulse, start: Pulse, finish: Pulse, club: Rules) -
 }
 
 // The rule as README.md gives it, which doesn't depend on what the run has noted. A finish before
-// `finishes_from` may be an earlier dog's, as missed_finish.stet shows.
-spec fn Attempt.is_in_doubt(self, finishes_from: Seconds) -> Bool {
+// `disputed_until` may be an earlier dog's, as missed_finish.stet shows.
+spec fn Attempt.is_in_doubt(self, disputed_until: Seconds) -> Bool {
   @run.start is some(start)
     and @run.finish is some(finish)
     and (not @dropped.is_empty()
-      or finish.at < finishes_from
+      or finish.at < disputed_until
       or @later_starts.any(pulse => could_be_start(pulse, start, finish, @run.rules)))
 }
 
-fn play(fresh: Run, steps: [Step], finishes_from: Seconds) -> Attempt {
-  proved require fresh.is_fresh(fresh.called_at)
-  claim result.run.is_unsure() == result.is_in_doubt(finishes_from)
+fn play(fresh: Run, steps: [Step], disputed_until: Seconds) -> Attempt {
+  proved require fresh.is_fresh(fresh.go_ahead_at)
+  claim result.run.is_unsure() == result.is_in_doubt(disputed_until)
 
   // **An unsure run has no beam time,** and any other with a start and a finish keeps it.
   claim (result.run.time() is not none)
     == (result.run.start is not none
       and result.run.finish is not none
-      and not result.is_in_doubt(finishes_from))
+      and not result.is_in_doubt(disputed_until))
 
   var run = fresh, later_starts = List<Pulse>(), dropped = List<Pulse>()
   for step in steps {
@@ -49,7 +49,7 @@ fn play(fresh: Run, steps: [Step], finishes_from: Seconds) -> Attempt {
     }
 
     match step {
-      :offer(pulse) if pulse.at >= run.called_at => {
+      :offer(pulse) if pulse.at >= run.go_ahead_at => {
         earlier_finish = run.finish
         if run.offer(pulse) is :already_started { later_starts.push(pulse) }
         if earlier_finish is some(finish) and run.finish != finish { dropped.push(finish) }
@@ -60,5 +60,5 @@ fn play(fresh: Run, steps: [Step], finishes_from: Seconds) -> Attempt {
     }
   }
 
-  Attempt { run: run.with_finishes_from(finishes_from), later_starts, dropped }
+  Attempt { run: run.with_finish_judged(disputed_until), later_starts, dropped }
 }

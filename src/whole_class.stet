@@ -109,7 +109,8 @@ proof fn reports_add_up(before: Ring, after: Ring, told: [Notice], out: [Notice]
   require after.has_reported_since(before, [], out)
   claim stays_right(before, told, after, told + out, number)
 
-  runs = as_reported(before.open[..after.reported() - before.reported()], before.finishes_from)
+  runs =
+    as_reported(before.open[..after.reported() - before.reported()], before.finishes_disputed_until)
   each_is_result_or_request(runs, number)
   numbered_in_order(runs, before.reported(), number)
 

@@ -14,13 +14,13 @@ fn Ring.report_oldest(edit self, count: Size, edit out: List<Notice>) {
     invariant @has_reported_since(old self, old out, out)
 
     // Only now is it known which of the earlier runs have had a request.
-    run = @open.remove(0).with_finishes_from(@finishes_from)
+    run = @open.remove(0).with_finish_judged(@finishes_disputed_until)
     until = run.signals_until() else panic("a run is reported only once it has an end")
-    @signals_from = max(@signals_from, until)
+    @reported_signals_until = max(@reported_signals_until, until)
     release_held(edit @held, run.id, edit out)
     report = notices.conclusion(run)
     if report is :need_hand_time(_) and run.on_course_until() is some(latest) {
-      @finishes_from = max(@finishes_from, latest)
+      @finishes_disputed_until = max(@finishes_disputed_until, latest)
     }
 
     out.push(report.notice())

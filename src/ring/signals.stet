@@ -26,7 +26,7 @@ fn Ring.owner(self, at: Stamp) -> Size? {
 
   // Once a dog has set off, the judge is watching it, and has finished with those before.
   watched = @open.find_last_where(run => run.has_set_off_by(at))
-  if watched is none and at < @signals_from { return none }
+  if watched is none and at < @reported_signals_until { return none }
   first = watched else 0
   index = first + try @open[first..].find_where(run => run.covers(at))
   if @open[index].is_about_voided(at) { none } else { index }
