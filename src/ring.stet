@@ -190,7 +190,7 @@ pub fn Ring.handle(edit self, event: Event) -> List<Notice> fails Rejection {
   var out = List<Notice>()
   match event {
     :call(at, dog) => @call(at, dog, edit out)
-    :restart(at) => @restart(@restart_time(at), edit out)
+    :restart(at) => @restart(at, edit out)
     :beam(at, gate, state) => @change_beam(at, gate, state, edit out)
     :signal(at, signal) => {
       proof running_dog_owns(self, at)
@@ -255,24 +255,22 @@ fn Ring.call(edit self, at: Stamp, dog: Dog, edit out: List<Notice>) {
   @open.push(Run(@rules, RunId { number: @calls() + 1, dog }, at))
 }
 
-// A restart that's slightly late counts from now, unless it's about an earlier attempt.
-fn Ring.restart_time(self, stamp: Stamp) -> Stamp {
-  is_slightly_late = stamp < @now <= stamp + @rules.late
-  if is_slightly_late and @open.last() is some(run) and run.go_ahead_at <= stamp {
-    @now
-  } else {
-    stamp
-  }
+// A restart may be up to `late` behind the clock, but not from before the attempt that it voids.
+fn Ring.is_stale_restart(self, stamp: Stamp) -> Bool {
+  stamp + @rules.late < @now or (@open.last() is some(run) and stamp < run.go_ahead_at)
 }
 
-// Voids the attempt of the dog in the ring, and gives it the go-ahead again.
-fn Ring.restart(edit self, at: Stamp, edit out: List<Notice>) {
+// Voids the attempt of the dog in the ring, and gives it the go-ahead again. A restart that's
+// slightly late counts from the clock's time.
+fn Ring.restart(edit self, stamp: Stamp, edit out: List<Notice>) {
   claim @has_reported_since(old self, old out, out)
   claim if (old self).is_at_rest() { @is_at_rest() }
-  claim if succeeds { @has_restarted(old self, at, out) }
+  claim if succeeds { @has_restarted(old self, max(stamp, old @now), out) }
   claim @has_same_pulses(old self, old out, out)
 
+  at = max(stamp, @now)
   if @dog_in_ring(at) is none { fail Rejection.nobody_in_ring }
+  if @is_stale_restart(stamp) { fail Rejection.clock_went_back }
   @advance(at, edit out)
 
   attempt = @open.pop() else panic("the dog in the ring has an open run")
