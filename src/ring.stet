@@ -1,7 +1,10 @@
 // One ring: gives each of the laptop's events to the right run, and reports runs once they're over.
 // Its clock is the latest time that the laptop has sent.
 part ring/give, ring/pulses, ring/reports, ring/signals
-part missed_finish, promises, signal_count, whole_class
+
+// Nothing in these parts runs. They're only there to be proved.
+part proofs/ring_terms, proofs/disputed_finishes, proofs/reported_once
+part proofs/signals_count_once, proofs/wiped_signals
 
 import ./beams { BeamState, Beams, Gate, Pulse }
 import ./notices { Correction, Ignored, Notice, Report, Score, Signaled, reports_in }
@@ -100,7 +103,7 @@ pub fn Ring.new(rules: Rules) -> Ring {
   Ring { rules }
 }
 
-// Its claims are the ring's rules, in the terms that promises.stet defines. Each helper below
+// Its claims are the ring's rules, in the terms that proofs/ring_terms.stet defines. Each helper
 // claims its share of them, which keeps the proofs quick.
 pub fn Ring.handle(edit self, event: Event) -> List<Notice> fails Rejection {
   proved require @is_at_rest()

@@ -1,7 +1,7 @@
 // One dog's run, from its call until it's reported: which pulses are its start and its finish.
 must not panic
 
-part whole_attempt
+part proofs/unsure_runs
 
 import ./beams { Pulse }
 import ./rules { Rules }
@@ -353,34 +353,4 @@ pub fn Run.time(self) -> RunTime? {
   if @is_unsure() { return none }
   taken = (try @finish).at - (try @start).at
   Hundredths.units(taken.units / 10)
-}
-
-// **A lead-out isn't timed as the dog.** Whatever broke the start beam before it, a dog that both
-// beams see gets no time that's over its own by more than the length of a dog's pulse.
-pub proof fn lead_out_is_not_timed(run: Run, start: Pulse, finish: Pulse) {
-  require run.finish is none, run.has_ring_at(start.at), run.has_ring_at(finish.at)
-  require start.gate is :start, start.shape(run.rules) is :dog, finish.gate is :finish
-
-  spec own_time = finish.at.units - start.at.units
-
-  require own_time >= 10 * run.rules.min_time.units
-
-  claim if run.offered(start).offered(finish).time() is some(time) {
-    10 * time.units <= own_time + run.rules.longest_dog.units
-  }
-}
-
-// **A dog doesn't get its neighbour's time.** If the start beam missed it and the finish beam saw
-// it, the next dog's start and finish don't time its run, even if that dog was never called.
-pub proof fn neighbour_is_not_timed(
-  run: Run,
-  finish: Pulse,
-  next_start: Pulse,
-  next_finish: Pulse,
-) {
-  require run.start is none, run.has_ring_at(finish.at)
-  require finish.gate is :finish, finish.shape(run.rules) is :dog
-  require finish.at.units - run.go_ahead_at.units >= 10 * run.rules.min_time.units
-  require next_start.at >= finish.at, next_finish.at >= finish.at
-  claim run.offered(finish).offered(next_start).offered(next_finish).time() is none
 }

@@ -1,5 +1,5 @@
-// That no dog is timed by a finish that an earlier dog may have made, whatever events the laptop
-// sends. Nothing calls this code: it's here to be proved.
+// Proves that no dog is timed by a finish within reach of an earlier dog whose request said
+// `missed=finish`, whatever events the laptop sends.
 part of ring
 
 // The laptop has been told `missed=finish` for an earlier run, whose dog could have made this run's

@@ -1,5 +1,4 @@
-// What holds of a whole class, whatever events the laptop sends. Nothing calls this code: it's here
-// to be proved.
+// Proves that each result, request and pulse is reported once, whatever events the laptop sends.
 part of ring
 
 // `pulses` has all that the beams made, whatever became of them.

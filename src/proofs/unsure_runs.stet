@@ -1,5 +1,4 @@
-// What holds of a whole attempt, whatever happens in it. Nothing calls this code: it's here to be
-// proved.
+// Proves which runs are unsure and get no beam time, whatever happens in an attempt.
 part of runs
 
 // `Ring.handle` claims that nothing else changes a run between its call or restart and its report.
@@ -15,7 +14,7 @@ spec fn could_be_start(pulse: Pulse, start: Pulse, finish: Pulse, club: Rules) -
 }
 
 // The rule as README.md gives it, which doesn't depend on what the run has noted. A finish before
-// `disputed_until` may be an earlier dog's, as missed_finish.stet shows.
+// `disputed_until` may be an earlier dog's, as disputed_finishes.stet shows.
 spec fn Attempt.is_in_doubt(self, disputed_until: Seconds) -> Bool {
   @run.start is some(start)
     and @run.finish is some(finish)
@@ -61,4 +60,34 @@ fn play(fresh: Run, steps: [Step], disputed_until: Seconds) -> Attempt {
   }
 
   Attempt { run: run.with_finish_judged(disputed_until), later_starts, dropped }
+}
+
+// **A lead-out isn't timed as the dog.** Whatever broke the start beam before it, a dog that both
+// beams see gets no time that's over its own by more than the length of a dog's pulse.
+pub proof fn lead_out_is_not_timed(run: Run, start: Pulse, finish: Pulse) {
+  require run.finish is none, run.has_ring_at(start.at), run.has_ring_at(finish.at)
+  require start.gate is :start, start.shape(run.rules) is :dog, finish.gate is :finish
+
+  spec own_time = finish.at.units - start.at.units
+
+  require own_time >= 10 * run.rules.min_time.units
+
+  claim if run.offered(start).offered(finish).time() is some(time) {
+    10 * time.units <= own_time + run.rules.longest_dog.units
+  }
+}
+
+// **A dog doesn't get its neighbour's time.** If the start beam missed it and the finish beam saw
+// it, the next dog's start and finish don't time its run, even if that dog was never called.
+pub proof fn neighbour_is_not_timed(
+  run: Run,
+  finish: Pulse,
+  next_start: Pulse,
+  next_finish: Pulse,
+) {
+  require run.start is none, run.has_ring_at(finish.at)
+  require finish.gate is :finish, finish.shape(run.rules) is :dog
+  require finish.at.units - run.go_ahead_at.units >= 10 * run.rules.min_time.units
+  require next_start.at >= finish.at, next_finish.at >= finish.at
+  claim run.offered(finish).offered(next_start).offered(next_finish).time() is none
 }
