@@ -13,7 +13,7 @@ spec fn may_have_neighbours_finish(run: Run, told: [Notice]) -> Bool {
 }
 
 // Handles the events as a connection does, and returns all that the laptop is told.
-fn play_telling(club: Rules, events: [Event]) -> List<Notice> {
+fn no_beam_time_by_a_disputed_finish(club: Rules, events: [Event]) -> List<Notice> {
   // **My dog never gets a beam time by its neighbour's finish,** in its result or in a later one.
   claim every notice in result {
     if notice is :result(score) | :corrected(score)
@@ -27,16 +27,16 @@ fn play_telling(club: Rules, events: [Event]) -> List<Notice> {
 
   var ring = Ring(club), told = List<Notice>()
   for event in events {
-    invariant remembers(told, ring.reports, ring.finishes_disputed_until)
+    invariant disputes_hold(told, ring.reports, ring.finishes_disputed_until)
 
     spec before = ring
     out = ring.handle(event) catch _ { continue }
     proof {
       match event {
         :hand_time(number, _) | :correct(number, _) | :give(number) =>
-          remembers_rescoring(before, ring, told, out, number)
-        :end => remembers_reporting(before.closed(), ring, told, out)
-        else => remembers_reporting(before, ring, told, out)
+          rescoring_keeps_disputes(before, ring, told, out, number)
+        :end => reporting_keeps_disputes(before.closed(), ring, told, out)
+        else => reporting_keeps_disputes(before, ring, told, out)
       }
     }
 
@@ -62,16 +62,16 @@ spec fn is_judged_rightly(notice: Notice, told: [Notice]) -> Bool {
 
 // ## The proof: the ring's one time sums up the requests so far, and later ones are for later runs
 
-spec fn remembers(told: [Notice], reports: [Report], disputed_until: Seconds) -> Bool {
-  sums_up(told, disputed_until)
+// Every finish so far is disputed in just the right cases, and one before `until` would be.
+spec fn disputes_hold(told: [Notice], reports: [Report], until: Seconds) -> Bool {
+  sums_up(told, until)
     and (every notice in told { is_final(notice, told, reports.size) })
     and every report in reports { is_final(report.notice(), told, reports.size) }
 }
 
-spec fn sums_up(told: [Notice], disputed_until: Seconds) -> Bool {
+spec fn sums_up(told: [Notice], until: Seconds) -> Bool {
   every at: Stamp {
-    (at < disputed_until)
-      == any notice in told { notice is :need_hand_time(run) and could_finish(run, at) }
+    (at < until) == any notice in told { notice is :need_hand_time(run) and could_finish(run, at) }
   }
 }
 
@@ -80,14 +80,9 @@ spec fn is_final(notice: Notice, told: [Notice], reported: Int) -> Bool {
   (run_in(notice)?.id.number else 0) <= reported and is_judged_rightly(notice, told)
 }
 
-proof fn only_reports_matter(
-  told: [Notice],
-  other: [Notice],
-  reports: [Report],
-  disputed_until: Seconds,
-) {
-  require remembers(told, reports, disputed_until), reports_in(other) == reports_in(told)
-  claim remembers(other, reports, disputed_until)
+proof fn only_reports_matter(told: [Notice], other: [Notice], reports: [Report], until: Seconds) {
+  require disputes_hold(told, reports, until), reports_in(other) == reports_in(told)
+  claim disputes_hold(other, reports, until)
 
   prove every notice in told { run_in(notice) is none or other.has(notice) }
   prove every run: Run {
@@ -95,14 +90,14 @@ proof fn only_reports_matter(
   }
 }
 
-proof fn remembers_rescoring(
+proof fn rescoring_keeps_disputes(
   before: Ring,
   after: Ring,
   told: [Notice],
   out: [Notice],
   number: Int,
 ) {
-  require remembers(told, before.reports, before.finishes_disputed_until)
+  require disputes_hold(told, before.reports, before.finishes_disputed_until)
   require out is [:result(score)] | [:corrected(score)] | [:taken_off(_), :corrected(score)]
     and before.report(number) is some(report)
     and run_in(report.notice()) is some(was)
@@ -113,64 +108,69 @@ proof fn remembers_rescoring(
       each == if i + 1 == number { :result(score) } else { before.reports[i] }
     }
 
-  claim remembers(told + out, after.reports, before.finishes_disputed_until)
+  claim disputes_hold(told + out, after.reports, before.finishes_disputed_until)
 
   prove every run: Run {
     may_have_neighbours_finish(run, told + out) == may_have_neighbours_finish(run, told)
   }
 }
 
-proof fn remembers_reporting(before: Ring, after: Ring, told: [Notice], out: [Notice]) {
-  require remembers(told, before.reports, before.finishes_disputed_until)
+proof fn reporting_keeps_disputes(before: Ring, after: Ring, told: [Notice], out: [Notice]) {
+  require disputes_hold(told, before.reports, before.finishes_disputed_until)
   require after.has_reported_since(before, [], out)
-  claim remembers(told + out, after.reports, after.finishes_disputed_until)
+  claim disputes_hold(told + out, after.reports, after.finishes_disputed_until)
 
   runs = before.open[..after.reported() - before.reported()]
-  remembers_all(told, before.reports, before.finishes_disputed_until, runs)
+  reporting_runs_keeps_disputes(told, before.reports, before.finishes_disputed_until, runs)
   reports =
     as_reported(runs, before.finishes_disputed_until).map(run => notices.conclusion(run).notice())
   prove reports_in(reports) == reports
   only_reports_matter(told + reports, told + out, after.reports, after.finishes_disputed_until)
 }
 
-proof fn remembers_all(told: [Notice], reports: [Report], disputed_until: Seconds, runs: [Run]) {
-  require remembers(told, reports, disputed_until),
-    Int.min_value() <= disputed_until.units <= Int.max_value()
+proof fn reporting_runs_keeps_disputes(
+  told: [Notice],
+  reports: [Report],
+  until: Seconds,
+  runs: [Run],
+) {
+  require disputes_hold(told, reports, until)
+  require Int.min_value() <= until.units <= Int.max_value()
   require every i, run in runs { run.id.number == reports.size + 1 + i }
-  claim remembers(
-    told + as_reported(runs, disputed_until).map(run => notices.conclusion(run).notice()),
-    reports + as_reported(runs, disputed_until).map(run => notices.conclusion(run)),
-    disputed_until_after(runs, disputed_until),
+  claim disputes_hold(
+    told + as_reported(runs, until).map(run => notices.conclusion(run).notice()),
+    reports + as_reported(runs, until).map(run => notices.conclusion(run)),
+    disputed_until_after(runs, until),
   )
 
   if runs.last() is some(last) {
     others = runs[..runs.size - 1]
-    remembers_all(told, reports, disputed_until, others)
-    remembers_one(
-      told + as_reported(others, disputed_until).map(run => notices.conclusion(run).notice()),
-      reports + as_reported(others, disputed_until).map(run => notices.conclusion(run)),
-      disputed_until_after(others, disputed_until),
-      last.with_finish_judged(disputed_until_after(others, disputed_until)),
-      disputed_until_after(runs, disputed_until),
+    reporting_runs_keeps_disputes(told, reports, until, others)
+    reporting_one_run_keeps_disputes(
+      told + as_reported(others, until).map(run => notices.conclusion(run).notice()),
+      reports + as_reported(others, until).map(run => notices.conclusion(run)),
+      disputed_until_after(others, until),
+      last.with_finish_judged(disputed_until_after(others, until)),
+      disputed_until_after(runs, until),
     )
   }
 }
 
-proof fn remembers_one(
+proof fn reporting_one_run_keeps_disputes(
   told: [Notice],
   reports: [Report],
-  disputed_until: Seconds,
+  until: Seconds,
   run: Run,
   next: Seconds,
 ) {
-  require remembers(told, reports, disputed_until), run.id.number == reports.size + 1
-  require run.has_disputed_finish == (run.finish is some(finish) and finish.at < disputed_until)
+  require disputes_hold(told, reports, until), run.id.number == reports.size + 1
+  require run.has_disputed_finish == (run.finish is some(finish) and finish.at < until)
   require every at: Stamp {
-    (at < next) == (at < disputed_until or (run.needs_hand_time() and could_finish(run, at)))
+    (at < next) == (at < until or (run.needs_hand_time() and could_finish(run, at)))
   }
 
   spec report = notices.conclusion(run)
-  claim remembers(told + [report.notice()], reports + [report], next)
+  claim disputes_hold(told + [report.notice()], reports + [report], next)
 
   prove run.has_disputed_finish == may_have_neighbours_finish(run, told)
 }

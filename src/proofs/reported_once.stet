@@ -38,7 +38,7 @@ spec fn has_one_request(ring: Ring, told: [Notice], number: Int) -> Bool {
 }
 
 // Handles the events as a connection does, and keeps all that the laptop is told.
-fn play(club: Rules, events: [Event]) -> Class {
+fn everything_is_reported_once(club: Rules, events: [Event]) -> Class {
   claim every number: Int { has_one_result(result.ring, result.told, number) }
   claim every number: Int { has_one_request(result.ring, result.told, number) }
 
@@ -65,7 +65,9 @@ fn play(club: Rules, events: [Event]) -> Class {
         answer_adds_up(before, ring, told, out, answered)
       } else {
         start = if event is :end { before.closed() } else { before }
-        prove every number: Int { stays_right(start, told, ring, told + out, number) } by {
+        prove every number: Int {
+          keeps_one_result_and_request(start, told, ring, told + out, number)
+        } by {
           reports_add_up(start, ring, told, out, number)
         }
       }
@@ -80,7 +82,8 @@ fn play(club: Rules, events: [Event]) -> Class {
 
 // ## The proof: no event upsets either count
 
-spec fn stays_right(
+// Each of the two rules holds of that run after an event, if it did before.
+spec fn keeps_one_result_and_request(
   before: Ring,
   earlier: [Notice],
   after: Ring,
@@ -95,7 +98,9 @@ proof fn answer_adds_up(before: Ring, after: Ring, told: [Notice], out: [Notice]
   require out is [:result(score)]
     and before.report(answered) == :need_hand_time(score.run)
     and after.has_rescored(before, answered, score)
-  claim every number: Int { stays_right(before, told, after, told + out, number) }
+  claim every number: Int {
+    keeps_one_result_and_request(before, told, after, told + out, number)
+  }
 
   // These keep the search short.
   prove reports_in(told + out) == reports_in(told) + out
@@ -106,7 +111,7 @@ proof fn answer_adds_up(before: Ring, after: Ring, told: [Notice], out: [Notice]
 
 proof fn reports_add_up(before: Ring, after: Ring, told: [Notice], out: [Notice], number: Int) {
   require after.has_reported_since(before, [], out)
-  claim stays_right(before, told, after, told + out, number)
+  claim keeps_one_result_and_request(before, told, after, told + out, number)
 
   runs =
     as_reported(before.open[..after.reported() - before.reported()], before.finishes_disputed_until)

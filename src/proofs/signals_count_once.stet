@@ -21,7 +21,7 @@ spec fn brought_by(event: Event, kind: Signal) -> Int {
 
 // **No signal counts twice.** However often GIVE is sent, and for whichever runs, the whole class
 // has no more signals of a kind than the judge has given and the secretary has typed.
-fn play_counting(club: Rules, events: [Event], kind: Signal) -> Ring {
+fn no_signal_counts_twice(club: Rules, events: [Event], kind: Signal) -> Ring {
   claim result.counted(kind, 1000) <= events.sum(event => brought_by(event, kind))
 
   var ring = Ring(club)

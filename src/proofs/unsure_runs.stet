@@ -23,7 +23,8 @@ spec fn Attempt.is_in_doubt(self, disputed_until: Seconds) -> Bool {
       or @later_starts.any(pulse => could_be_start(pulse, start, finish, @run.rules)))
 }
 
-fn play(fresh: Run, steps: [Step], disputed_until: Seconds) -> Attempt {
+// Takes a fresh attempt through any steps, and returns it as it's reported.
+fn unsure_just_when_in_doubt(fresh: Run, steps: [Step], disputed_until: Seconds) -> Attempt {
   proved require fresh.is_fresh(fresh.go_ahead_at)
   claim result.run.is_unsure() == result.is_in_doubt(disputed_until)
 
@@ -77,9 +78,9 @@ pub proof fn lead_out_is_not_timed(run: Run, start: Pulse, finish: Pulse) {
   }
 }
 
-// **A dog doesn't get its neighbour's time.** If the start beam missed it and the finish beam saw
-// it, the next dog's start and finish don't time its run, even if that dog was never called.
-pub proof fn neighbour_is_not_timed(
+// **A missed start isn't made up for by the next dog's.** If the start beam missed a dog and the
+// finish beam saw it, the next two pulses don't time its run, as when the next call is forgotten.
+pub proof fn missed_start_is_not_made_up(
   run: Run,
   finish: Pulse,
   next_start: Pulse,
