@@ -1,8 +1,9 @@
 // Proves which runs are unsure and get no beam time, whatever happens in an attempt.
 part of runs
 
-// `Ring.handle` claims that nothing else changes a run between its call or restart and its report.
-type Step = offer(Pulse) | add_signal(Signal) | cut_off(Stamp)
+// `Ring.handle` claims that nothing else changes a run between its go-ahead and its report. A
+// signal is removed when GIVE moves it to another run.
+type Step = offer(Pulse) | add_signal(Signal) | remove_signal(Signal) | cut_off(Stamp)
 
 // The run as it's reported, with all that it ignored as `already_started`, and any finish that it
 // dropped.
@@ -55,8 +56,9 @@ fn unsure_just_when_in_doubt(fresh: Run, steps: [Step], disputed_until: Seconds)
         if earlier_finish is some(finish) and run.finish != finish { dropped.push(finish) }
       }
       :add_signal(signal) if run.tally.count(signal) < max_count => run.add_signal(signal)
+      :remove_signal(signal) if run.tally.count(signal) > 0 => run.remove_signal(signal)
       :cut_off(at) => run.cut_off(at)
-      :offer(_) | :add_signal(_) => {}
+      :offer(_) | :add_signal(_) | :remove_signal(_) => {}
     }
   }
 
