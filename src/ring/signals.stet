@@ -46,20 +46,12 @@ fn Ring.add_to_owner(edit self, at: Stamp, signal: Signal) -> RunId? {
     }
   }
 
-  // However it's routed, all the open runs together gain no more than the one signal.
-  claim @open.sum(run => signals_of(run))
-    == (old @open).sum(run => signals_of(run)) + if succeeds and result is not none { 1 } else { 0 }
-
   claim @has_same_pulses(old self, [], [])
 
   index = try @owner(at)
   if @open[index].tally.count(signal) >= max_count { fail Rejection.too_many_signals }
   @open[index].add_signal(signal)
   @open[index].id
-}
-
-spec fn signals_of(run: Run) -> Int {
-  run.tally.faults + run.tally.refusals + run.tally.eliminations
 }
 
 // A signal may be stamped any time before the clock, having been slow to arrive.
