@@ -127,10 +127,15 @@ pub fn Ring.handle(edit self, event: Event) -> List<Notice> fails Rejection {
         and @has_rescored(old self, number, score)
       :give(number) => @has_given(old self, number, result)
       :standings => identical(self, old self)
-        and result == standings.rank(@entries()).map(standing => Notice.standing(standing))
       :end => @open.is_empty() and @has_reported_since((old self).closed(), [], result)
       else => @has_reported_since(old self, [], result)
     }
+  }
+
+  // The standings are those of every run as it stands now. As an arm of the match above, this would
+  // only be proved on the assumption that `rank` returns.
+  claim if succeeds and event is :standings {
+    result == standings.rank(@entries()).map(standing => Notice.standing(standing))
   }
 
   // **No dog drops out unnoticed.** A correction only makes a run untimed if it says `time=none`.
