@@ -1,7 +1,9 @@
 // These tests run the real main on a simulated network.
 import tasks
 import server/scenarios { checkpoint, close, send_sigterm, write_bytes }
-import ./units { Span, Stamp }
+
+type Seconds = Decimal(3)
+type Hundredths = Decimal(2)
 
 const rules_line = "RULES min=20 standard=40 max=70 fault=5 refusal=5 refusals=3 per_second=1\n"
 
@@ -30,14 +32,19 @@ fn expect_dialogue(dialogue: Str, rules: Str = rules_line) {
 }
 
 // The two lines of a dialogue that break a beam and clear it again.
-fn pulse(gate: Str, at: Stamp, length: Span = 0.1) -> Text {
+fn pulse(gate: Str, at: Seconds, length: Seconds = 0.1) -> Text {
   "> BEAM {at} {gate} broken\n> BEAM {at + length} {gate} clear"
 }
 
-// The result of dog 1, if the beams time it at 35 seconds and it has no faults.
-fn clean_result(start: Stamp) -> Text {
-  "RESULT run=1 dog=1 status=scored time=35.00 timing=beams faults=0 refusals=0"
-    + " course_penalty=0.00 time_penalty=0.00 penalty=0.00 start={start} finish={start + 35}"
+// Dog 1 is called at 10, and runs from 15 to 50.
+fn first_run() -> Text { "> CALL 10 1\n{pulse("start", 15)}\n{pulse("finish", 50)}" }
+
+// The middle of a scored run's result. It works out the penalties itself, from `rules_line`.
+fn scored(time: Hundredths, timing: Str = "beams", faults: Int = 0, refusals: Int = 0) -> Text {
+  course = Hundredths.units(500 * (faults + refusals))
+  overtime = Hundredths.units(max(time.units - 4000, 0))
+  "status=scored time={time} timing={timing} faults={faults} refusals={refusals}"
+    + " course_penalty={course} time_penalty={overtime} penalty={course + overtime}"
 }
 
 test "a connection begins with the rules, and is closed if they're bad" with scenarios {
@@ -166,7 +173,7 @@ test "a hand time is scored with the run's signals, however many dogs later" wit
     > HAND 1 19.99
     ERROR below_minimum
     > HAND 1 42.5
-    RESULT run=1 dog=17 status=scored time=42.50 timing=hand faults=1 refusals=0 course_penalty=5.00 time_penalty=2.50 penalty=7.50
+    RESULT run=1 dog=17 {scored(42.5, "hand", faults: 1)}
     > HAND 1 41
     ERROR not_requested
     > HAND 2 70.01
@@ -195,7 +202,7 @@ test "after a restart, only the new attempt counts" with scenarios {
     > BEAM 75.1 finish clear
     > END
     IGNORED run=1 dog=17 gate=start at=15.000 length=0.100 reason=restarted
-    RESULT run=1 dog=17 status=scored time=35.00 timing=beams faults=0 refusals=0 course_penalty=0.00 time_penalty=0.00 penalty=0.00 start=40.000 finish=75.000
+    RESULT run=1 dog=17 {scored(35)} start=40.000 finish=75.000
     """)
 }
 
@@ -214,7 +221,7 @@ test "a restart that's half a second late still wipes the attempt" with scenario
     {pulse("finish", 75)}
     > END
     IGNORED run=1 dog=1 gate=start at=15.000 length=0.100 reason=restarted
-    {clean_result(40)}
+    RESULT run=1 dog=1 {scored(35)} start=40.000 finish=75.000
     """)
 }
 
@@ -248,7 +255,7 @@ test "a lead-out with a dog's length brings a request for a hand time" with scen
     IGNORED run=1 dog=1 gate=start at=18.000 length=0.100 reason=already_started
     NEED_HAND_TIME run=1 dog=1 missed=unsure start=12.000 finish=53.000
     > HAND 1 35
-    RESULT run=1 dog=1 status=scored time=35.00 timing=hand faults=1 refusals=0 course_penalty=5.00 time_penalty=0.00 penalty=5.00 start=12.000 finish=53.000
+    RESULT run=1 dog=1 {scored(35, "hand", faults: 1)} start=12.000 finish=53.000
     """)
 }
 
@@ -265,8 +272,9 @@ test "a missed finish and a forgotten call don't make one run of two" with scena
 }
 
 test "a second start is in doubt from after the hind legs until it's too late" with scenarios {
-  request = "NEED_HAND_TIME run=1 dog=1 missed=unsure start=15.000 finish=50.000"
-  second: Stamp = each(15.5, 15.501, 30, 30.001)
+  request = "NEED_HAND_TIME run=1 dog=1 missed=unsure"
+  timed = "RESULT run=1 dog=1 {scored(35)}"
+  second: Seconds = each(15.5, 15.501, 30, 30.001)
   expect_dialogue("""
     > CALL 10 1
     {pulse("start", 15)}
@@ -274,7 +282,7 @@ test "a second start is in doubt from after the hind legs until it's too late" w
     {pulse("finish", 50)}
     > END
     IGNORED run=1 dog=1 gate=start at={second} length=0.100 reason=already_started
-    {if second == 15.501 or second == 30 { request } else { clean_result(15) }}
+    {if second == 15.501 or second == 30 { request } else { timed }} start=15.000 finish=50.000
     """)
 }
 
@@ -293,8 +301,9 @@ test "a missed start and a forgotten call don't give a dog its neighbour's time"
 }
 
 test "a finish before the start leaves a doubt only if it was taken" with scenarios {
-  request = "NEED_HAND_TIME run=1 dog=1 missed=unsure start=32.000 finish=67.000"
-  early: Stamp = each(29.999, 30)
+  request = "NEED_HAND_TIME run=1 dog=1 missed=unsure"
+  timed = "RESULT run=1 dog=1 {scored(35)}"
+  early: Seconds = each(29.999, 30)
   expect_dialogue("""
     > CALL 10 1
     {pulse("finish", early)}
@@ -302,7 +311,7 @@ test "a finish before the start leaves a doubt only if it was taken" with scenar
     {pulse("finish", 67)}
     > END
     IGNORED run=1 dog=1 gate=finish at={early} length=0.100 reason=too_soon
-    {if early == 30 { request } else { clean_result(32) }}
+    {if early == 30 { request } else { timed }} start=32.000 finish=67.000
     """)
 }
 
@@ -318,7 +327,7 @@ test "a finish that was dropped before a restart leaves no doubt after it" with 
     > END
     IGNORED run=1 dog=1 gate=finish at=30.000 length=0.100 reason=too_soon
     IGNORED run=1 dog=1 gate=start at=32.000 length=0.100 reason=restarted
-    {clean_result(40)}
+    RESULT run=1 dog=1 {scored(35)} start=40.000 finish=75.000
     """)
 }
 
@@ -347,7 +356,7 @@ test "tails and handlers at the start leave a dog its beam time" with scenarios 
     IGNORED run=1 dog=1 gate=start at=12.000 length=0.800 reason=handler
     IGNORED run=1 dog=1 gate=start at=17.000 length=0.800 reason=handler
     IGNORED run=1 dog=1 gate=start at=19.000 length=0.020 reason=tail
-    {clean_result(15)}
+    RESULT run=1 dog=1 {scored(35)} start=15.000 finish=50.000
     """)
 }
 
@@ -363,7 +372,7 @@ test "a second start before a restart leaves no doubt after it" with scenarios {
     > END
     IGNORED run=1 dog=1 gate=start at=18.000 length=0.100 reason=already_started
     IGNORED run=1 dog=1 gate=start at=12.000 length=0.100 reason=restarted
-    {clean_result(40)}
+    RESULT run=1 dog=1 {scored(35)} start=40.000 finish=75.000
     """)
 }
 
@@ -396,11 +405,11 @@ test "a dog doesn't win with the finish of the dog before" with scenarios {
     {pulse("finish", 73)}
     IGNORED gate=finish at=73.000 length=0.100 reason=no_run
     > HAND 1 37
-    RESULT run=1 dog=1 status=scored time=37.00 timing=hand faults=0 refusals=0 course_penalty=0.00 time_penalty=0.00 penalty=0.00 start=15.000
+    RESULT run=1 dog=1 {scored(37, "hand")} start=15.000
     > HAND 2 43
-    RESULT run=2 dog=2 status=scored time=43.00 timing=hand faults=0 refusals=0 course_penalty=0.00 time_penalty=3.00 penalty=3.00 start=30.000 finish=52.000
+    RESULT run=2 dog=2 {scored(43, "hand")} start=30.000 finish=52.000
     > GIVE 2
-    CORRECTED run=2 dog=2 status=scored time=43.00 timing=hand faults=1 refusals=0 course_penalty=5.00 time_penalty=3.00 penalty=8.00 start=30.000 finish=52.000
+    CORRECTED run=2 dog=2 {scored(43, "hand", faults: 1)} start=30.000 finish=52.000
     > STANDINGS
     STANDING place=1 run=1 dog=1 status=scored time=37.00 penalty=0.00
     STANDING place=2 run=2 dog=2 status=scored time=43.00 penalty=8.00
@@ -408,10 +417,9 @@ test "a dog doesn't win with the finish of the dog before" with scenarios {
 }
 
 test "a missed finish leaves a doubt until that dog's maximum time is up" with scenarios {
-  finish: Stamp = each(85, 85.001)
+  finish: Seconds = each(85, 85.001)
   request = "NEED_HAND_TIME run=3 dog=2 missed=unsure"
-  timed = "RESULT run=3 dog=2 status=scored time=30.00 timing=beams faults=0 refusals=0"
-    + " course_penalty=0.00 time_penalty=0.00 penalty=0.00"
+  timed = "RESULT run=3 dog=2 {scored(30)}"
   expect_dialogue("""
     > CALL 10 1
     {pulse("start", 15)}
@@ -422,7 +430,7 @@ test "a missed finish leaves a doubt until that dog's maximum time is up" with s
     NEED_HAND_TIME run=2 dog=9 missed=both
     > BEAM 55.1 start clear
     > HAND 1 33
-    RESULT run=1 dog=1 status=scored time=33.00 timing=hand faults=0 refusals=0 course_penalty=0.00 time_penalty=0.00 penalty=0.00 start=15.000
+    RESULT run=1 dog=1 {scored(33, "hand")} start=15.000
     {pulse("finish", finish)}
     > END
     {if finish == 85 { request } else { timed }} start=55.000 finish={finish}
@@ -443,19 +451,18 @@ test "an eliminated dog that never finished leaves no doubt" with scenarios {
     > BEAM 55.1 start clear
     {pulse("finish", 85)}
     > END
-    RESULT run=3 dog=2 status=scored time=30.00 timing=beams faults=0 refusals=0 course_penalty=0.00 time_penalty=0.00 penalty=0.00 start=55.000 finish=85.000
+    RESULT run=3 dog=2 {scored(30)} start=55.000 finish=85.000
     """)
 }
 
 test "a result that a handler has spoiled is put right" with scenarios {
-  mended = "status=scored time=43.00 timing=hand faults=1 refusals=0 course_penalty=5.00"
-    + " time_penalty=3.00 penalty=8.00 start=15.000 finish=37.000"
+  mended = "{scored(43, "hand", faults: 1)} start=15.000 finish=37.000"
   expect_dialogue("""
     > CALL 10 1
     {pulse("start", 15)}
     {pulse("finish", 37)}
     > FAULT 45
-    RESULT run=1 dog=1 status=scored time=22.00 timing=beams faults=0 refusals=0 course_penalty=0.00 time_penalty=0.00 penalty=0.00 start=15.000 finish=37.000
+    RESULT run=1 dog=1 {scored(22)} start=15.000 finish=37.000
     STRAY kind=fault at=45.000
     {pulse("finish", 58)}
     IGNORED gate=finish at=58.000 length=0.100 reason=no_run
@@ -488,11 +495,11 @@ test "a correction may bring an elimination, lift it or change its cause" with s
     > CORRECT 1 eliminate=no
     CORRECTED run=1 dog=1 status=eliminated cause=refusals time=41.23 timing=beams faults=0 refusals=3 start=15.000 finish=56.239
     > CORRECT 1 refusals=2
-    CORRECTED run=1 dog=1 status=scored time=41.23 timing=beams faults=0 refusals=2 course_penalty=10.00 time_penalty=1.23 penalty=11.23 start=15.000 finish=56.239
+    CORRECTED run=1 dog=1 {scored(41.23, refusals: 2)} start=15.000 finish=56.239
     > CORRECT 1 time=70.01
     CORRECTED run=1 dog=1 status=eliminated cause=max_time time=70.01 timing=hand faults=0 refusals=2 start=15.000 finish=56.239
     > CORRECT 1 time=70
-    CORRECTED run=1 dog=1 status=scored time=70.00 timing=hand faults=0 refusals=2 course_penalty=10.00 time_penalty=30.00 penalty=40.00 start=15.000 finish=56.239
+    CORRECTED run=1 dog=1 {scored(70, "hand", refusals: 2)} start=15.000 finish=56.239
     > CORRECT 1 time=none
     CORRECTED run=1 dog=1 status=untimed faults=0 refusals=2 start=15.000 finish=56.239
     > CORRECT 1 eliminate=yes
@@ -520,19 +527,17 @@ test "an unsure run's elimination isn't lifted without a time" with scenarios {
     > CORRECT 1 faults=1
     CORRECTED run=1 dog=1 status=eliminated cause=judge faults=1 refusals=0 start=12.000 finish=53.000
     > CORRECT 1 eliminate=no time=35
-    CORRECTED run=1 dog=1 status=scored time=35.00 timing=hand faults=1 refusals=0 course_penalty=5.00 time_penalty=0.00 penalty=5.00 start=12.000 finish=53.000
+    CORRECTED run=1 dog=1 {scored(35, "hand", faults: 1)} start=12.000 finish=53.000
     """)
 }
 
 test "a refused correction gets the first error that fits, and changes nothing" with scenarios {
   expect_dialogue("""
-    > CALL 10 1
-    {pulse("start", 15)}
-    {pulse("finish", 50)}
+    {first_run()}
     > CORRECT 1 faults=1
     ERROR no_result
     > END
-    {clean_result(15)}
+    RESULT run=1 dog=1 {scored(35)} start=15.000 finish=50.000
     > CORRECT 2 time=19
     ERROR no_result
     > CORRECT 0 faults=1
@@ -552,7 +557,7 @@ test "a refused correction gets the first error that fits, and changes nothing" 
     > STANDINGS
     STANDING place=1 run=1 dog=1 status=scored time=35.00 penalty=0.00
     > CORRECT 1 time=20
-    CORRECTED run=1 dog=1 status=scored time=20.00 timing=hand faults=0 refusals=0 course_penalty=0.00 time_penalty=0.00 penalty=0.00 start=15.000 finish=50.000
+    CORRECTED run=1 dog=1 {scored(20, "hand")} start=15.000 finish=50.000
     """)
 }
 
@@ -634,9 +639,6 @@ test "a dog is listed by its latest run, and untimed ones are passed over" with 
   })
 }
 
-// Dog 1 is called at 10, and runs from 15 to 50.
-fn first_run() -> Text { "> CALL 10 1\n{pulse("start", 15)}\n{pulse("finish", 50)}" }
-
 test "a slow fault is added to those that its dog has" with scenarios {
   expect_dialogue("""
     > CALL 10 1
@@ -645,10 +647,10 @@ test "a slow fault is added to those that its dog has" with scenarios {
     SIGNAL run=1 dog=1 kind=fault at=20.000
     {pulse("finish", 56.239)}
     > FAULT 61
-    RESULT run=1 dog=1 status=scored time=41.23 timing=beams faults=1 refusals=0 course_penalty=5.00 time_penalty=1.23 penalty=6.23 start=15.000 finish=56.239
+    RESULT run=1 dog=1 {scored(41.23, faults: 1)} start=15.000 finish=56.239
     STRAY kind=fault at=61.000
     > GIVE 1
-    CORRECTED run=1 dog=1 status=scored time=41.23 timing=beams faults=2 refusals=0 course_penalty=10.00 time_penalty=1.23 penalty=11.23 start=15.000 finish=56.239
+    CORRECTED run=1 dog=1 {scored(41.23, faults: 2)} start=15.000 finish=56.239
     > STANDINGS
     STANDING place=1 run=1 dog=1 status=scored time=41.23 penalty=11.23
     """)
@@ -664,7 +666,7 @@ test "the signal that's given is the last to arrive, and only once" with scenari
     SIGNAL run=1 dog=1 kind=refusal at=25.000
     {pulse("finish", 50)}
     > FAULT 60
-    RESULT run=1 dog=1 status=scored time=35.00 timing=beams faults=0 refusals=2 course_penalty=10.00 time_penalty=0.00 penalty=10.00 start=15.000 finish=50.000
+    RESULT run=1 dog=1 {scored(35, refusals: 2)} start=15.000 finish=50.000
     STRAY kind=fault at=60.000
     > REFUSAL 58
     STRAY kind=refusal at=58.000
@@ -680,7 +682,7 @@ test "a slow elimination is given while the next dog runs, and can be lifted" wi
   expect_dialogue("""
     {first_run()}
     > ELIMINATE 55
-    {clean_result(15)}
+    RESULT run=1 dog=1 {scored(35)} start=15.000 finish=50.000
     STRAY kind=elimination at=55.000
     > CALL 60 2
     {pulse("start", 65)}
@@ -689,10 +691,10 @@ test "a slow elimination is given while the next dog runs, and can be lifted" wi
     > GIVE 1
     CORRECTED run=1 dog=1 status=eliminated cause=judge time=35.00 timing=beams faults=0 refusals=0 start=15.000 finish=50.000
     > CORRECT 1 eliminate=no
-    CORRECTED run=1 dog=1 status=scored time=35.00 timing=beams faults=0 refusals=0 course_penalty=0.00 time_penalty=0.00 penalty=0.00 start=15.000 finish=50.000
+    CORRECTED run=1 dog=1 {scored(35)} start=15.000 finish=50.000
     {pulse("finish", 95)}
     > END
-    RESULT run=2 dog=2 status=scored time=30.00 timing=beams faults=0 refusals=0 course_penalty=0.00 time_penalty=0.00 penalty=0.00 start=65.000 finish=95.000
+    RESULT run=2 dog=2 {scored(30)} start=65.000 finish=95.000
     """)
 }
 
@@ -706,11 +708,11 @@ test "a signal is given after the hand time, on top of any correction" with scen
     > GIVE 1
     ERROR no_result
     > HAND 1 42
-    RESULT run=1 dog=1 status=scored time=42.00 timing=hand faults=0 refusals=0 course_penalty=0.00 time_penalty=2.00 penalty=2.00 start=15.000
+    RESULT run=1 dog=1 {scored(42, "hand")} start=15.000
     > CORRECT 1 dog=7 faults=2
-    CORRECTED run=1 dog=7 status=scored time=42.00 timing=hand faults=2 refusals=0 course_penalty=10.00 time_penalty=2.00 penalty=12.00 start=15.000
+    CORRECTED run=1 dog=7 {scored(42, "hand", faults: 2)} start=15.000
     > GIVE 1
-    CORRECTED run=1 dog=7 status=scored time=42.00 timing=hand faults=3 refusals=0 course_penalty=15.00 time_penalty=2.00 penalty=17.00 start=15.000
+    CORRECTED run=1 dog=7 {scored(42, "hand", faults: 3)} start=15.000
     """)
 }
 
@@ -718,7 +720,7 @@ test "a refused GIVE gets the first error that fits, and can be sent again" with
   expect_dialogue("""
     {first_run()}
     > END
-    {clean_result(15)}
+    RESULT run=1 dog=1 {scored(35)} start=15.000 finish=50.000
     > GIVE 1
     ERROR no_signal
     > GIVE 2
@@ -730,7 +732,7 @@ test "a refused GIVE gets the first error that fits, and can be sent again" with
     > GIVE 1 fault
     ERROR bad_line
     > CORRECT 1 faults=1000
-    CORRECTED run=1 dog=1 status=scored time=35.00 timing=beams faults=1000 refusals=0 course_penalty=5000.00 time_penalty=0.00 penalty=5000.00 start=15.000 finish=50.000
+    CORRECTED run=1 dog=1 {scored(35, faults: 1000)} start=15.000 finish=50.000
     > GIVE 1
     ERROR no_signal
     > FAULT 60
@@ -738,9 +740,9 @@ test "a refused GIVE gets the first error that fits, and can be sent again" with
     > GIVE 1
     ERROR too_many_signals
     > CORRECT 1 faults=0
-    CORRECTED run=1 dog=1 status=scored time=35.00 timing=beams faults=0 refusals=0 course_penalty=0.00 time_penalty=0.00 penalty=0.00 start=15.000 finish=50.000
+    CORRECTED run=1 dog=1 {scored(35)} start=15.000 finish=50.000
     > GIVE 1
-    CORRECTED run=1 dog=1 status=scored time=35.00 timing=beams faults=1 refusals=0 course_penalty=5.00 time_penalty=0.00 penalty=5.00 start=15.000 finish=50.000
+    CORRECTED run=1 dog=1 {scored(35, faults: 1)} start=15.000 finish=50.000
     """)
 }
 
@@ -748,7 +750,7 @@ test "a dog isn't eliminated by a signal that another dog's restart has wiped" w
   expect_dialogue("""
     {first_run()}
     > REFUSAL 55
-    {clean_result(15)}
+    RESULT run=1 dog=1 {scored(35)} start=15.000 finish=50.000
     STRAY kind=refusal at=55.000
     > CALL 60 2
     {pulse("start", 65)}
@@ -762,7 +764,7 @@ test "a dog isn't eliminated by a signal that another dog's restart has wiped" w
     {pulse("finish", 110)}
     > END
     IGNORED run=2 dog=2 gate=start at=65.000 length=0.100 reason=restarted
-    RESULT run=2 dog=2 status=scored time=30.00 timing=beams faults=0 refusals=0 course_penalty=0.00 time_penalty=0.00 penalty=0.00 start=80.000 finish=110.000
+    RESULT run=2 dog=2 {scored(30)} start=80.000 finish=110.000
     > GIVE 1
     ERROR no_signal
     > STANDINGS
@@ -777,48 +779,42 @@ fn fault_on_the_line() -> Text {
     {first_run()}
     > CALL 52 2
     > FAULT 54
-    {clean_result(15)}
+    RESULT run=1 dog=1 {scored(35)} start=15.000 finish=50.000
     SIGNAL run=2 dog=2 kind=fault at=54.000
     {pulse("start", 56)}
     """
-}
-
-// The reply to a GIVE that moves dog 2's fault to dog 1.
-fn moved_fault(at: Stamp) -> Text {
-  "TAKEN run=2 dog=2 kind=fault at={at}\n"
-    + "CORRECTED run=1 dog=1 status=scored time=35.00 timing=beams faults=1 refusals=0"
-    + " course_penalty=5.00 time_penalty=0.00 penalty=5.00 start=15.000 finish=50.000"
-}
-
-// Dog 2 finishes at 86, with that many faults.
-fn second_finish(faults: Int) -> Text {
-  "{pulse("finish", 86)}\n> END\n"
-    + "RESULT run=2 dog=2 status=scored time=30.00 timing=beams faults={faults} refusals=0"
-    + " course_penalty={5 * faults}.00 time_penalty=0.00 penalty={5 * faults}.00"
-    + " start=56.000 finish=86.000"
 }
 
 test "GIVE moves a slow fault off the dog that was on the line, and only once" with scenarios {
   expect_dialogue("""
     {fault_on_the_line()}
     > GIVE 1
-    {moved_fault(54)}
+    TAKEN run=2 dog=2 kind=fault at=54.000
+    CORRECTED run=1 dog=1 {scored(35, faults: 1)} start=15.000 finish=50.000
     > GIVE 1
     ERROR no_signal
-    {second_finish(faults: 0)}
+    {pulse("finish", 86)}
+    > END
+    RESULT run=2 dog=2 {scored(30)} start=56.000 finish=86.000
     """)
 }
 
 test "just the last signal is moved, if it's from before the start beam cleared" with scenarios {
-  at: Stamp = each(56.099, 56.1)
+  at: Seconds = each(56.099, 56.1)
   is_moved = at == 56.099
+  moved = """
+    TAKEN run=2 dog=2 kind=fault at={at}
+    CORRECTED run=1 dog=1 {scored(35, faults: 1)} start=15.000 finish=50.000
+    """
   expect_dialogue("""
     {fault_on_the_line()}
     > FAULT {at}
     SIGNAL run=2 dog=2 kind=fault at={at}
     > GIVE 1
-    {if is_moved { moved_fault(at) } else { "ERROR no_signal" }}
-    {second_finish(faults: if is_moved { 1 } else { 2 })}
+    {if is_moved { moved } else { "ERROR no_signal" }}
+    {pulse("finish", 86)}
+    > END
+    RESULT run=2 dog=2 {scored(30, faults: if is_moved { 1 } else { 2 })} start=56.000 finish=86.000
     """)
 }
 
@@ -827,7 +823,9 @@ test "a signal isn't moved off a run that's been reported" with scenarios {
     {fault_on_the_line()}
     > FAULT 56.099
     SIGNAL run=2 dog=2 kind=fault at=56.099
-    {second_finish(faults: 2)}
+    {pulse("finish", 86)}
+    > END
+    RESULT run=2 dog=2 {scored(30, faults: 2)} start=56.000 finish=86.000
     > GIVE 1
     ERROR no_signal
     > STANDINGS
@@ -842,12 +840,14 @@ test "a refused GIVE takes nothing off the next dog" with scenarios {
     > FAULT 56.099
     SIGNAL run=2 dog=2 kind=fault at=56.099
     > CORRECT 1 faults=1000
-    CORRECTED run=1 dog=1 status=scored time=35.00 timing=beams faults=1000 refusals=0 course_penalty=5000.00 time_penalty=0.00 penalty=5000.00 start=15.000 finish=50.000
+    CORRECTED run=1 dog=1 {scored(35, faults: 1000)} start=15.000 finish=50.000
     > GIVE 1
     ERROR too_many_signals
     > GIVE 2
     ERROR no_result
-    {second_finish(faults: 2)}
+    {pulse("finish", 86)}
+    > END
+    RESULT run=2 dog=2 {scored(30, faults: 2)} start=56.000 finish=86.000
     """)
 }
 
@@ -856,7 +856,7 @@ test "GIVE moves an elimination off the dog on the line, which then needs a time
     {first_run()}
     > CALL 52 2
     > ELIMINATE 54
-    {clean_result(15)}
+    RESULT run=1 dog=1 {scored(35)} start=15.000 finish=50.000
     SIGNAL run=2 dog=2 kind=elimination at=54.000
     > GIVE 1
     TAKEN run=2 dog=2 kind=elimination at=54.000
@@ -871,15 +871,16 @@ test "GIVE moves a signal all through a run whose start was missed" with scenari
     {first_run()}
     > CALL 52 2
     > FAULT 80
-    {clean_result(15)}
+    RESULT run=1 dog=1 {scored(35)} start=15.000 finish=50.000
     SIGNAL run=2 dog=2 kind=fault at=80.000
     > GIVE 1
-    {moved_fault(80)}
+    TAKEN run=2 dog=2 kind=fault at=80.000
+    CORRECTED run=1 dog=1 {scored(35, faults: 1)} start=15.000 finish=50.000
     {pulse("finish", 90)}
     > END
     NEED_HAND_TIME run=2 dog=2 missed=start
     > HAND 2 33
-    RESULT run=2 dog=2 status=scored time=33.00 timing=hand faults=0 refusals=0 course_penalty=0.00 time_penalty=0.00 penalty=0.00 finish=90.000
+    RESULT run=2 dog=2 {scored(33, "hand")} finish=90.000
     """)
 }
 
@@ -910,9 +911,9 @@ test "a corrected run still isn't given a stray about its voided attempt" with s
     {pulse("finish", 75)}
     > END
     IGNORED run=1 dog=1 gate=start at=15.000 length=0.100 reason=restarted
-    {clean_result(40)}
+    RESULT run=1 dog=1 {scored(35)} start=40.000 finish=75.000
     > CORRECT 1 dog=7
-    CORRECTED run=1 dog=7 status=scored time=35.00 timing=beams faults=0 refusals=0 course_penalty=0.00 time_penalty=0.00 penalty=0.00 start=40.000 finish=75.000
+    CORRECTED run=1 dog=7 {scored(35)} start=40.000 finish=75.000
     > FAULT 33
     STRAY kind=fault at=33.000
     > GIVE 1
@@ -920,7 +921,7 @@ test "a corrected run still isn't given a stray about its voided attempt" with s
     > FAULT 33.001
     STRAY kind=fault at=33.001
     > GIVE 1
-    CORRECTED run=1 dog=7 status=scored time=35.00 timing=beams faults=1 refusals=0 course_penalty=5.00 time_penalty=0.00 penalty=5.00 start=40.000 finish=75.000
+    CORRECTED run=1 dog=7 {scored(35, faults: 1)} start=40.000 finish=75.000
     > FAULT 20
     STRAY kind=fault at=20.000
     > GIVE 1
@@ -942,7 +943,7 @@ test "a signal that's sent twice counts twice, until the count is corrected" wit
     > END
     RESULT run=1 dog=1 status=eliminated cause=refusals time=35.00 timing=beams faults=0 refusals=3 start=15.000 finish=50.000
     > CORRECT 1 refusals=2
-    CORRECTED run=1 dog=1 status=scored time=35.00 timing=beams faults=0 refusals=2 course_penalty=10.00 time_penalty=0.00 penalty=10.00 start=15.000 finish=50.000
+    CORRECTED run=1 dog=1 {scored(35, refusals: 2)} start=15.000 finish=50.000
     """)
 }
 
@@ -952,7 +953,7 @@ test "an untimed rerun brings back the earlier run, until that's untimed too" wi
     {pulse("start", 15)}
     {pulse("finish", 45)}
     > CALL 60 1
-    RESULT run=1 dog=1 status=scored time=30.00 timing=beams faults=0 refusals=0 course_penalty=0.00 time_penalty=0.00 penalty=0.00 start=15.000 finish=45.000
+    RESULT run=1 dog=1 {scored(30)} start=15.000 finish=45.000
     {pulse("start", 65)}
     > FAULT 70
     SIGNAL run=2 dog=1 kind=fault at=70.000
@@ -989,9 +990,9 @@ test "a mistaken call in mid-run splits the dog's faults, until they're correcte
     > HAND 2 none
     RESULT run=2 dog=2 status=untimed faults=0 refusals=0
     > HAND 3 40
-    RESULT run=3 dog=1 status=scored time=40.00 timing=hand faults=1 refusals=0 course_penalty=5.00 time_penalty=0.00 penalty=5.00 finish=55.000
+    RESULT run=3 dog=1 {scored(40, "hand", faults: 1)} finish=55.000
     > CORRECT 3 faults=2
-    CORRECTED run=3 dog=1 status=scored time=40.00 timing=hand faults=2 refusals=0 course_penalty=10.00 time_penalty=0.00 penalty=10.00 finish=55.000
+    CORRECTED run=3 dog=1 {scored(40, "hand", faults: 2)} finish=55.000
     > STANDINGS
     STANDING place=1 run=3 dog=1 status=scored time=40.00 penalty=10.00
     STANDING run=2 dog=2 status=untimed
@@ -1006,9 +1007,9 @@ test "if the dog's finish is too long, whoever passes next is timed" with scenar
     {pulse("finish", 58)}
     > END
     IGNORED run=1 dog=1 gate=finish at=50.000 length=0.600 reason=handler
-    RESULT run=1 dog=1 status=scored time=43.00 timing=beams faults=0 refusals=0 course_penalty=0.00 time_penalty=3.00 penalty=3.00 start=15.000 finish=58.000
+    RESULT run=1 dog=1 {scored(43)} start=15.000 finish=58.000
     > CORRECT 1 time=35
-    CORRECTED run=1 dog=1 status=scored time=35.00 timing=hand faults=0 refusals=0 course_penalty=0.00 time_penalty=0.00 penalty=0.00 start=15.000 finish=58.000
+    CORRECTED run=1 dog=1 {scored(35, "hand")} start=15.000 finish=58.000
     """)
 }
 
@@ -1021,13 +1022,13 @@ test "whole numbers may have zeros after their point, and are printed without" w
     NEED_HAND_TIME run=1 dog=1 missed=finish
     NEED_HAND_TIME run=2 dog=2 missed=both
     > HAND 1.0 42
-    RESULT run=1 dog=1 status=scored time=42.00 timing=hand faults=0 refusals=0 course_penalty=0.00 time_penalty=2.00 penalty=2.00 start=15.000
+    RESULT run=1 dog=1 {scored(42, "hand")} start=15.000
     > FAULT 60
     STRAY kind=fault at=60.000
     > CORRECT 1.00 dog=7.0 faults=1.0 refusals=2.000
-    CORRECTED run=1 dog=7 status=scored time=42.00 timing=hand faults=1 refusals=2 course_penalty=15.00 time_penalty=2.00 penalty=17.00 start=15.000
+    CORRECTED run=1 dog=7 {scored(42, "hand", faults: 1, refusals: 2)} start=15.000
     > GIVE 1.0
-    CORRECTED run=1 dog=7 status=scored time=42.00 timing=hand faults=2 refusals=2 course_penalty=20.00 time_penalty=2.00 penalty=22.00 start=15.000
+    CORRECTED run=1 dog=7 {scored(42, "hand", faults: 2, refusals: 2)} start=15.000
     > GIVE 1.5
     ERROR bad_line
     > GIVE 1.
