@@ -1,10 +1,8 @@
+// The ring's rules, a section for each. The dialogues/ tests check the lines that they lead to.
 import ./samples { course }
 import ./units { Span }
 
-// Breaks a beam and clears it again.
-fn Ring.pulse(edit self, gate: Gate, at: Stamp, length: Span = 0.1) -> List<Notice> {
-  @handle(:beam(at, gate, :broken)) + @handle(:beam(at + length, gate, :clear))
-}
+// ## Helpers
 
 // Dog 17 has run, from 15 to 50.
 fn after_a_finish(club: Rules = course) -> Ring {
@@ -13,31 +11,6 @@ fn after_a_finish(club: Rules = course) -> Ring {
   expect ring.pulse(:start, 15) == []
   expect ring.pulse(:finish, 50) == []
   ring
-}
-
-test "a run is reported with its ignored pulses once the time for late signals is over" {
-  var ring = after_a_finish()
-  expect ring.pulse(:finish, 50.2, 0.02) == []
-  expect ring.handle(:tick(53)) == []
-  expect ring.handle(:tick(53.001)) is [:ignored(ignored), :result(score)]
-    and ignored.reason is :tail
-    and score.time == 35
-  expect ring.handle(:end) == []
-}
-
-test "a pulse outside any run is reported at once" {
-  var ring = Ring(course)
-  expect ring.pulse(:start, 5) is [:ignored(Ignored { run: none, reason: :no_run, .. })]
-}
-
-test "a missed finish asks for a hand time, and a dog that finishes long after keeps its time" {
-  var ring = Ring(course)
-  _ = ring.handle(:call(10, 17))
-  _ = ring.pulse(:start, 15)
-  _ = ring.handle(:call(55, 4))
-  expect ring.pulse(:start, 60) is [:need_hand_time(run)] and run.id.dog == 17
-  _ = ring.pulse(:finish, 86)
-  expect ring.handle(:end) is [:result(score)] and score.run.id.dog == 4 and score.time == 26
 }
 
 // Dog 17 starts at 15, and dog 4 is called before it has finished. Dog 4 starts at 30.
@@ -50,39 +23,48 @@ fn with_two_on_the_course(club: Rules = course) -> Ring {
   ring
 }
 
-test "a missed finish leaves a doubt however its request is answered, for each dog in reach" {
-  var ring = with_two_on_the_course()
-  answer: List<Event> = each(
-    [],
-    [:hand_time(1, none)],
-    [:hand_time(1, 20)],
-    [:hand_time(1, 20), :correct(1, Correction { is_eliminated: true })],
-  )
-  for event in answer { _ = ring.handle(event) }
-  _ = ring.pulse(:finish, 52)
-  expect ring.handle(:call(60, 9)) is [:need_hand_time(run)] and run.is_unsure()
-  _ = ring.pulse(:start, 61)
-  _ = ring.pulse(:finish, 85)
-  expect ring.handle(:end) is [:need_hand_time(run)] and run.is_unsure()
+// Breaks a beam and clears it again.
+fn Ring.pulse(edit self, gate: Gate, at: Stamp, length: Span = 0.1) -> List<Notice> {
+  @handle(:beam(at, gate, :broken)) + @handle(:beam(at + length, gate, :clear))
 }
 
-test "a request that comes after the next dog's finish leaves a doubt too" {
-  var ring = with_two_on_the_course(Rules { ..course, late: 60 })
-  expect ring.pulse(:finish, 52) == []
-  if each(false, true) {
-    _ = ring.handle(:signal(20, :elimination))
-    expect ring.handle(:end) is [:result(_), :result(score)] and score.time == 22
-  } else {
-    expect ring.handle(:end) is [:need_hand_time(_), :need_hand_time(run)] and run.is_unsure()
-  }
+// Signals a fault, and returns the dog that gets it.
+fn Ring.fault(edit self, at: Stamp) -> Dog? {
+  :signaled(signaled) = @handle(:signal(at, :fault)).last() else panic("no answer to a signal")
+  signaled.run?.dog
 }
 
-test "an eliminated dog isn't timed by a finish that may be its neighbour's" {
-  var ring = with_two_on_the_course()
-  _ = ring.handle(:signal(40, :elimination))
-  _ = ring.pulse(:finish, 52)
-  expect ring.handle(:end) is [:result(score)] and score.time is none
-  expect ring.handle(:correct(2, Correction { is_eliminated: false })) fails :time_needed
+// Gives the last signal to that run, and returns the signals that it then has.
+fn Ring.tally_once_given(edit self, run_number: Int) -> Tally {
+  [:corrected(score)] = @handle(:give(run_number)) else panic("no answer to GIVE")
+  score.run.tally
+}
+
+// ## When a run is reported
+
+test "a run is reported with its ignored pulses once the time for late signals is over" {
+  var ring = after_a_finish()
+  expect ring.pulse(:finish, 50.2, 0.02) == []
+  expect ring.handle(:tick(53)) == []
+  expect ring.handle(:tick(53.001)) is [:ignored(ignored), :result(score)]
+    and ignored.reason is :tail
+    and score.time == 35
+  expect ring.handle(:end) == []
+}
+
+test "a run waits for late signals for as long as the club says" {
+  late: Span = each(0.5, 2, 8, 3600)
+  var ring = after_a_finish(Rules { ..course, late })
+  expect ring.handle(:tick(50 + late)) == []
+  expect ring.fault(50 + late) == 17
+  expect ring.handle(:tick(50.001 + late)) is [:result(score)] and score.run.tally.faults == 1
+}
+
+// ## Which run a pulse is for
+
+test "a pulse outside any run is reported at once" {
+  var ring = Ring(course)
+  expect ring.pulse(:start, 5) is [:ignored(Ignored { run: none, reason: :no_run, .. })]
 }
 
 test "a call while a dog is in the finish beam doesn't cost it its time" {
@@ -128,53 +110,84 @@ test "a pulse that a restart interrupts doesn't go to the dog before" {
   expect ring.handle(:end) is [:need_hand_time(_), :need_hand_time(_)]
 }
 
-test "a rejected event changes nothing" {
-  var ring = after_a_finish()
-  expect ring.handle(:tick(50)) fails :clock_went_back
-  expect ring.handle(:call(50, 4)) fails :clock_went_back
-  expect ring.handle(:beam(99, :start, :clear)) fails :no_change
-  expect ring.handle(:call(53, 17)) fails :already_called
-  expect ring.handle(:restart(53.001)) fails :nobody_in_ring
-  expect ring == after_a_finish()
-}
+// ## A finish before the start
 
-test "a flickering beam loses no pulses" {
-  var ring = Ring(course), reported = 0
-  _ = ring.handle(:call(10, 17))
-  for _ in 0..2500 { reported += ring.pulse(:start, 11, 0).size }
-  expect reported == 2000
-  expect ring.handle(:end).count(notice => notice is :ignored(_)) == 500
-}
-
-test "a class has only so many runs, with a result or not" {
+test "a finish before the dog has started doesn't end its run" {
   var ring = Ring(course)
-  for number in 0..1000 { _ = ring.handle(:call(10, Dog(number))) }
-  expect ring.handle(:call(10, 1000)) fails :too_many_runs
-
-  _ = ring.handle(:end)
-  expect ring.handle(:call(10, 1000)) fails :too_many_runs
-  _ = ring.handle(:hand_time(500, none))
-  expect ring.handle(:call(10, 1000)) fails :too_many_runs
+  start: Stamp = each(32, 45)
+  _ = ring.handle(:call(10, 17))
+  expect ring.pulse(:finish, 31) == []
+  expect ring.pulse(:start, start) == []
+  expect ring.fault(50) == 17
+  expect ring.pulse(:finish, start + 35) == []
+  expect ring.handle(:end) is [:ignored(ignored), :need_hand_time(run)]
+    and (ignored.pulse.at, ignored.reason) == (31, :too_soon)
+    and (run.start?.at, run.finish?.at) == (start, start + 35)
+    and run.is_unsure()
+    and run.tally.faults == 1
 }
 
-// Signals a fault, and returns the dog that gets it.
-fn Ring.fault(edit self, at: Stamp) -> Dog? {
-  :signaled(signaled) = @handle(:signal(at, :fault)).last() else panic("no answer to a signal")
-  signaled.run?.dog
+test "a dog whose start was missed still needs a hand time if its handler leaves by the start" {
+  var ring = Ring(course)
+  _ = ring.handle(:call(10, 17))
+  _ = ring.pulse(:finish, 50)
+  _ = ring.pulse(:start, 55)
+  expect ring.handle(:end) is [:ignored(_), :need_hand_time(_)]
 }
+
+// ## An earlier dog's missed finish
+
+test "a missed finish asks for a hand time, and a dog that finishes long after keeps its time" {
+  var ring = Ring(course)
+  _ = ring.handle(:call(10, 17))
+  _ = ring.pulse(:start, 15)
+  _ = ring.handle(:call(55, 4))
+  expect ring.pulse(:start, 60) is [:need_hand_time(run)] and run.id.dog == 17
+  _ = ring.pulse(:finish, 86)
+  expect ring.handle(:end) is [:result(score)] and score.run.id.dog == 4 and score.time == 26
+}
+
+test "a missed finish leaves a doubt however its request is answered, for each dog in reach" {
+  var ring = with_two_on_the_course()
+  answer: List<Event> = each(
+    [],
+    [:hand_time(1, none)],
+    [:hand_time(1, 20)],
+    [:hand_time(1, 20), :correct(1, Correction { is_eliminated: true })],
+  )
+  for event in answer { _ = ring.handle(event) }
+  _ = ring.pulse(:finish, 52)
+  expect ring.handle(:call(60, 9)) is [:need_hand_time(run)] and run.is_unsure()
+  _ = ring.pulse(:start, 61)
+  _ = ring.pulse(:finish, 85)
+  expect ring.handle(:end) is [:need_hand_time(run)] and run.is_unsure()
+}
+
+test "a request that comes after the next dog's finish leaves a doubt too" {
+  var ring = with_two_on_the_course(Rules { ..course, late: 60 })
+  expect ring.pulse(:finish, 52) == []
+  if each(false, true) {
+    _ = ring.handle(:signal(20, :elimination))
+    expect ring.handle(:end) is [:result(_), :result(score)] and score.time == 22
+  } else {
+    expect ring.handle(:end) is [:need_hand_time(_), :need_hand_time(run)] and run.is_unsure()
+  }
+}
+
+test "an eliminated dog isn't timed by a finish that may be its neighbour's" {
+  var ring = with_two_on_the_course()
+  _ = ring.handle(:signal(40, :elimination))
+  _ = ring.pulse(:finish, 52)
+  expect ring.handle(:end) is [:result(score)] and score.time is none
+  expect ring.handle(:correct(2, Correction { is_eliminated: false })) fails :time_needed
+}
+
+// ## Which run a signal is for
 
 test "a late signal goes to the dog that has just finished" {
   var ring = after_a_finish()
   expect ring.fault(53) == 17
   expect ring.fault(53.001) is none
-}
-
-test "a run waits for late signals for as long as the club says" {
-  late: Span = each(0.5, 2, 8, 3600)
-  var ring = after_a_finish(Rules { ..course, late })
-  expect ring.handle(:tick(50 + late)) == []
-  expect ring.fault(50 + late) == 17
-  expect ring.handle(:tick(50.001 + late)) is [:result(score)] and score.run.tally.faults == 1
 }
 
 test "a late signal doesn't go to the dog that's waiting on the line" {
@@ -208,34 +221,15 @@ test "a signal that's slow to arrive goes by its own time" {
   expect ring.fault(53.001) == 4
 }
 
-test "a run takes only so many signals of a kind" {
+test "a signal that's slow to arrive reaches its dog even if the next has started" {
   var ring = after_a_finish()
-  for _ in 0..1000 { expect ring.fault(51) == 17 }
-  expect ring.fault(51) fails :too_many_signals
-}
-
-test "a restart voids even a finish, and a slow signal about the old attempt" {
-  var ring = after_a_finish()
-  expect ring.handle(:restart(52)) is [:voided(attempt)] and attempt.time() == 35
-  expect ring.fault(51) is none
-  expect ring.handle(:tick(500)) == []
-  expect ring.handle(:end) is [:ignored(start), :ignored(finish), :need_hand_time(_)]
-    and (start.pulse.at, finish.pulse.at) == (15, 50)
-}
-
-test "a finish before the dog has started doesn't end its run" {
-  var ring = Ring(course)
-  start: Stamp = each(32, 45)
-  _ = ring.handle(:call(10, 17))
-  expect ring.pulse(:finish, 31) == []
-  expect ring.pulse(:start, start) == []
-  expect ring.fault(50) == 17
-  expect ring.pulse(:finish, start + 35) == []
-  expect ring.handle(:end) is [:ignored(ignored), :need_hand_time(run)]
-    and (ignored.pulse.at, ignored.reason) == (31, :too_soon)
-    and (run.start?.at, run.finish?.at) == (start, start + 35)
-    and run.is_unsure()
-    and run.tally.faults == 1
+  _ = ring.handle(:call(50.5, 4))
+  _ = ring.pulse(:start, 51)
+  expect ring.fault(49.9) == 17
+  expect ring.fault(51.1) == 4
+  expect ring.handle(:tick(53.001)) is [:result(score)] and score.run.tally.faults == 1
+  expect ring.fault(51.099) is none
+  expect ring.fault(51.1) == 4
 }
 
 test "a dog whose start was missed gets no signal from long after its finish and the next call" {
@@ -249,23 +243,23 @@ test "a dog whose start was missed gets no signal from long after its finish and
   expect ring.fault(53.001) == 4
 }
 
-test "a dog whose start was missed still needs a hand time if its handler leaves by the start" {
-  var ring = Ring(course)
-  _ = ring.handle(:call(10, 17))
-  _ = ring.pulse(:finish, 50)
-  _ = ring.pulse(:start, 55)
-  expect ring.handle(:end) is [:ignored(_), :need_hand_time(_)]
+test "a late signal about a run that END has reported doesn't go to the next dog" {
+  var ring = after_a_finish()
+  _ = ring.handle(:end)
+  _ = ring.handle(:call(51, 4))
+  expect ring.fault(each(51, 53)) is none
+  expect ring.fault(53.001) == 4
 }
 
-test "a signal that's slow to arrive reaches its dog even if the next has started" {
+// ## Restarts
+
+test "a restart voids even a finish, and a slow signal about the old attempt" {
   var ring = after_a_finish()
-  _ = ring.handle(:call(50.5, 4))
-  _ = ring.pulse(:start, 51)
-  expect ring.fault(49.9) == 17
-  expect ring.fault(51.1) == 4
-  expect ring.handle(:tick(53.001)) is [:result(score)] and score.run.tally.faults == 1
-  expect ring.fault(51.099) is none
-  expect ring.fault(51.1) == 4
+  expect ring.handle(:restart(52)) is [:voided(attempt)] and attempt.time() == 35
+  expect ring.fault(51) is none
+  expect ring.handle(:tick(500)) == []
+  expect ring.handle(:end) is [:ignored(start), :ignored(finish), :need_hand_time(_)]
+    and (start.pulse.at, finish.pulse.at) == (15, 50)
 }
 
 test "a late signal about a voided attempt doesn't count in the new one" {
@@ -279,14 +273,6 @@ test "a late signal about a voided attempt doesn't count in the new one" {
   expect ring.fault(30.001 + late) == 17
 }
 
-test "a late signal about a run that END has reported doesn't go to the next dog" {
-  var ring = after_a_finish()
-  _ = ring.handle(:end)
-  _ = ring.handle(:call(51, 4))
-  expect ring.fault(each(51, 53)) is none
-  expect ring.fault(53.001) == 4
-}
-
 test "a dog that starts straight after a restart or END gets its own signals" {
   var ring = after_a_finish()
   events: List<Event> = each([:restart(51)], [:end, :call(51, 17)])
@@ -295,11 +281,7 @@ test "a dog that starts straight after a restart or END gets its own signals" {
   expect ring.fault(51.6) == 17
 }
 
-// Gives the last signal to that run, and returns the signals that it then has.
-fn Ring.tally_once_given(edit self, run_number: Int) -> Tally {
-  [:corrected(score)] = @handle(:give(run_number)) else panic("no answer to GIVE")
-  score.run.tally
-}
+// ## Which signal GIVE may give
 
 test "a signal that counts against one dog isn't given to another, nor is an earlier stray" {
   var ring = after_a_finish()
@@ -316,6 +298,43 @@ test "a signal that counts against one dog isn't given to another, nor is an ear
   expect ring == before
 }
 
+test "a signal is moved off an open run that has lost the ring" {
+  var ring = after_a_finish()
+  _ = ring.handle(:call(60, 9))
+  expect ring.fault(61) == 9
+  _ = ring.handle(:call(62, 4))
+  _ = ring.handle(:restart(63))
+  expect ring.handle(:give(1)) is [:taken_off(taken), :corrected(_)]
+    and taken.signal is :fault
+    and taken.run?.dog == 9
+  expect ring.handle(:end) is [:need_hand_time(run), _] and run.tally == Tally {}
+}
+
+test "a signal that was given to the wrong run can be given again once it's been taken off" {
+  var ring = after_a_finish()
+  events: List<Event> = [:call(60, 4), :end, :hand_time(2, 30), :signal(70, :fault)]
+  for event in events { _ = ring.handle(event) }
+  expect ring.tally_once_given(2) == Tally { faults: 1 }
+  expect ring.handle(:give(each(1, 2))) fails :no_signal
+
+  _ = ring.handle(:correct(2, Correction { dog: 5, refusals: 0 }))
+  expect ring.handle(:give(1)) fails :no_signal
+  _ = ring.handle(:correct(2, Correction { faults: 0 }))
+  expect ring.tally_once_given(1) == Tally { faults: 1 }
+  expect ring.handle(:give(2)) fails :no_signal
+}
+
+test "a signal that's refused isn't the last" {
+  var ring = after_a_finish()
+  _ = ring.handle(:call(60, 4))
+  for _ in 0..1000 { expect ring.fault(61) == 4 }
+  _ = ring.handle(:signal(55, :refusal))
+  expect ring.fault(61) fails :too_many_signals
+  expect ring.tally_once_given(1) == Tally { refusals: 1 }
+}
+
+// ## GIVE and restarts
+
 test "a signal isn't moved off a restarted dog that had set off in its voided attempt" {
   var ring = after_a_finish()
   has_set_off = each(false, true)
@@ -328,18 +347,6 @@ test "a signal isn't moved off a restarted dog that had set off in its voided at
   } else {
     expect ring.handle(:give(1)) is [:taken_off(Signaled { signal: :fault, .. }), :corrected(_)]
   }
-}
-
-test "a signal is moved off an open run that has lost the ring" {
-  var ring = after_a_finish()
-  _ = ring.handle(:call(60, 9))
-  expect ring.fault(61) == 9
-  _ = ring.handle(:call(62, 4))
-  _ = ring.handle(:restart(63))
-  expect ring.handle(:give(1)) is [:taken_off(taken), :corrected(_)]
-    and taken.signal is :fault
-    and taken.run?.dog == 9
-  expect ring.handle(:end) is [:need_hand_time(run), _] and run.tally == Tally {}
 }
 
 test "a signal that's been moved isn't wiped by a restart of the run that lost it" {
@@ -362,20 +369,6 @@ test "a restarted run is given a signal only from more than `late` after its res
   expect ring.handle(:give(1)) fails :no_signal
   expect ring.fault(54.001) == 4
   expect ring.handle(:give(1)) is [:taken_off(Signaled { signal: :fault, .. }), :corrected(_)]
-}
-
-test "a signal that was given to the wrong run can be given again once it's been taken off" {
-  var ring = after_a_finish()
-  events: List<Event> = [:call(60, 4), :end, :hand_time(2, 30), :signal(70, :fault)]
-  for event in events { _ = ring.handle(event) }
-  expect ring.tally_once_given(2) == Tally { faults: 1 }
-  expect ring.handle(:give(each(1, 2))) fails :no_signal
-
-  _ = ring.handle(:correct(2, Correction { dog: 5, refusals: 0 }))
-  expect ring.handle(:give(1)) fails :no_signal
-  _ = ring.handle(:correct(2, Correction { faults: 0 }))
-  expect ring.tally_once_given(1) == Tally { faults: 1 }
-  expect ring.handle(:give(2)) fails :no_signal
 }
 
 test "a signal that the next dog's restart has wiped out isn't given to the dog before" {
@@ -409,6 +402,43 @@ test "a voided attempt's signal isn't given to the run that was restarted" {
   expect ring.tally_once_given(1) == Tally { faults: 1 }
 }
 
+// ## Rejected events and quotas
+
+test "a rejected event changes nothing" {
+  var ring = after_a_finish()
+  expect ring.handle(:tick(50)) fails :clock_went_back
+  expect ring.handle(:call(50, 4)) fails :clock_went_back
+  expect ring.handle(:beam(99, :start, :clear)) fails :no_change
+  expect ring.handle(:call(53, 17)) fails :already_called
+  expect ring.handle(:restart(53.001)) fails :nobody_in_ring
+  expect ring == after_a_finish()
+}
+
+test "a class has only so many runs, with a result or not" {
+  var ring = Ring(course)
+  for number in 0..1000 { _ = ring.handle(:call(10, Dog(number))) }
+  expect ring.handle(:call(10, 1000)) fails :too_many_runs
+
+  _ = ring.handle(:end)
+  expect ring.handle(:call(10, 1000)) fails :too_many_runs
+  _ = ring.handle(:hand_time(500, none))
+  expect ring.handle(:call(10, 1000)) fails :too_many_runs
+}
+
+test "a flickering beam loses no pulses" {
+  var ring = Ring(course), reported = 0
+  _ = ring.handle(:call(10, 17))
+  for _ in 0..2500 { reported += ring.pulse(:start, 11, 0).size }
+  expect reported == 2000
+  expect ring.handle(:end).count(notice => notice is :ignored(_)) == 500
+}
+
+test "a run takes only so many signals of a kind" {
+  var ring = after_a_finish()
+  for _ in 0..1000 { expect ring.fault(51) == 17 }
+  expect ring.fault(51) fails :too_many_signals
+}
+
 test "a run is given its thousandth refusal, and no more" {
   var ring = after_a_finish()
   _ = ring.handle(:signal(60, :refusal))
@@ -424,13 +454,4 @@ test "an elimination is given however many the run has had" {
   for _ in 0..1000 { _ = ring.handle(:signal(51, :elimination)) }
   _ = ring.handle(:signal(60, :elimination))
   expect ring.tally_once_given(1).eliminations > 0
-}
-
-test "a signal that's refused isn't the last" {
-  var ring = after_a_finish()
-  _ = ring.handle(:call(60, 4))
-  for _ in 0..1000 { expect ring.fault(61) == 4 }
-  _ = ring.handle(:signal(55, :refusal))
-  expect ring.fault(61) fails :too_many_signals
-  expect ring.tally_once_given(1) == Tally { refusals: 1 }
 }
