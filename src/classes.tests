@@ -18,6 +18,42 @@ fn ignored_in(all: [Notice]) -> List<Pulse> {
   all.filter_map(notice => if notice is :ignored(ignored) { ignored.pulse } else { none })
 }
 
+// ## The laptop's tape
+
+// What the laptop sends, with times in milliseconds. For the dogs `in_doubt`, the same pulses could
+// have come from a run with another start, or from an earlier dog that was still running.
+type Tape {
+  events: List<(Int, Event)> = [],
+  decoys: Int = 0,
+  in_doubt: Set<Dog> = Set(),
+  unfinished_starts: List<Int> = [],
+}
+
+fn Tape.call(edit self, at: Int, dog: Dog) { @events.push((at, :call(ms(at), dog))) }
+fn Tape.restart(edit self, at: Int) { @events.push((at, :restart(ms(at)))) }
+fn Tape.signal(edit self, at: Int, signal: Signal) { @events.push((at, :signal(ms(at), signal))) }
+
+fn Tape.beam(edit self, at: Int, gate: Gate, state: BeamState) {
+  @events.push((at, :beam(ms(at), gate, state)))
+}
+
+fn Tape.pulse(edit self, gate: Gate, at: Int, length: Int) {
+  @beam(at, gate, :broken)
+  @beam(at + length, gate, :clear)
+}
+
+fn Tape.decoy(edit self, gate: Gate, at: Int, length: Int) {
+  @pulse(gate, at, length)
+  @decoys += 1
+}
+
+// Sends the events in the order of their times, and then END. Returns all that the ring says.
+fn Tape.play(self, edit this_ring: Ring) -> List<Notice> {
+  var all = List<Notice>()
+  for (_, event) in @events.sorted_by(((at, _)) => at) { all += this_ring.handle(event) }
+  all + this_ring.handle(:end)
+}
+
 // ## A class as it really happened
 
 type Few = Int where 0 <= it <= 2
@@ -28,7 +64,7 @@ type SpreadMs = Int where 0 <= it <= 600
 type LateMs = Int where 0 <= it <= 20_000
 
 // The rules that a real club might have.
-type Club {
+type RealisticRules {
   min_time: TenToFifty,
   to_standard: UpToThirty,
   to_max: UpToThirty,
@@ -40,7 +76,7 @@ type Club {
   to_longest_ms: SpreadMs,
 }
 
-fn Club.rules(self) -> Rules {
+fn RealisticRules.rules(self) -> Rules {
   Rules {
     min_time: Hundredths.units(@min_time),
     standard_time: Hundredths.units(@min_time + @to_standard),
@@ -88,27 +124,6 @@ fn Turn.counts_last_bar(self, rules: Rules) -> Bool {
     and not (@is_followed_by_end and between(0, rules.late.units, delay) > rules.longest_dog.units)
 }
 
-// What the laptop sends, with times in milliseconds. For the dogs `in_doubt`, the same pulses could
-// have come from a run with another start, or from an earlier dog that was still running.
-type Tape {
-  events: List<(Int, Event)> = [],
-  decoys: Int = 0,
-  in_doubt: Set<Dog> = Set(),
-  unfinished_starts: List<Int> = [],
-}
-
-fn Tape.pulse(edit self, gate: Gate, at: Int, length: Int) {
-  @events.push((at, :beam(ms(at), gate, :broken)))
-  @events.push((at + length, :beam(ms(at + length), gate, :clear)))
-}
-
-fn Tape.decoy(edit self, gate: Gate, at: Int, length: Int) {
-  @pulse(gate, at, length)
-  @decoys += 1
-}
-
-fn Tape.signal(edit self, at: Int, signal: Signal) { @events.push((at, :signal(ms(at), signal))) }
-
 // Returns when the next dog is called.
 fn Tape.record(edit self, rules: Rules, turn: Turn, dog: Dog, called_at: Int) -> Int {
   late = rules.late.units
@@ -116,13 +131,13 @@ fn Tape.record(edit self, rules: Rules, turn: Turn, dog: Dog, called_at: Int) ->
   handler = rules.longest_dog.units + 1
   body = between(tail + 1, handler - 1, turn.size)
 
-  @events.push((called_at, :call(ms(called_at), dog)))
+  @call(called_at, dog)
   var ready = called_at
   if turn.is_restarted {
     @decoy(:start, ready + late + 1000, body)
     @signal(ready + late + 3000, :fault)
     ready += late + 6000
-    @events.push((ready, :restart(ms(ready))))
+    @restart(ready)
     if turn.voided_bar is some(delay) { @signal(ready + between(0, late, delay), :fault) }
   }
 
@@ -170,18 +185,19 @@ test "each dog gets the time and the penalties that it really ran for" (turns: L
   expect_true_results(course, turns)
 }
 
-test "each dog gets its true result under any club's rules" (club: Club, turns: List<Turn>) {
-  expect_true_results(club.rules(), turns)
+test "each dog gets its true result under any club's rules" (
+  drawn: RealisticRules,
+  turns: List<Turn>,
+) {
+  expect_true_results(drawn.rules(), turns)
 }
 
 fn expect_true_results(rules: Rules, turns: [Turn]) {
   var tape = Tape {}, called_at = 0
   for i, turn in turns { called_at = tape.record(rules, turn, Dog(i), called_at) }
-  tape.events.sort_by(((at, _)) => at)
-  tape.events.push((called_at, :end))
 
-  var this_ring = Ring(rules), all = List<Notice>()
-  for (_, event) in tape.events { all += this_ring.handle(event) }
+  var this_ring = Ring(rules)
+  var all = tape.play(edit this_ring)
   expect ignored_in(all).size == tape.decoys
 
   for i, turn in turns {
@@ -213,32 +229,26 @@ type SlowSignals = List<SlowSignal> where it.size <= 8
 type Changeover { wait: Share, call: Share, mistaken_call: Share?, restart: Share? }
 
 test "GIVE gets each slow signal to its dog, if the next dog hadn't set off" (
-  club: Club,
+  drawn: RealisticRules,
   changeover: Changeover,
   slow: SlowSignals,
   next_dogs_faults: Few,
 ) {
-  rules = club.rules()
+  rules = drawn.rules()
   body = rules.longest_dog.units
   run_ms = 10 * rules.min_time.units
   reported = run_ms + max(rules.late.units, body) + 1
   start = reported + between(0, 60_000, changeover.wait)
   called = between(run_ms + 1, start, changeover.call)
 
-  var tape = Tape { events: [(0, :call(0, 1))] }
+  var tape = Tape {}
+  tape.call(0, 1)
   tape.pulse(:start, 0, body)
   tape.pulse(:finish, run_ms, body)
-  if changeover.mistaken_call is some(share) {
-    at = between(run_ms + 1, called, share)
-    tape.events.push((at, :call(ms(at), 9)))
-  }
+  if changeover.mistaken_call is some(share) { tape.call(between(run_ms + 1, called, share), 9) }
 
-  tape.events.push((called, :call(ms(called), 2)))
-  if changeover.restart is some(share) {
-    at = between(called, start, share)
-    tape.events.push((at, :restart(ms(at))))
-  }
-
+  tape.call(called, 2)
+  if changeover.restart is some(share) { tape.restart(between(called, start, share)) }
   tape.pulse(:start, start, body)
   for i in 0..next_dogs_faults { tape.signal(start + body + i, :fault) }
   tape.pulse(:finish, start + run_ms, body)
@@ -251,13 +261,8 @@ test "GIVE gets each slow signal to its dog, if the next dog hadn't set off" (
     if each.signal is :elimination { earned.eliminations = 1 } else { earned.add(each.signal) }
   }
 
-  tape.events.sort_by(((at, _)) => at)
-  var this_ring = Ring(rules), all = List<Notice>()
-  for (_, event) in tape.events { all += this_ring.handle(event) }
-  all += this_ring.handle(:end)
-
-  var tallies = Map<Dog, Tally>()
-  for notice in all {
+  var this_ring = Ring(rules), tallies = Map<Dog, Tally>()
+  for notice in tape.play(edit this_ring) {
     if notice is :result(score) | :corrected(score) { tallies[score.run.id.dog] = score.run.tally }
     if notice is :need_hand_time(run) { tallies[run.id.dog] = run.tally }
   }
@@ -278,16 +283,22 @@ table Gap  | ms: Int {
   overtime | 70_000
 }
 
-type Action = call(Few) | restart | beam(Gate, BeamState) | pass(Gate) | signal(Signal, Gap) | end
+type Happening =
+  | call(Few)
+  | restart
+  | beam(Gate, BeamState)
+  | pass(Gate)
+  | signal(Signal, Gap)
+  | end
 
-fn events_of(steps: [(Gap, Action)]) -> List<(Int, Event)> {
+fn events_of(steps: [(Gap, Happening)]) -> List<(Int, Event)> {
   var tape = Tape {}, now = 0
-  for (gap, action) in steps {
+  for (gap, happening) in steps {
     now += gap.ms
-    match action {
-      :call(dog) => tape.events.push((now, :call(ms(now), Dog(dog))))
-      :restart => tape.events.push((now, :restart(ms(now))))
-      :beam(gate, state) => tape.events.push((now, :beam(ms(now), gate, state)))
+    match happening {
+      :call(dog) => tape.call(now, Dog(dog))
+      :restart => tape.restart(now)
+      :beam(gate, state) => tape.beam(now, gate, state)
       :pass(gate) => {
         tape.pulse(gate, now, 100)
         now += 100
@@ -300,7 +311,7 @@ fn events_of(steps: [(Gap, Action)]) -> List<(Int, Event)> {
   tape.events + [(now, :end)]
 }
 
-test "no call, pulse or signal is lost or used twice" (steps: List<(Gap, Action)>) {
+test "no call, pulse or signal is lost or used twice" (steps: List<(Gap, Happening)>) {
   var this_ring = Ring(course), all = List<Notice>(), calls = 0, signals = 0
   var broken_at = Map<Gate, Seconds>(), pulses = List<Pulse>()
   for (_, event) in events_of(steps) {
@@ -354,13 +365,13 @@ test "no call, pulse or signal is lost or used twice" (steps: List<(Gap, Action)
 }
 
 test "whatever came before, none of the judge's lines is lost by being slightly late" (
-  club: Club,
-  steps: List<(Gap, Action)>,
+  drawn: RealisticRules,
+  steps: List<(Gap, Happening)>,
   delay: Share,
 ) {
-  rules = club.rules()
+  rules = drawn.rules()
   var this_ring = Ring(rules), go_ahead = 0
-  for (now, event) in events_of([(Gap.instant, Action.call(0))] + steps) {
+  for (now, event) in events_of([(Gap.instant, Happening.call(0))] + steps) {
     _ = this_ring.handle(:tick(ms(now)))
 
     // Try each line here, as it's been overtaken by that TICK.
