@@ -1,12 +1,9 @@
 // Runs the built server at its largest sizes, with real sockets and its real memory limit.
 import exec
-import net
-import settings
 import tasks
 import unix
 import server/listener
-
-const rules = "RULES min=20 standard=40 max=70 fault=5 refusal=5 refusals=3 per_second=1\n"
+import ./built_server { rules }
 
 // Sends lines that all have to be accepted, and returns the notices that they bring.
 fn exchange(edit connection: listener.Connection, lines: Str) -> List<Text> {
@@ -167,24 +164,16 @@ fn slow_judge(edit connection: listener.Connection) {
 }
 
 fn main() {
-  program = Env.get("PROGRAM") else panic("PROGRAM isn't set")
-  port = settings.port("PORT") else panic("PORT isn't set")
-  command = exec.any_program(program, ["--listen", "127.0.0.1:{port}"])
-  :started(server) = exec.start(command, exec.Start { output: :pipe, error: :inherit })
-    else panic("the server didn't start")
-  if Exec.stream(server, :output)?.next() is none { panic("the server didn't start") }
-
+  server = built_server.start()
   _ = tasks.map_index(60, laptop => {
-    socket = net.connect("127.0.0.1", port)
-    var connection = listener.wrap_outgoing(socket.id(), 30s)
-    match laptop % 6 {
+    built_server.with_laptop((edit connection) => match laptop % 6 {
       0 => long_day(edit connection)
       1 => fullest_ring(edit connection)
       2 => full_class(edit connection)
       3 => slow_judge(edit connection)
       4 => longest_reply(edit connection, is_unsure: false)
       else => longest_reply(edit connection, is_unsure: true)
-    }
+    })
 
     laptop
   })
