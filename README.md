@@ -1,43 +1,66 @@
 # Dog runs from beam breaks
 
-A TCP server that scores agility runs. The ringside laptop sends the club's rules, and then the start
-order, the two beams' changes and the judge's signals. The server picks out each dog's true start
-and finish, and sends back its time, its penalties and the pulses that it ignored. The secretary can
-correct a result, give a slow signal to its dog, and ask for the class's standings.
+This is a TCP server that scores a class at an agility club. Dogs race through a course between two
+light beams, which are also broken by wagging tails and passing handlers. The ringside laptop sends
+the club's rules, and then the start order, the beams' changes and the judge's signals. The server
+picks out each dog's true start and finish, and sends back its time, its penalties and the pulses
+that it ignored. If the beams can't time a dog, it asks for a hand time.
 
-    stet build
-    tmp/main --listen 127.0.0.1:9000
+## Scoring a class
+Build the server, and start it.
 
-Then, in another terminal:
+```sh
+stet build
+tmp/main --listen 127.0.0.1:9000
+```
 
-    python3 -c 'import socket, sys
-    s = socket.create_connection(("127.0.0.1", 9000))
-    s.sendall(sys.stdin.buffer.read()); s.shutdown(1)
-    print(*(line for line in s.makefile() if line != "OK\n"), sep="", end="")' <<END_OF_CLASS
-    RULES min=20 standard=40 max=70 fault=5 refusal=5 refusals=3 per_second=1
-    CALL 10 17
-    BEAM 14.9 start broken
-    BEAM 14.92 start clear
-    BEAM 15 start broken
-    BEAM 15.12 start clear
-    BEAM 56.239 finish broken
-    BEAM 56.35 finish clear
-    CALL 57 4
-    FAULT 57.5
-    BEAM 95 finish broken
-    BEAM 95.1 finish clear
-    END
-    HAND 2 33.8
-    END_OF_CLASS
+A class is one connection, on which the laptop sends lines of text.
 
-Dog 17 wags its tail in the start beam, and its fault is signaled after dog 4 has been called. The
-start beam misses dog 4.
+1. Send the club's `RULES`.
+2. Send a `CALL` as each dog gets the go-ahead, and then each beam change and each of the judge's
+   signals as it happens. The dog's `RESULT` comes a few seconds after its finish.
+3. Answer each `NEED_HAND_TIME` with `HAND`. Use `GIVE` for a signal that came too late for its dog,
+   and `CORRECT` for any other mistake in a result.
+4. Send `END` after the last dog, answer any requests that it brings, and ask for the `STANDINGS`.
 
-    SIGNAL run=1 dog=17 kind=fault at=57.500
-    IGNORED run=1 dog=17 gate=start at=14.900 length=0.020 reason=tail
-    RESULT run=1 dog=17 status=scored time=41.23 timing=beams faults=1 refusals=0 course_penalty=5.00 time_penalty=1.23 penalty=6.23 start=15.000 finish=56.239
-    NEED_HAND_TIME run=2 dog=4 missed=start
-    RESULT run=2 dog=4 status=scored time=33.80 timing=hand faults=0 refusals=0 course_penalty=0.00 time_penalty=0.00 penalty=0.00 finish=95.000
+To try a class of two dogs, run this in another terminal. It prints every reply but `OK`.
+
+```sh
+python3 -c 'import socket, sys
+s = socket.create_connection(("127.0.0.1", 9000))
+s.sendall(sys.stdin.buffer.read()); s.shutdown(1)
+print(*(line for line in s.makefile() if line != "OK\n"), sep="", end="")' <<END_OF_CLASS
+RULES min=20 standard=40 max=70 fault=5 refusal=5 refusals=3 per_second=1
+CALL 10 17
+BEAM 14.9 start broken
+BEAM 14.92 start clear
+BEAM 15 start broken
+BEAM 15.12 start clear
+BEAM 56.239 finish broken
+BEAM 56.35 finish clear
+CALL 57 4
+FAULT 57.5
+BEAM 95 finish broken
+BEAM 95.1 finish clear
+END
+HAND 2 33.8
+STANDINGS
+END_OF_CLASS
+```
+
+Dog 17 wags its tail in the start beam, and its fault is signaled just after dog 4 has been called.
+The server ignores the tail, and gives dog 17 its fault. The start beam misses dog 4, which is timed
+by hand and wins.
+
+```text
+SIGNAL run=1 dog=17 kind=fault at=57.500
+IGNORED run=1 dog=17 gate=start at=14.900 length=0.020 reason=tail
+RESULT run=1 dog=17 status=scored time=41.23 timing=beams faults=1 refusals=0 course_penalty=5.00 time_penalty=1.23 penalty=6.23 start=15.000 finish=56.239
+NEED_HAND_TIME run=2 dog=4 missed=start
+RESULT run=2 dog=4 status=scored time=33.80 timing=hand faults=0 refusals=0 course_penalty=0.00 time_penalty=0.00 penalty=0.00 finish=95.000
+STANDING place=1 run=2 dog=4 status=scored time=33.80 penalty=0.00
+STANDING place=2 run=1 dog=17 status=scored time=41.23 penalty=6.23
+```
 
 ## The protocol
 One connection is one class in one ring, of at most 1,000 runs. Each line gets any number of notices
@@ -58,6 +81,9 @@ The first line is `RULES`, with these as `name=value`. If it's refused, the conn
 
 In the lines after that, TIME is the laptop's clock, in seconds with up to three decimals. It may not
 go back, except in a signal or a slightly late `RESTART`.
+
+A *pulse* is one break of a beam, until it's clear again. A run is *open* from its call until it's
+*reported*, with a result or a request for a hand time.
 
 | Line | Meaning |
 |-|-|
@@ -83,10 +109,21 @@ go back, except in a signal or a slightly late `RESTART`.
 | `TAKEN` | The run that a `GIVE` has taken the signal off |
 | `VOID` | What a restart has wiped out |
 
-After these errors the class goes on, as if the line hadn't been sent: `bad_line`,
-`clock_went_back`, `no_change` (the beam was already so), `already_called`, `nobody_in_ring`,
-`not_requested`, `no_result`, `no_signal`, `below_minimum`, `time_needed`, `too_many_runs` and
-`too_many_signals`. NOTES.md has the limits and the finer rules.
+After any of these errors the class goes on, as if the line hadn't been sent.
+
+| Error | Meaning |
+|-|-|
+| `bad_line` | The line isn't one of those above, or has a bad value |
+| `clock_went_back` | Its time is too early |
+| `no_change` | The beam was already so |
+| `already_called` | That dog was called last, and its run is still open |
+| `nobody_in_ring` | There's no open run to restart |
+| `not_requested` | The run isn't waiting for a hand time |
+| `below_minimum` | The time is under `min` |
+| `too_many_runs`, `too_many_signals` | The class has 1,000 runs, or the run has 1,000 signals of that kind |
+| `no_result`, `time_needed`, `no_signal` | See Corrections and Slow signals |
+
+NOTES.md has the finer rules, and the ranges of the numbers.
 
 ## Corrections
 `CORRECT` takes one or more of these, in any order, each once at most. It doesn't move the clock,
