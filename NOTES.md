@@ -30,16 +30,8 @@ None.
 16. A whole number means the same with zeros after its point.
 
 ## Other rules that a user would notice
-- Only a pulse's length, and whether a start or a finish is possible just then, tell a dog from a
-  handler. The default lengths are guesses, to be set from the club's own gates.
-- Only the judge orders a restart, and it wipes the attempt's faults too. A club that carries them
-  over has to signal them again. A dog that crosses the start again without that order keeps its
+- Only the judge orders a restart. A dog that crosses the start again without that order keeps its
   first start, though its run may then be unsure.
-- The start order comes one call at a time, stamped with the judge's go-ahead. If a call comes while
-  the dog before is still running, that dog needs a hand time, and its faults from more than `late`
-  after the call go to the new dog, whose run may be unsure.
-- The clock may jump far ahead, since a class may pause. So one mistyped time ends the open runs, and
-  later lines get `clock_went_back` until the laptop reconnects and sends the class without it.
 - `per_second` is whole points, so `per_second=0.5` is refused.
 - No sign-in is needed.
 - Numbers with more decimals than their field has are refused, not rounded, unless the extra ones
@@ -55,7 +47,6 @@ None.
   follows, that finish is ignored as `too_soon`. Otherwise it stands, and once the next dog is
   called, the run only gets signals from up to `late` after that finish, or from before the call.
 - A run that lacks a start or a finish is never unsure. Its request names the beam that missed.
-- A dog that never comes to the line looks like one that both beams missed. Answer `HAND RUN none`.
 - An eliminated dog's run ends like any other, but needs no hand time.
 - A run is reported once the clock is more than `late` past its end (or `longest`, if that's more).
 - A late signal goes to the dog that has just run, ahead of the dog on the line. But one that's
@@ -65,8 +56,6 @@ None.
 - A pulse is for the dog that had the ring when it began, and one that begins at the very moment of
   a call or a restart is for the new attempt. If that run is reported or restarted before the beam
   clears, the pulse is ignored as `no_run`.
-- A late restart counts from the clock's time, so it also wipes any start or signal that came
-  between its stamp and then.
 - A dog can be restarted until its run is reported or another dog is called. After that, call it
   again, which makes a new run with its own result.
 - A correction never brings a request for a hand time. So one that would leave an eliminated run
@@ -74,20 +63,15 @@ None.
 - A beam time that's been corrected can't be had back. The same figure can, with `timing=hand`.
 - `dog=` may name any dog, even one that has other runs or is in the ring. A dog that's left with no
   run isn't in the standings.
-- `GIVE` never reaches back past the last signal, even if that can't be given and an earlier one was
-  a stray. A signal that got an `ERROR` isn't the last.
+- A signal that got an `ERROR` isn't the last signal.
 - A signal that went to a reported run can be given once a correction has left that run with none of
   its kind. If any are left, a count doesn't say which was taken off, so it can't. So a second
   `GIVE` of one signal is refused, even to the same run.
 - A dog has passed through the start once the pulse that's taken as its start has cleared.
 - A restarted run can't be given a stray that's stamped before its restart, or up to `late` after
   it, unless the dog had passed through the start again by then. Any other run can.
-- `CORRECT` doesn't use up a stray. One that's been typed into a count can still be given.
 - A dog's latest run is the one with the highest number, whenever it was timed or corrected.
-- Runs that are still open when the connection closes aren't reported.
-- A connection is closed after a line of over 256 bytes, or ten minutes of silence.
-- A class has at most 1,000 runs, with a result or not. A mistaken call counts, and a restart
-  doesn't.
+- A connection is closed after a line of over 256 bytes.
 - A run takes at most 1,000 signals of each kind. If 1,000 ignored pulses are waiting for their
   runs, they're sent early.
 - Dogs' numbers go up to 999,999, lengths of time to an hour, and points to 1,000.

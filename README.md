@@ -62,6 +62,8 @@ STANDING place=1 run=2 dog=4 status=scored time=33.80 penalty=0.00
 STANDING place=2 run=1 dog=17 status=scored time=41.23 penalty=6.23
 ```
 
+A secretary should also read [the limits](#limits-and-what-to-do-about-them).
+
 ## The protocol
 One connection is one class in one ring, of at most 1,000 runs. Each line gets any number of notices
 and then `OK`, or else just `ERROR reason`. Connections share nothing, and there's no sign-in.
@@ -159,9 +161,6 @@ before the `CORRECTED` line:
 
     TAKEN run=2 dog=2 kind=fault at=54.000
 
-Only the start beam says whether a dog had set off. So a handler's leg that's taken for the start
-prevents the move, and a missed start allows it all through the run.
-
 A refused line takes nothing off, and gets the first of these errors that fits:
 
 1. `bad_line`: anything but one run number.
@@ -203,17 +202,72 @@ An unsure run gets no beam time, and a hand time is asked for. Its result keeps 
 shows the start and finish that it took. If signals have eliminated the dog, there's no request, and
 its result has no `time` or `timing`.
 
-This has its limits:
+## Limits, and what to do about them
+The server only knows what the laptop sends. In most of these cases it gives no warning, so keep a
+stopwatch and the judge's sheet at the ring. `CORRECT` and `GIVE` only work once a run has had its
+result.
 
-- A handler with a dog's pulse length is still taken for the dog if it's the only possible start, or
-  the first possible finish. So set `min` close to the fastest real time.
-- A course that passes the start beam again early on makes every run unsure.
-- After a missed finish, a prompt next dog needs a hand time too, though the finish was its own.
-- An earlier dog with no `missed=finish` request can still give away its finish, and too short a
-  time. That's one that signals have eliminated, one whose start was missed, or one whose run took
-  somebody else's pulse as its finish, even if it's unsure.
-- After a forgotten call, the next dog's signals count for the dog before. If both beams missed the
-  dog before, it gets the next dog's time too.
+### The beams
+- **A handler can be timed as the dog.** A pulse of a dog's length counts if it's the only possible
+  start, or the first possible finish. Set `min` close to the fastest real time. Put a wrong result
+  right with `CORRECT RUN time=SECONDS`, and add any faults that came as strays after a false
+  finish.
+- **If the dog's own pulse is too long or too short, whoever passes next is timed.** The dog's pulse
+  is then `IGNORED` as a `handler` or a `tail`. Correct the time. The default `shortest` and
+  `longest` are only guesses, so set them from the club's own gates.
+- **A leg in the finish beam starts the maximum time while the dog is on the line,** if it comes at
+  least `min` after the call. A dog that starts within `max` of it has an unsure run. One that waits
+  longer gets `missed=start`, and its signals may be strays. Send `RESTART` while the dog is waiting,
+  or else answer with `HAND` and then correct its counts.
+- **A course that passes the start beam again early on makes every run unsure.** Move the beam, or
+  time every dog by hand.
+- **After a missed finish, a prompt next dog needs a hand time too,** though the finish was its own.
+  Time it by hand, or hold it until `max` has passed since the dog before started.
+- **A dog that's still running can give the next one its finish, and too short a time.** That's only
+  caught after a `missed=finish` request. There's none if signals have eliminated the earlier dog,
+  if its start was missed, or if its run took somebody else's pulse as its finish, even if it's
+  unsure. Wait for a clear course before each call, or else correct the time.
+
+### Calls
+- **A call ends the run before, even if that dog is still running.** It then needs a hand time, and
+  its faults from more than `late` after the call go to the new dog, whose run may be unsure. Answer
+  the requests, and correct both runs' counts.
+- **A mistaken call in mid-run splits the dog's faults,** even if the dog is called again at once,
+  since that makes a new run. Give its latest run the hand time and correct that run to all of its
+  faults. Answer `HAND RUN none` for the other two.
+- **After a forgotten call, the dog's signals are strays, or count for the dog before.** If both
+  beams missed the dog before, that gets its time too. Reconnect, and send the class again with the
+  `CALL` in its place.
+- **A dog that never comes to the line looks like one that both beams missed.** Answer
+  `HAND RUN none`.
+- **A rerun that nobody timed brings back the dog's earlier run** in the standings. If that one
+  shouldn't stand, correct it with `time=none`.
+
+### Signals and restarts
+- **A signal that's sent twice counts twice,** even with the same time. Correct the count.
+- **A stray that's both typed into `CORRECT` and given counts twice.** Do just one of the two, or
+  correct the count again.
+- **`GIVE` only reaches the last signal,** and never an earlier stray, even if the last can't be
+  given. Send it before the judge signals again, or else correct the count.
+- **Only the start beam tells `GIVE` whether the next dog had set off.** A handler's leg that's taken
+  for the start prevents a move, and a missed start allows one all through the run. Read the `TAKEN`
+  line, and correct both runs' counts if a move is wrong or refused.
+- **`VOID` doesn't show a wiped elimination,** though a restart wipes all of the attempt's signals.
+  If the club carries any over, signal them again more than `late` after the restart, or correct the
+  result.
+- **A signal for a voided attempt counts in the new one,** if it's stamped more than `late` after
+  the restart. Correct the result.
+- **A late `RESTART` also wipes any start or signal that came between its stamp and the clock.** If
+  that was the dog's new start, give it a hand time. Put back a wiped signal with `CORRECT`.
+
+### The connection
+- **One time that's typed too far ahead ends the open runs,** since the clock may jump when a class
+  pauses. Later lines then get `clock_went_back`. Reconnect, and send the class again without it.
+- **A class is lost when its connection closes,** as it does after ten minutes of silence, and its
+  open runs aren't reported. Send `TICK`s during a pause, and keep the lines so that they can be
+  sent again.
+- **A class has at most 1,000 runs,** with a result or not. A mistaken call counts, and a restart
+  doesn't. Score any more on a new connection, which has its own standings.
 
 ## What's proved
 These hold under any club's rules, for any events in any order. Most are claims on `Ring.handle` in
@@ -277,7 +331,7 @@ in src/standings.stet.
 
 The proofs begin with an event that's been read and end with the notices for it. They can't say that
 a signal came in time, or that a pulse of a dog's length was really that dog. A handler may be taken
-for it, and so may an earlier dog, within the limits that Unsure runs gives.
+for it, and so may an earlier dog, within the limits above.
 
 ## What's only tested
 - Reading and writing lines, and so that what's printed is what was proved, and that a whole number
