@@ -81,8 +81,8 @@ The first line is `RULES`, with these as `name=value`. If it's refused, the conn
 | `late` (default 3) | For how many seconds after a run's end a signal still counts for it |
 | `shortest` (default 0.04), `longest` (default 0.5) | For how long a dog breaks a beam. Shorter is a tail, and longer is a handler |
 
-In the lines after that, TIME is the laptop's clock, in seconds with up to three decimals. It may not
-go back, except in a signal or a slightly late `RESTART`.
+In the lines after that, TIME is the laptop's clock, in seconds with up to three decimals. It may
+not go back, except in a signal or a slightly late `RESTART`.
 
 A *pulse* is one break of a beam, until it's clear again. A run is *open* from its call until it's
 *reported*, with a result or a request for a hand time.
@@ -217,8 +217,10 @@ result.
   `longest` are only guesses, so set them from the club's own gates.
 - **A leg in the finish beam starts the maximum time while the dog is on the line,** if it comes at
   least `min` after the call. A dog that starts within `max` of it has an unsure run. One that waits
-  longer gets `missed=start`, and its signals may be strays. Send `RESTART` while the dog is waiting,
-  or else answer with `HAND` and then correct its counts.
+  longer gets `missed=start`, and its signals may be strays. Send `RESTART` while the dog is
+  waiting, or else answer with `HAND` and then correct its counts.
+- **If the start is missed too, that leg can send a slightly late signal to the next dog.** Answer
+  with `HAND`, and then send `GIVE` or correct both runs' counts.
 - **A course that passes the start beam again early on makes every run unsure.** Move the beam, or
   time every dog by hand.
 - **After a missed finish, a prompt next dog needs a hand time too,** though the finish was its own.
@@ -249,9 +251,9 @@ result.
   correct the count again.
 - **`GIVE` only reaches the last signal,** and never an earlier stray, even if the last can't be
   given. Send it before the judge signals again, or else correct the count.
-- **Only the start beam tells `GIVE` whether the next dog had set off.** A handler's leg that's taken
-  for the start prevents a move, and a missed start allows one all through the run. Read the `TAKEN`
-  line, and correct both runs' counts if a move is wrong or refused.
+- **Only the start beam tells `GIVE` whether the next dog had set off.** A handler's leg that's
+  taken for the start prevents a move, and a missed start allows one all through the run. Read the
+  `TAKEN` line, and correct both runs' counts if a move is wrong or refused.
 - **`VOID` doesn't show a wiped elimination,** though a restart wipes all of the attempt's signals.
   If the club carries any over, signal them again more than `late` after the restart, or correct the
   result.
@@ -270,80 +272,53 @@ result.
   doesn't. Score any more on a new connection, which has its own standings.
 
 ## What's proved
-These hold under any club's rules, for any events in any order. Most are claims on `Ring.handle` in
-src/ring.stet. Those about a whole attempt are in src/whole_attempt.stet, those about a whole class
-in src/whole_class.stet, src/signal_count.stet and src/missed_finish.stet, and those about ranking
-in src/standings.stet.
+`stet prove` shows that these hold under any club's rules, for any events in any order.
 
-- **Times.** A finish sooner than the minimum time is ignored, and no result has a time below the
-  minimum. That counts from the pulse that was taken as the start, or with none, from the call. A
-  beam time is the finish less the start, cut to hundredths.
-- **Pulses.** A pulse is offered to the run that had the ring when it began, if that's still open,
-  and to no other. A run takes the first possible start and finish to clear, and never one with a
-  tail's or a handler's length. A finish that came before the start is dropped, if the start follows
-  it within the maximum time. By the time that no run is open, every pulse has been reported once:
-  as ignored, or as the start or the finish of a run that's had its result or its request.
-- **Signals.** As it arrives, a signal counts once, against the run that the laptop is told, or else
-  against none. Up to the quota of 1,000 of a kind, the time that it's stamped with decides which:
-  - A run never gets a signal from before its call, from more than `late` after it's known to have
-    ended, or from after a later dog passed through the start. Nor does it get one from after the
-    next call that's more than `late` after its finish, even if its start was missed.
-  - Otherwise, an open run gets every signal from when its dog passed through the start, or from
-    more than `late` after its call or restart, even if a beam missed it.
-  - A signal from sooner after the call or restart goes to the first dog that could have earned it.
-    It's a stray if that attempt has been reported or voided.
-- **Penalties** and eliminations follow the club's rules exactly, and an elimination's cause is
-  true. A clean run within the standard time costs nothing, and a faster, cleaner run never costs
+- A finish sooner than `min` after the pulse that was taken as the start never ends a run, and no
+  result has a time below `min`. A beam time is the finish less the start, cut to hundredths.
+- A run takes the first possible start and finish, and never a pulse of a tail's or a handler's
+  length. Once no run is open, every pulse has been reported exactly once.
+- A run is unsure in just the cases under Unsure runs, and then never has a beam time. Any other run
+  with a start and a finish has one in its `RESULT`.
+- A run that ends with no beam time brings one request for a hand time, unless signals have
+  eliminated the dog. Its result has the time in the answer.
+- Every call brings exactly one `RESULT`, unless its run is still open or waiting for a hand time.
+- As it arrives, a signal counts against the one run that the laptop is told, or against none. One
+  from between a dog's start and `late` after its run's end reaches that dog, if its run is still
+  open and under its quota, and no later dog had set off. None reaches a dog from before its call.
+- However often `GIVE` is sent, a class never has more signals than the judge has sent and the
+  secretary has typed.
+- Penalties and eliminations follow the club's rules exactly, and a faster, cleaner run never costs
   more.
-- **Unsure runs.** A run is unsure in just the three cases above, and then it never has a beam time.
-  Any other run with a start and a finish has one in its `RESULT`, whatever other pulses came with
-  it. So a dog that finishes within `max` of the start of an earlier run whose request said
-  `missed=finish` has no beam time in any result, corrected or not.
-- **Hand times.** A run that lacks a start or a finish, or is unsure, brings one request for a hand
-  time, unless signals have eliminated the dog. No other run does. It's kept unchanged until that's
-  answered, and its result has the time in the answer.
-- **One result.** Each call makes one run. That has had exactly one `RESULT`, unless it's still open
-  or waiting for a hand time. It stays open until `END`, or until the clock is past its end by more
-  than `late` (or `longest`, if that's more), and then it's reported at once.
-- **Corrections.** A correction changes just what it names, in just the run that it names, and
-  nothing else but `GIVE` changes a result. The run is then scored as any other with that time and
-  those signals. The only notice is the corrected result, and a correction only makes a run untimed
-  if it says `time=none`.
-- **Slow signals.** `GIVE` adds the last signal to the run that it names, which keeps its dog, its
-  time and its other signals, and is scored as any other. If the signal is moved, the run that had
-  it loses just that one, and the laptop is told so first. No other run changes, nor does the clock.
-  It's refused in just the cases that Slow signals above gives (Restarts, below, names one that's
-  only tested). However often it's sent, a class never has more signals of a kind than the judge has
-  sent, plus every count typed into `CORRECT`. So a stray that's both typed in and given can count
-  twice.
-- **Standings.** Every dog that has a run is listed exactly once, by the run that Standings above
-  says, as it stands now, and in that order. A scored dog's place is one more than the number of
-  dogs that beat it, and no other dog has a place. So a dog is never placed behind one with a higher
-  penalty, or with the same penalty and a slower time, and equal dogs get the same place. Asking
-  changes nothing.
-- **Restarts.** A restart leaves the dog no start, finish, signal or doubt, and nothing that's
-  stamped earlier counts for it afterward. Nor does a signal from up to `late` after the restart,
-  unless the dog had passed through the start again by then. `GIVE` refuses that run those signals
-  too, but if it's already had a `CORRECT` or a `GIVE`, that's only tested. A signal that a restart
-  has wiped is never given to any run. A slightly late restart counts from the clock's time.
-- **Refused events.** The ring refuses an event only in the cases that this page and NOTES.md give,
-  and is then left as it was. It keeps within its quotas, and can't panic.
+- A restart leaves the dog no start, finish or signal, and a signal that it has wiped is never given
+  to any run.
+- `CORRECT` changes just what it names, and `GIVE` adds just the last signal and takes it off any
+  open run that had it. The run is then scored like any other.
+- The standings list every dog once, by the run and in the place that Standings gives.
+- The ring refuses an event only in the cases that this page and NOTES.md give, and is then left as
+  it was. It can't panic.
 
-The proofs begin with an event that's been read and end with the notices for it. They can't say that
-a signal came in time, or that a pulse of a dog's length was really that dog. A handler may be taken
-for it, and so may an earlier dog, within the limits above.
+The proofs begin with a line that's been read, and end before the replies are written. They can't
+say that a signal came in time, or that a pulse of a dog's length was really that dog. Most are
+claims on `Ring.handle` in src/ring.stet, and on the functions that it calls. Those about a whole
+attempt or a whole class are in src/proofs.
 
 ## What's only tested
-- Reading and writing lines, and so that what's printed is what was proved, and that a whole number
-  means the same with zeros after its point.
-- Which run and which reason an `IGNORED` line names, and when it's sent. Which `ERROR` is given.
-- The connection: its limits on a line's length and on silence, that laptops share nothing, and that
-  the fullest ring fits in its memory, even as all 1,000 runs are corrected, given strays and
-  ranked.
-- That a full server answers a newcomer with `ERROR server_full` and keeps the laptops that it has,
-  and that one that can't listen exits with 1.
+`stet test --scripts` checks the rest.
 
-Besides examples, generated classes are checked against what really happened in them, and every
-reply to generated lines is compared with a plain ring's (src/model.tests). Both generate the club's
-rules too. The ranges of numbers, and that the rules don't conflict, are checked at run time as each
-line is read.
+- Lines are read and written correctly, so that what's printed is what was proved. A whole number
+  means the same with zeros after its point.
+- An `IGNORED` line names the right run and reason, and is sent at the right time. A refused line
+  gets the right `ERROR`.
+- A restarted run that has had a `CORRECT` or a `GIVE` still can't be given a stray about its voided
+  attempt. That's only proved until its first `CORRECT` or `GIVE`.
+- A connection keeps to its limits on a line's length and on silence, and laptops share nothing.
+- The fullest class fits in a connection's memory, even as all 1,000 runs are corrected, given
+  strays and ranked.
+- A full server answers a newcomer with `ERROR server_full` and keeps the laptops that it has. One
+  that can't listen exits with 1.
+
+Besides examples, the tests generate whole classes and check the results against what really
+happened in them. They also compare every reply to generated lines with that of a plain ring, in
+src/model.tests. Both kinds generate the club's rules too. The ranges of numbers, and that the rules
+don't conflict, are checked at run time as each line is read.

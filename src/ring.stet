@@ -171,7 +171,7 @@ pub fn Ring.handle(edit self, event: Event) -> List<Notice> fails Rejection {
     }
   }
 
-  // An event is refused only for the reasons that README.md gives.
+  // An event is refused only for the reasons that README.md and NOTES.md give.
   claim succeeds == (old self).is_ready_for(event)
 
   // The clock, the beams and the runs that stay open change only as the event says.
