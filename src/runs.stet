@@ -24,7 +24,7 @@ pub type Run {
   pub readonly tally: Tally = Tally {},
   pub readonly is_restarted: Bool = false,
 
-  // When the dog first got past the start in a voided attempt. `set_off_at` covers this one too.
+  // When the dog first got past the start in a voided attempt. For any attempt, use `set_off_at`.
   pub readonly voided_set_off_at: Seconds? = none,
   pub readonly second_start: Stamp? = none,  // the first that's too late to be the dog's hind legs
   pub readonly has_dropped_finish: Bool = false,
